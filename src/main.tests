@@ -1,0 +1,76 @@
+// These tests run the real main on a simulated machine.
+import file_details
+import server/scenarios { CommandResult, main_host, read_file, run_command, write_file }
+
+// Runs a test's commands on a machine that has a folder to publish, named source.
+fn with_tool(scene: fn()) {
+  files: [(Str, [u8])] = [("source/rates", "1"), ("source/maps/north", "hills")]
+  scenarios.run(main, autostart: false, files: files, scene)
+}
+
+// Returns the new version's name.
+fn publish_source() -> Text {
+  result = run_command("publish store source")
+  expect result.exit_code == 0 and result.stderr == ""
+  copy result.stdout.words().get(1) else panic("the output names the version")
+}
+
+fn names_in(folder: Path) -> List<Text> { main_host().run_function(() => io.list_names(folder)) }
+
+fn refusal(message: Str, exit_code: Int = 1) -> CommandResult {
+  CommandResult { exit_code, stderr: "pinprune: {message}\n" }
+}
+
+test "each publish adds a version, and makes it current" with scenarios {
+  with_tool(() => {
+    first = publish_source()
+    write_file("source/rates", "2")
+    second = publish_source()
+    expect first.starts_with("000001-") and second.starts_with("000002-")
+    expect read_file("store/versions/{first}/rates") == "1"
+    expect read_file("store/versions/{second}/rates") == "2"
+    expect read_file("store/versions/{second}/maps/north") == "hills"
+    main_host().run_function(() => { expect io.read_text("store/current/rates") == "2" })
+  })
+}
+
+test "a version's files are read-only, and as private as their sources" with scenarios {
+  with_tool(() => {
+    main_host().run_function(() => {
+      file_details.chmod("source/rates", 0o4770)
+      file_details.chmod("source/maps", 0o550)
+    })
+
+    _ = publish_source()
+    main_host().run_function(() => {
+      expect file_details.metadata("store/current/rates", true)?.mode == 0o550
+      expect file_details.metadata("store/current/maps", true)?.mode == 0o750
+    })
+  })
+}
+
+test "a folder that has other things in it isn't made into a store" with scenarios {
+  with_tool(() => {
+    write_file("home/letter", "")
+    expect run_command("publish home source") == refusal(`"home" isn't empty, and isn't a store`)
+    expect names_in("home") == ["letter"]
+  })
+}
+
+test "a source that's missing, or that holds the store, is refused" with scenarios {
+  with_tool(() => {
+    expect run_command("publish store typo") == refusal(`"typo": no such file or folder`)
+    expect run_command("publish source/store source")
+      == refusal("the store can't be inside the folder that's published")
+  })
+}
+
+test "a publish that fails leaves nothing behind" with scenarios {
+  with_tool(() => {
+    first = publish_source()
+    main_host().run_function(() => file_details.make_pipe("source/pipe", 0o600))
+    expect run_command("publish store source")
+      == refusal(`"source/pipe": it's a pipe, a socket or a device that can't be used here`)
+    expect names_in("store/versions") == [first] and names_in("store/.pinprune").is_empty()
+  })
+}
