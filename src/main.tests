@@ -1,5 +1,7 @@
 // These tests run the real main on a simulated machine.
 import file_details
+import sim
+import system
 import server/scenarios { CommandResult, main_host, read_file, run_command, write_file }
 
 // Runs a test's commands on a machine that has a folder to publish, named source.
@@ -72,5 +74,55 @@ test "a publish that fails leaves nothing behind" with scenarios {
     expect run_command("publish store source")
       == refusal(`"source/pipe": it's a pipe, a socket or a device that can't be used here`)
     expect names_in("store/versions") == [first] and names_in("store/.pinprune").is_empty()
+  })
+}
+
+fn make_link(folder: Path, name: Str, target: Str) {
+  main_host().run_function(() => {
+    parent = io.Folder.open_to_edit(folder)
+    expect FileControl.any_link_in(target, parent.handle, name) is :done
+  })
+}
+
+test "a link that stays inside the folder is kept" with scenarios {
+  with_tool(() => {
+    (target, kept) = each(("../rates", "../rates"), ("./north", "north"), (".//", "."))
+    make_link("source/maps", "link", target)
+    _ = publish_source()
+    main_host().run_function(() => {
+      expect file_details.link_target("store/current/maps/link") == kept.bytes
+    })
+  })
+}
+
+test "a link that may lead out of the folder is refused" with scenarios {
+  with_tool(() => {
+    make_link("source/maps", "up", "..")
+    make_link("source/maps", "way", each("/here/source/rates", "../../secret", "up/../secret"))
+    expect run_command("publish store source")
+      == refusal(`"source/maps/way" is a link that may lead out of the folder`)
+  })
+}
+
+test "a source that's rewritten during a publish never gives a mixed version" with scenarios {
+  with_tool(() => {
+    _ = publish_source()
+    operation = each(1..=200)
+    (result, rewrite) = sim.pause_at_file_operation(
+      operation,
+      1m,
+      () => run_command("publish store source"),
+      _ => for path in ["source/rates", "source/maps/north"] { write_file(path, "rewritten") },
+    )
+
+    if operation == 200 { expect rewrite is none }  // So no operation was left out.
+    if result.exit_code != 0 {
+      expect result == refusal(`"source" changed while it was being copied`)
+    }
+
+    main_host().run_function(() => {
+      contents = (io.read_text("store/current/rates"), io.read_text("store/current/maps/north"))
+      expect contents is ("1", "hills") | ("rewritten", "rewritten")
+    })
   })
 }

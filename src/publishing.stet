@@ -2,17 +2,35 @@
 import error
 import file_details
 import io
+import system
 import ./store
 import ./versions { Version }
 
 pub fn publish(store_path: Path, source_path: Path) -> Version {
-  source = io.Folder.open_to_read(source_path)
+  _ = io.Folder.open_to_read(source_path)  // A mistyped source mustn't leave a new store behind.
   if io.is_within(store_path, source_path) {
     fail error.other("the store can't be inside the folder that's published")
   }
 
   writer = store.Writer.open_or_create(store_path)
-  writer.publish(draft => copy_tree(source, draft))
+  writer.publish(draft => {
+    source = io.Folder.open_to_read(source_path)
+    listing = list_tree(source)
+    copy_tree(source, listing.entries, draft)
+
+    // Otherwise the version could mix old files with new ones. The source is opened again, in case
+    // it was moved aside and is being emptied.
+    if list_tree(io.Folder.open_to_read(source_path)) != listing {
+      fail error.other("{source.name} changed while it was being copied")
+    }
+  })
+}
+
+// The entries are sorted by name, so each folder comes before what's in it.
+data Listing { top: io.Stat?, entries: List<io.Entry> }
+
+fn list_tree(top: io.Folder) -> Listing {
+  Listing { top: top.stat(), entries: top.walk(enter: _ => true) }
 }
 
 // Files lose their write and set-id bits, since a version never changes.
@@ -21,18 +39,17 @@ fn file_mode(source_mode: Int) -> Int { (source_mode & 0o555) | 0o400 }
 // A folder stays writable for its owner, who has to be able to prune it.
 fn folder_mode(source_mode: Int) -> Int { (source_mode & 0o055) | 0o700 }
 
-fn copy_tree(source: io.Folder, draft: io.Folder) {
+fn copy_tree(source: io.Folder, entries: [io.Entry], draft: io.Folder) {
   copy_folder_mode(source, draft)
-
-  // The entries are sorted by name, so each folder comes before what's in it.
-  for entry in source.walk(enter: _ => true) {
+  for entry in entries {
     match entry.stat.kind {
       :folder => {
         draft.make_folders(entry.name, durable: false)
         copy_folder_mode(source.subfolder(entry.name), draft.subfolder(entry.name))
       }
       :file => copy_file(source.open(entry.name), draft, entry.name)
-      :link | :pipe | :socket | :char_device | :block_device | :unknown => {
+      :link => copy_link(source, draft, entry.name)
+      :pipe | :socket | :char_device | :block_device | :unknown => {
         fail source.error(entry.name, :not_file)
       }
     }
@@ -49,4 +66,23 @@ fn copy_file(original: io.File, draft: io.Folder, name: Str) {
   original.read_with(chunk => duplicate.add(chunk))
   file_details.set_metadata(duplicate, mode: file_mode(details.mode), modified: details.modified)
   duplicate.close()
+}
+
+// A link has to stay inside the version, since no pin could protect what's outside.
+fn copy_link(source: io.Folder, draft: io.Folder, name: Str) {
+  target = system.decode_file_name(file_details.link_target_in(source, name))
+  file_details.make_symlink_below(
+    draft,
+    name,
+    tidy_target(target),
+  ) catch io.Error { reason: :invalid, .. } {
+    fail error.other("{source.name_of(name)} is a link that may lead out of the folder")
+  }
+}
+
+// Drops the parts of a link's target that lead nowhere, which `make_symlink_below` refuses.
+fn tidy_target(target: Str) -> Text {
+  if target.starts_with("/") { return target }
+  steps = target.split('/').filter(step => step != "" and step != ".")
+  if steps.is_empty() { "." } else { steps.join("/") }
 }
