@@ -1,7 +1,6 @@
 // These tests run the real main on a simulated machine.
 import file_details
 import sim
-import system
 import server/scenarios { CommandResult, main_host, read_file, run_command, write_file }
 
 // Runs a test's commands on a machine that has a folder to publish, named source.
@@ -124,5 +123,50 @@ test "a source that's rewritten during a publish never gives a mixed version" wi
       contents = (io.read_text("store/current/rates"), io.read_text("store/current/maps/north"))
       expect contents is ("1", "hills") | ("rewritten", "rewritten")
     })
+  })
+}
+
+fn link_count(path: Path) -> Int? {
+  main_host().run_function(() => file_details.metadata(path, false)?.links)
+}
+
+test "a file is shared with the last version only if its bytes and mode are the same"
+    with scenarios {
+  with_tool(() => {
+    long = "x".repeat(300_000)
+    for name in ["same", "edited", "private"] { write_file("source/{name}", long + "a") }
+    _ = publish_source()
+
+    write_file("source/same", long + "a")
+    write_file("source/edited", long + "b")
+    main_host().run_function(() => file_details.chmod("source/private", 0o600))
+    _ = publish_source()
+
+    expect link_count("store/current/same") == 2 and link_count("source/same") == 1
+    expect link_count("store/current/edited") == 1 and link_count("store/current/private") == 1
+  })
+}
+
+test "a name can change from a file to a folder or a link, and back" with scenarios {
+  with_tool(() => {
+    write_file("other/rates/euro", "1")
+    write_file("other/maps", "hills")
+    write_file("linked/north", "hills")
+    make_link("linked", "maps", ".")
+    make_link("linked", "rates", "north")
+    for source in ["source", "other", "source", "linked", "source"] {
+      expect run_command("publish store {source}").exit_code == 0
+    }
+
+    expect link_count("store/current/maps/north") == 1
+  })
+}
+
+test "a file that can't have another link is copied" with scenarios {
+  with_tool(() => {
+    _ = publish_source()
+    FileControl.link_in.answer_next(:failed(:invalid))
+    _ = publish_source()
+    expect link_count("store/current/maps/north") == 1 and link_count("store/current/rates") == 2
   })
 }

@@ -1,10 +1,13 @@
-// Copies a source folder into a store, as its next version.
+// Copies a source folder into a store, as its next version. A file that hasn't changed since the
+// current version is hard linked to that version's, and never to the source, which may be edited.
 import error
 import file_details
 import io
 import system
 import ./store
 import ./versions { Version }
+
+const compared_bytes = 1 << 18  // at a time
 
 pub fn publish(store_path: Path, source_path: Path) -> Version {
   _ = io.Folder.open_to_read(source_path)  // A mistyped source mustn't leave a new store behind.
@@ -39,16 +42,16 @@ fn file_mode(source_mode: Int) -> Int { (source_mode & 0o555) | 0o400 }
 // A folder stays writable for its owner, who has to be able to prune it.
 fn folder_mode(source_mode: Int) -> Int { (source_mode & 0o055) | 0o700 }
 
-fn copy_tree(source: io.Folder, entries: [io.Entry], draft: io.Folder) {
-  copy_folder_mode(source, draft)
+fn copy_tree(source: io.Folder, entries: [io.Entry], draft: store.Draft) {
+  copy_folder_mode(source, draft.folder)
   for entry in entries {
     match entry.stat.kind {
       :folder => {
-        draft.make_folders(entry.name, durable: false)
-        copy_folder_mode(source.subfolder(entry.name), draft.subfolder(entry.name))
+        draft.folder.make_folders(entry.name, durable: false)
+        copy_folder_mode(source.subfolder(entry.name), draft.folder.subfolder(entry.name))
       }
-      :file => copy_file(source.open(entry.name), draft, entry.name)
-      :link => copy_link(source, draft, entry.name)
+      :file => add_file(source.open(entry.name), draft, entry.name)
+      :link => copy_link(source, draft.folder, entry.name)
       :pipe | :socket | :char_device | :block_device | :unknown => {
         fail source.error(entry.name, :not_file)
       }
@@ -58,6 +61,29 @@ fn copy_tree(source: io.Folder, entries: [io.Entry], draft: io.Folder) {
 
 fn copy_folder_mode(original: io.Folder, duplicate: io.Folder) {
   file_details.set_metadata(duplicate, mode: folder_mode(file_details.metadata_of(original).mode))
+}
+
+fn add_file(original: io.File, draft: store.Draft, name: Str) {
+  if draft.open_previous(name) is some(previous) and is_unchanged(original, previous) {
+    if draft.link_previous(name) { return }
+  }
+
+  copy_file(original, draft.folder, name)
+}
+
+// Times aren't compared. A job that rewrites every file gives the same bytes a new time, and one
+// that unpacks an archive may give new bytes the same time.
+fn is_unchanged(original: io.File, previous: io.File) -> Bool {
+  (now, before) = (file_details.metadata_of(original), file_details.metadata_of(previous))
+  if now.size != before.size or file_mode(now.mode) != before.mode { return false }
+
+  for at in 0..now.size by compared_bytes {
+    size = min(now.size - at, compared_bytes)
+    piece = original.read_exact(at, size) else return false
+    if previous.read_exact(at, size) != piece { return false }
+  }
+
+  true
 }
 
 fn copy_file(original: io.File, draft: io.Folder, name: Str) {

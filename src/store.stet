@@ -16,6 +16,17 @@ const draft_link = ".pinprune/current"
 
 fn place_of(version: Version) -> Text { "{versions_folder}/{version.name()}" }
 
+// Returns none if nothing has been published yet.
+fn current_in(top: io.Folder) -> Version? {
+  target = file_details.link_target_in(top, current_link) catch io.Error { reason: :missing, .. } {
+    return none
+  }
+
+  name = target.utf8()?.strip_prefix("{versions_folder}/")
+  versions.parse(name else "")
+    else fail error.other("{top.name_of(current_link)} doesn't lead to a version")
+}
+
 // The right to change a store. Only one process has it at a time, until it drops this or ends.
 pub type Writer { top: io.Folder, turn: io.Lock }
 
@@ -43,11 +54,12 @@ pub fn Writer.list(self) -> List<Version> {
 }
 
 // Has `fill` write a new version where no reader looks, and then makes it the current one.
-pub fn Writer.publish<E>(self, fill: fn(io.Folder) fails E) -> Version {
+pub fn Writer.publish<E>(self, fill: fn(Draft) fails E) -> Version {
+  previous = current_in(@top)
   @clear_draft()
   @top.make_folders(draft_folder, durable: false)
   {
-    fill(@top.subfolder(draft_folder))
+    fill(Draft { folder: @top.subfolder(draft_folder), top: @top, previous })
     @top.sync_tree(draft_folder)
   } catch e {
     @clear_draft() catch _ {}  // The first failure is the one to report. The next run tries again.
@@ -64,4 +76,31 @@ pub fn Writer.publish<E>(self, fill: fn(io.Folder) fails E) -> Version {
 fn Writer.clear_draft(self) {
   @top.remove_tree(draft_folder, durable: false)
   @top.remove(draft_link, durable: false)
+}
+
+// A version that's being written, which may share files with the one that it will replace.
+pub type Draft { pub readonly folder: io.Folder, top: read io.Folder, previous: Version? }
+
+// Opens the previous version's file of this name. Returns none if it has no such regular file.
+pub fn Draft.open_previous(self, name: Str) -> io.File? {
+  @top.open("{place_of(try @previous)}/{name}") catch e {
+    if e.reason is :missing | :is_folder | :not_folder | :link { return none }
+    fail e
+  }
+}
+
+// Gives the draft a hard link to the previous version's file. Returns false if the system won't
+// make one, as when the file has as many links as it can, or belongs to another user.
+pub fn Draft.link_previous(self, name: Str) -> Bool {
+  previous = @previous else return false
+  file_details.make_hard_link_in(
+    @top,
+    "{place_of(previous)}/{name}",
+    "{draft_folder}/{name}",
+  ) catch e {
+    if e.reason is :invalid | :denied | :unsupported { return false }
+    fail e
+  }
+
+  true
 }
