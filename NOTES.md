@@ -12,3 +12,7 @@
 4. A version is removed only if it's too old, or the versions together are too large.
 5. After a kill, a power cut or a failing disk, every version that's still listed is complete, and one of them is current.
 6. The output names every version that went or stayed, and who is keeping each one that's pinned.
+
+## Other rules
+- A reader's command inherits a copy of the lock, usually as descriptor 20. It gets none if descriptor 3, or one in an unbroken run from 3, is open on a device or a folder. Then the pin lasts only as long as `pinprune read` does.
+- `read` passes SIGTERM, SIGHUP, SIGUSR1, SIGUSR2 and SIGALRM on to its command. It passes on SIGINT and SIGQUIT unless it's on a terminal, which sends them to the command itself.

@@ -1,12 +1,31 @@
 // These tests run the real main on a simulated machine.
+import exec
 import file_details
 import sim
-import server/scenarios { CommandResult, main_host, read_file, run_command, write_file }
+import system
+import tasks
+import server/scenarios {
+  CommandResult, main_host, read_file, run_command, start_command, write_file,
+}
+
+// Stands in for a long report. It prints one file of its version, and an hour later another.
+fn report() -> u8 {
+  folder = system.any_path(Env.get("PINPRUNE_DATA") else panic("a reader is given its folder"))
+  {
+    rates = io.read_text("{folder}/rates")
+    _ = tasks.sleep(1h)
+    Console.print("{rates} {io.read_text("{folder}/maps/north")}")
+  } catch e {
+    return io.report(1, "report: {e}")
+  }
+
+  0
+}
 
 // Runs a test's commands on a machine that has a folder to publish, named source.
 fn with_tool(scene: fn()) {
   files: [(Str, [u8])] = [("source/rates", "1"), ("source/maps/north", "hills")]
-  scenarios.run(main, autostart: false, files: files, scene)
+  scenarios.run(main, autostart: false, files: files, other_programs: _ => report(), scene)
 }
 
 // Returns the new version's name.
@@ -168,5 +187,49 @@ test "a file that can't have another link is copied" with scenarios {
     FileControl.link_in.answer_next(:failed(:invalid))
     _ = publish_source()
     expect link_count("store/current/maps/north") == 1 and link_count("store/current/rates") == 2
+  })
+}
+
+// Gives both files the same contents, so that a report can tell a mix of two versions.
+fn publish_contents(contents: Str) -> Text {
+  for path in ["source/rates", "source/maps/north"] { write_file(path, contents) }
+  publish_source()
+}
+
+test "a reader keeps its version when a newer one is published" with scenarios {
+  with_tool(() => {
+    _ = publish_contents("old")
+    early = start_command("read store report")
+    _ = tasks.sleep(1m)
+    _ = publish_contents("new")
+    late = start_command("read store -- report")
+    expect early.wait_for_exit(2h) == 0 and early.stdout() == "old old\n"
+    expect late.wait_for_exit(2h) == 0 and late.stdout() == "new new\n"
+  })
+}
+
+test "read passes on its command's arguments and exit code" with scenarios {
+  with_tool(() => {
+    _ = publish_source()
+    Exec.register("check", exec.Script { code: 7 })
+    expect run_command("read store check --help -- 'a b'") == CommandResult { exit_code: 7 }
+    expect Exec.calls.last() == ["check", "--help", "--", "a b"]
+  })
+}
+
+test "read has exit codes of its own when the command can't start" with scenarios {
+  with_tool(() => {
+    expect run_command("read source report") == refusal("nothing has been published in source", 125)
+    name = publish_source()
+    expect run_command("read store").exit_code == 2
+
+    Exec.only_scripts = true
+    Exec.register("notes", exec.Script { runnable: false })
+    expect run_command("read store typo") == refusal("can't run typo: no such file or folder", 127)
+    expect run_command("read store notes") == refusal("can't run notes: it isn't a program", 126)
+
+    main_host().run_function(() => io.remove_tree("store/versions/{name}"))
+    expect run_command("read store report")
+      == refusal("\"store/versions/{name}\": no such file or folder", 125)
   })
 }

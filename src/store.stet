@@ -1,7 +1,7 @@
 // The store's layout, and the order of the steps that keep it whole.
 //
 //     current         a symbolic link to the current version
-//     versions/NAME   a complete version, which never changes
+//     versions/NAME   a complete version, which never changes. Its readers share a lock on it.
 //     .pinprune/      work in progress. Publishers take turns by locking this folder.
 import error
 import file_details
@@ -25,6 +25,36 @@ fn current_in(top: io.Folder) -> Version? {
   name = target.utf8()?.strip_prefix("{versions_folder}/")
   versions.parse(name else "")
     else fail error.other("{top.name_of(current_link)} doesn't lead to a version")
+}
+
+// A version that can't be removed while this lock, or a child's copy of it, is open.
+pub type Pin { pub readonly version: Version, pub readonly path: Text, pub readonly lock: io.Lock }
+
+// Pins the current version. It writes nothing, and never waits for a publisher's or pruner's turn.
+pub fn pin_current(path: Path) -> Pin {
+  top = io.Folder.open_to_read(path)
+  real_path = io.real_path(path)
+  loop {
+    version = current_in(top) else fail error.other("nothing has been published in {top.name}")
+    if try_pin(top, version) is some(lock) {
+      return Pin { version, path: "{real_path}/{place_of(version)}", lock }
+    }
+
+    // Usually the version has just been replaced and pruned, and there's a newer one to try.
+    if not top.exists(place_of(version)) and current_in(top) == version {
+      fail top.error(place_of(version), :missing)
+    }
+  }
+}
+
+// Returns none if the version has been removed, or a pruner is deciding on it.
+fn try_pin(top: io.Folder, version: Version) -> io.Lock? {
+  folder = top.subfolder(place_of(version)) catch io.Error { reason: :missing, .. } { return none }
+  lock = folder.lock(wait: 20ms, shared: true) catch io.Error { reason: :busy, .. } { return none }
+
+  // A pruner may have come and gone between the open and the lock, so look again.
+  in_place = try top.stat(place_of(version))
+  if in_place.is_same_file(try folder.stat()) { lock } else { none }
 }
 
 // The right to change a store. Only one process has it at a time, until it drops this or ends.

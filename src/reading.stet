@@ -1,0 +1,110 @@
+// Runs a reader's command while its version is pinned.
+import error
+import exec
+import net
+import sockets
+import system
+import tasks
+import unix
+import ./store
+
+// The reason is none if the file is there, but isn't a program.
+pub data CannotRun { program: Text, reason: system.FsError? }
+
+pub CannotRun is Shown {
+  fn text(self) -> LogLine {
+    if @reason is some(reason) {
+      "can't run {@program}: {reason}"
+    } else {
+      "can't run {@program}: it isn't a program"
+    }
+  }
+}
+
+const relayed_signals: List<unix.SignalKind> = [:term, :hup, :int, :quit, :usr1, :usr2, :alrm]
+
+// Returns the command's exit code, as a shell would report it.
+pub fn run(store_path: Path, program: Str, arguments: [Text]) -> u8 {
+  pin = store.pin_current(store_path)
+
+  // The command gets a copy of the lock, so whatever it leaves running keeps the version too. This
+  // process holds on to its own, since a command may close descriptors that it doesn't know.
+  shared_lock = match Exec.from_file(pin.lock.file, 0) {
+    :ok(conn) => conn
+    :failed(reason) => fail error.other("can't pass the pin to {program}: {reason}")
+  }
+
+  (first_extra_fd, extras) = extra_descriptors(shared_lock)
+  options = exec.Start {
+    input: :inherit,
+    output: :inherit,
+    error: :inherit,
+    group: :inherit,
+    passes_inherited_fds: true,
+    extra_fds: extras.map(extra => extra.id()),
+    first_extra_fd,
+    env: [
+      exec.Variable { name: "PINPRUNE_DATA", value: pin.path },
+      exec.Variable { name: "PINPRUNE_VERSION", value: pin.version.name() },
+    ],
+  }
+
+  sockets.receive_signals(relayed_signals, signals => {
+    match exec.start(exec.any_program(program, arguments), options) {
+      :started(child) => wait_relaying(child, signals)
+      :not_runnable => fail CannotRun { program, reason: none }
+      :failed(reason) => fail CannotRun { program, reason }
+    }
+  })
+}
+
+// Returns the descriptors to give the command, and the number of the first. A child's extra
+// descriptors are consecutive, and an inherited one is lost unless it's among them or above them.
+// So the lock joins the first run of inherited ones. If there's none, it's above the single digits
+// that scripts use.
+fn extra_descriptors(take lock: net.Conn) -> (Int, List<net.Conn>) {
+  var first = 3, extras = List<net.Conn>()
+  loop {
+    number = first + extras.size
+    match Exec.inherited(system.any_setting("{number}")) {
+      :ok(inherited) => extras.push(inherited)
+      :failed(:closed) if extras.is_empty() and number < 20 => first += 1
+      :failed(:closed) => {
+        extras.push(lock)
+        return (first, extras)
+      }
+      // A device or a folder, such as another pin, can't be an extra, so the lock has to go below
+      // the run. If there's no room, the command does without a copy.
+      :failed(_) if first == 3 => return (first, extras)
+      :failed(_) => {
+        extras.insert(0, lock)
+        return (first - 1, extras)
+      }
+    }
+  }
+}
+
+// A signal mustn't end this process, since that would kill the command before it could clean up.
+fn wait_relaying(child: exec.Child, signals: sockets.SignalQueue) -> u8 {
+  loop {
+    (ending, signal) = tasks.race(() => exec.wait_for_end(child), () => signals.next())
+    match ending {
+      :exited(code) => return u8(code)
+      :killed(number) => {
+        // A shell only stops its script at Ctrl-C if the program died of it.
+        if number == unix.SignalKind.int.number { Signals.exit_with_signal(:int) }
+        return u8(128 + number)
+      }
+      :timed_out => {}
+      :gone => panic("nothing else waits for the command")
+    }
+
+    // This fails if the command has just ended, or has become another user's. The wait goes on.
+    if signal is some(kind) and not came_from_keyboard(kind) { _ = Exec.signal(child, kind, false) }
+  }
+}
+
+// A terminal sends Ctrl-C and Ctrl-\ to the command too, and a second one often means "stop now".
+fn came_from_keyboard(signal: unix.SignalKind) -> Bool {
+  signal is :int | :quit and unix.Stream.all.any(stream => Terminal.is_terminal(stream))
+}
