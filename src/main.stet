@@ -1,7 +1,11 @@
 // pinprune publish STORE SOURCE
 // pinprune read STORE PROGRAM [ARGUMENT...]
+// pinprune prune STORE [--max-age AGE] [--max-size SIZE]
 import cli
 import io
+import settings
+import ./policy
+import ./pruning
 import ./publishing
 import ./reading
 
@@ -9,8 +13,27 @@ import ./reading
 type Pinprune =
   | publish(store: cli.File, source: cli.File)  // copy a folder in as the current version
   | read(store: cli.File, command: cli.Rest)    // run a command, with $PINPRUNE_DATA pinned
+  | prune(store: cli.File, Prune)               // remove old versions that nobody is reading
+
+data Prune {
+  max_age: policy.Age?,  // remove versions published longer ago than this, such as 36h or 7d
+  max_size: ByteCount?,  // then remove the oldest until the rest fit in this, such as 20G
+}
 
 Pinprune is cli.Cli
+Prune is cli.Cli { max_age as "--max-age AGE", max_size as "--max-size SIZE" }
+
+data ByteCount { bytes: Size }
+
+ByteCount is Shown, FromText {
+  misfit = "has to be a size, such as 4096, 500M or 1.5G"
+
+  fn text(self) -> Text { "{@bytes}" }
+
+  fn read(text: Str) -> ByteCount? {
+    ByteCount { bytes: try Size.of(try settings.SizeBase.binary.parse_size(text)) }
+  }
+}
 
 fn publish(store: Path, source: Path) -> u8 {
   version = publishing.publish(store, source) catch e { return io.report(1, "pinprune: {e}") }
@@ -34,10 +57,22 @@ fn read(store: Path, words: [Text]) -> u8 {
   }
 }
 
+fn prune(store: Path, options: Prune) -> u8 {
+  limits = policy.Policy { max_age: options.max_age, max_size: options.max_size?.bytes }
+  outcome = pruning.prune(store, limits) catch e { return io.report(1, "pinprune: {e}") }
+  match outcome {
+    :done => 0
+    :had_failures => 1
+    :still_too_large =>
+      io.report(3, "pinprune: the versions that are in use are over the size limit")
+  }
+}
+
 fn main() -> u8 {
   command = cli.read<Pinprune>("pinprune") catch e { return cli.report(e) }
   match command {
     :publish(store, source) => publish(store.path(), source.path())
     :read(store, words) => read(store.path(), words.texts())
+    :prune(store, options) => prune(store.path(), options)
   }
 }

@@ -9,7 +9,7 @@ import server/scenarios {
 }
 
 // Stands in for a long report. It prints one file of its version, and an hour later another.
-fn report() -> u8 {
+fn slow_report() -> u8 {
   folder = system.any_path(Env.get("PINPRUNE_DATA") else panic("a reader is given its folder"))
   {
     rates = io.read_text("{folder}/rates")
@@ -25,7 +25,7 @@ fn report() -> u8 {
 // Runs a test's commands on a machine that has a folder to publish, named source.
 fn with_tool(scene: fn()) {
   files: [(Str, [u8])] = [("source/rates", "1"), ("source/maps/north", "hills")]
-  scenarios.run(main, autostart: false, files: files, other_programs: _ => report(), scene)
+  scenarios.run(main, autostart: false, files: files, other_programs: _ => slow_report(), scene)
 }
 
 // Returns the new version's name.
@@ -231,5 +231,112 @@ test "read has exit codes of its own when the command can't start" with scenario
     main_host().run_function(() => io.remove_tree("store/versions/{name}"))
     expect run_command("read store report")
       == refusal("\"store/versions/{name}\": no such file or folder", 125)
+  })
+}
+
+// Publishes a version an hour, with these contents, and returns their names.
+fn publish_hourly(contents: [Str]) -> List<Text> {
+  contents.map(text => {
+    _ = tasks.sleep(1h)
+    publish_contents(text)
+  })
+}
+
+// On the simulated disk a folder takes 4096 bytes and a small file 512, so a version takes 9216.
+test "a prune removes what's too old, and names what went and what stayed" with scenarios {
+  with_tool(() => {
+    names = publish_hourly(["a", "b", "c"])
+    expect run_command("prune store --max-age 90m") == CommandResult {
+      stdout: """
+        removed {names[0]}: too old, freeing 9216 bytes (9.0 KiB)
+        kept {names[1]}: within the limits
+        kept {names[2]}: current
+        freed 9216 bytes (9.0 KiB), and the kept versions take up 18432 bytes (18.0 KiB)
+
+        """,
+    }
+
+    expect names_in("store/versions") == names[1..] and names_in("store/.pinprune").is_empty()
+  })
+}
+
+test "the oldest go until the rest fit, where a shared file counts once" with scenarios {
+  with_tool(() => {
+    names = publish_hourly(["a", "a", "a"])
+    expect run_command("prune store --max-size 25K").exit_code == 0
+    expect names_in("store/versions") == names
+    expect run_command("prune store --max-size 25599").stdout.lines()[0]
+      == "removed {names[0]}: over the size limit, freeing 8192 bytes (8.0 KiB)"
+    expect names_in("store/versions") == names[1..]
+  })
+}
+
+test "a pinned version stays until its reader ends, and the current one always" with scenarios {
+  with_tool(() => {
+    first = publish_contents("a")
+    reader = start_command("read store report")
+    _ = tasks.sleep(1m)
+    (second, third) = (publish_contents("b"), publish_contents("c"))
+
+    result = run_command("prune store --max-size 0")
+    expect result.exit_code == 3
+    expect result.stderr == "pinprune: the versions that are in use are over the size limit\n"
+    expect result.stdout.lines()[..3] == [
+      "removed {second}: over the size limit, freeing 9216 bytes (9.0 KiB)",
+      "kept {first}: pinned",
+      "kept {third}: current",
+    ]
+
+    expect reader.wait_for_exit(2h) == 0 and reader.stdout() == "a a\n"
+    expect run_command("prune store --max-age 0s").exit_code == 0
+    expect names_in("store/versions") == [third]
+  })
+}
+
+test "a prune clears what an interrupted run left, and nothing else" with scenarios {
+  with_tool(() => {
+    name = publish_source()
+    for path in [".pinprune/draft/rates", "versions/notes/todo", "README"] {
+      write_file("store/{path}", "x")
+    }
+
+    expect run_command("prune store --max-age 0s").stdout.lines()[0]
+      == "cleared .pinprune/draft: left by an earlier run, freeing 4608 bytes (4.5 KiB)"
+    expect names_in("store/versions") == [name, "notes"] and read_file("store/README") == "x"
+  })
+}
+
+test "a version that can't be deleted frees nothing, and doesn't hold up the others"
+    with scenarios {
+  with_tool(() => {
+    names = publish_hourly(["a", "b", "c"])
+    main_host().edit_disk(disk => disk.mount("store/versions/{names[0]}/maps"))
+    result = run_command("prune store --max-age 0s")
+    expect result.exit_code == 1 and result.stderr.contains(names[0])
+    expect result.stdout.lines()[..2] == [
+      "removed {names[0]}: too old, freeing 0 bytes",
+      "removed {names[1]}: too old, freeing 9216 bytes (9.0 KiB)",
+    ]
+  })
+}
+
+test "a prune removes nothing unless it knows which version is current" with scenarios {
+  with_tool(() => {
+    expect run_command("prune source --max-size 0") == refusal(`"source" isn't a store`)
+    names = publish_hourly(["a", "b"])
+    main_host().run_function(() => io.remove_tree("store/versions/{names[1]}"))
+    expect run_command("prune store --max-size 0")
+      == refusal("\"store/versions/{names[1]}\": no such file or folder")
+
+    main_host().run_function(() => io.remove("store/current"))
+    expect run_command("prune store --max-size 0") == refusal("nothing has been published in store")
+    expect names_in("store/versions") == names[..1]
+  })
+}
+
+test "a limit that makes no sense is refused" with scenarios {
+  with_tool(() => {
+    limit = each("--max-age=-1h", "--max-age 7", "--max-size=-1", "--max-size big")
+    expect run_command("prune store {limit}").exit_code == 2
   })
 }

@@ -2,7 +2,10 @@
 //
 //     current         a symbolic link to the current version
 //     versions/NAME   a complete version, which never changes. Its readers share a lock on it.
-//     .pinprune/      work in progress. Publishers take turns by locking this folder.
+//     .pinprune/      versions on their way in or out. Publishers and pruners take turns by
+//                     locking this folder.
+part store_removal
+
 import error
 import file_details
 import io
@@ -27,6 +30,10 @@ fn current_in(top: io.Folder) -> Version? {
     else fail error.other("{top.name_of(current_link)} doesn't lead to a version")
 }
 
+fn nothing_published(top: io.Folder) -> error.Error {
+  error.other("nothing has been published in {top.name}")
+}
+
 // A version that can't be removed while this lock, or a child's copy of it, is open.
 pub type Pin { pub readonly version: Version, pub readonly path: Text, pub readonly lock: io.Lock }
 
@@ -35,7 +42,7 @@ pub fn pin_current(path: Path) -> Pin {
   top = io.Folder.open_to_read(path)
   real_path = io.real_path(path)
   loop {
-    version = current_in(top) else fail error.other("nothing has been published in {top.name}")
+    version = current_in(top) else fail nothing_published(top)
     if try_pin(top, version) is some(lock) {
       return Pin { version, path: "{real_path}/{place_of(version)}", lock }
     }
@@ -73,6 +80,14 @@ pub fn Writer.open_or_create(path: Path) -> Writer {
   // It's private, since anyone who could open it could hold the lock and stop every publisher.
   top.make_folders(work_folder, mode: 0o700)
   top.make_folders(versions_folder)
+  turn = top.subfolder(work_folder).lock()
+  Writer { top, turn }
+}
+
+// Waits for a turn at a store that exists.
+pub fn Writer.open(path: Path) -> Writer {
+  top = io.Folder.open_to_edit(path)
+  if not top.exists(work_folder) { fail error.other("{top.name} isn't a store") }
   turn = top.subfolder(work_folder).lock()
   Writer { top, turn }
 }

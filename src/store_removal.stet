@@ -1,0 +1,90 @@
+// How a version leaves the store. It's locked against readers, moved to the work folder in one
+// step, and only then taken apart.
+part of store
+
+import file_trees
+import unix
+import ./space
+
+// Returns the current version, after making sure that a power cut can't undo what this turn sees.
+// A run that was killed may have renamed something without syncing it. If that came undone later,
+// an older version would be current again, or listed again, with its files gone.
+pub fn Writer.settle(self) -> Version {
+  current = current_in(@top) else fail nothing_published(@top)
+  if not @top.exists(place_of(current)) { fail @top.error(place_of(current), :missing) }
+  for folder in [work_folder, versions_folder, ""] { @top.sync(folder) }
+  current
+}
+
+// A version that isn't current or pinned. Nobody can pin it until this is dropped.
+pub type Unused { pub readonly version: Version, lock: io.Lock }
+
+pub type Use = current | pinned | unused(Unused)
+
+pub fn Writer.use_of(self, version: Version) -> Use {
+  claim if succeeds and result is :unused(unused) {
+    unused.version == version
+      and (last current_in returned some(current) and current != version)
+      and last io.Folder.lock(shared: false) returned _
+  }
+
+  // The current version is never locked, since that would hold up its new readers.
+  current = current_in(@top) else fail nothing_published(@top)
+  if version == current { return :current }
+
+  folder = @top.subfolder(place_of(version))
+  lock = folder.lock(wait: 0s) catch io.Error { reason: :busy, .. } { return :pinned }
+  :unused(Unused { version, lock })
+}
+
+// Something in the work folder. No reader can be using it, and its removal from the versions is
+// durable.
+pub type Trash { pub readonly place: Text }
+
+pub fn Writer.retire(self, take unused: Unused) -> Trash {
+  place = "{work_folder}/{unused.version.name()}"
+  @top.rename_new(place_of(unused.version), place)
+  _ = take unused  // The lock has to last until here.
+  Trash { place }
+}
+
+// Returns what earlier runs didn't finish. Call `settle` first.
+pub fn Writer.leftovers(self) -> List<Trash> {
+  @top.list_names(work_folder).map(name => Trash { place: "{work_folder}/{name}" })
+}
+
+pub fn Writer.delete(self, trash: Trash) { @top.remove_tree(trash.place) }
+
+pub fn Writer.links_in_version(self, version: Version) -> List<space.Link> {
+  @links_at(place_of(version))
+}
+
+pub fn Writer.links_in_trash(self, trash: Trash) -> List<space.Link> { @links_at(trash.place) }
+
+// Returns a link for `place`, and one for each name below it.
+fn Writer.links_at(self, place: Str) -> List<space.Link> {
+  details = file_details.metadata_in(@top, place) else fail @top.error(place, :missing)
+  var links: List<space.Link> = [link_of(details)]
+  if details.kind is not :folder { return links }
+
+  file_trees.walk_in(@top.subfolder(place), entry => {
+    match entry.event {
+      :found(_) => if file_trees.metadata_of(entry) is some(found) { links.push(link_of(found)) }
+      :failed(reason) => fail file_trees.error_at(entry, reason)
+      :leaving(..) => {}
+    }
+
+    :enter
+  })
+
+  links
+}
+
+fn link_of(details: unix.Metadata) -> space.Link {
+  space.Link {
+    file: space.FileId { device: details.device, inode: details.inode },
+    bytes: details.blocks * 512,
+    // A folder's own count includes its . and each subfolder's .., which aren't other names.
+    link_count: if details.kind is :folder { 1 } else { details.links },
+  }
+}

@@ -1,0 +1,37 @@
+#!/bin/sh
+# Compares the bytes that a prune reports with what du finds on a real disk.
+set -eu
+. "$(dirname "$0")/helpers.sh"
+
+space_of() { du --summarize --total --block-size=1 "$@" | tail -1 | cut -f1; }
+
+# Prunes, and checks both totals. du counts a file once, however many of its links it sees.
+prune_and_compare() {
+  before=$(space_of store/versions/* backup)
+  expect_exit 0 "$PROGRAM" prune store "$@"
+  freed=$((before - $(space_of store/versions/* backup)))
+  expect_match out "^freed $freed bytes.* take up $(space_of store/versions/*) bytes"
+}
+
+mkdir -p source/deep/er backup
+head -c 3000000 /dev/urandom > source/deep/er/constant
+ln -s deep/er/constant source/shortcut
+for hour in 1 2 3 4 5; do
+  head -c 100000 /dev/urandom > source/hourly
+  [ $((hour % 2)) = 0 ] || head -c 700000 /dev/urandom > source/slower
+  expect_exit 0 "$PROGRAM" publish store source
+  diff -r source store/current/
+done
+
+expect_same "$(stat -c %h store/current/deep/er/constant)" 5
+ln store/versions/000002-*/hourly backup/hourly
+
+# Each of these is one byte too small, so just the oldest version goes.
+for number in 1 2 3 4; do
+  prune_and_compare --max-size $(($(space_of store/versions/*) - 1))
+  expect_same "$(grep -c ^removed out)" 1
+  expect_match out "^removed 00000$number-"
+done
+
+prune_and_compare --max-age 0s
+diff -r source store/current/
