@@ -8,12 +8,13 @@ import server/scenarios {
   CommandResult, main_host, read_file, run_command, start_command, write_file,
 }
 
-// Stands in for a long report. It prints one file of its version, and an hour later another.
+// Stands in for a long report. It reads one file of its version, and an hour later another, or
+// with --quick, a second later.
 fn slow_report() -> u8 {
   folder = system.any_path(Env.get("PINPRUNE_DATA") else panic("a reader is given its folder"))
   {
     rates = io.read_text("{folder}/rates")
-    _ = tasks.sleep(1h)
+    _ = tasks.sleep(if Env.args().is_empty() { 1h } else { 1s })
     Console.print("{rates} {io.read_text("{folder}/maps/north")}")
   } catch e {
     return io.report(1, "report: {e}")
@@ -338,5 +339,133 @@ test "a limit that makes no sense is refused" with scenarios {
   with_tool(() => {
     limit = each("--max-age=-1h", "--max-age 7", "--max-size=-1", "--max-size big")
     expect run_command("prune store {limit}").exit_code == 2
+  })
+}
+
+// Checks that each version has the files of one `publish_contents`, and returns what a reader sees.
+fn check_store() -> Text {
+  for name in names_in("store/versions") {
+    main_host().run_function(() => {
+      expect io.read("store/versions/{name}/rates") == io.read("store/versions/{name}/maps/north")
+    })
+  }
+
+  result = run_command("read store report")
+  expect result.exit_code == 0
+  result.stdout
+}
+
+test "a reader gets a whole version, at whichever step its own is replaced and pruned"
+    with scenarios {
+  with_tool(() => {
+    _ = publish_contents("old")
+    operation = each(1..=40)
+    (reader, pruned) = sim.pause_at_file_operation(
+      operation,
+      1m,
+      () => {
+        started = start_command("read store report")
+        _ = tasks.sleep(10m)
+        started
+      },
+      _ => {
+        _ = publish_contents("new")
+        run_command("prune store --max-age 0s")
+      },
+    )
+
+    if operation == 40 { expect pruned is none }  // So no operation was left out.
+    if pruned is some(result) { expect result.exit_code == 0 }
+
+    // Whichever version it got has to outlast another round.
+    _ = publish_contents("newest")
+    expect run_command("prune store --max-age 0s").exit_code == 0
+    expect reader.wait_for_exit(2h) == 0 and reader.stdout() is "old old\n" | "new new\n"
+  })
+}
+
+test "a reader that starts at any step of a prune gets the current version at once" with scenarios {
+  with_tool(() => {
+    _ = publish_hourly(["a", "b", "c"])
+    operation = each(1..=250)
+    (pruned, reader) = sim.pause_at_file_operation(
+      operation,
+      1m,
+      () => run_command("prune store --max-age 0s"),
+      _ => start_command("read store report --quick").wait_for_exit(2s),
+    )
+
+    if operation == 250 { expect reader is none }  // So no operation was left out.
+    if reader is some(exit_code) { expect exit_code == 0 }
+    expect pruned.exit_code == 0 and names_in("store/versions").size == 1
+  })
+}
+
+test "readers, publishers and pruners can all run at once" with scenarios {
+  with_tool(() => {
+    _ = publish_contents("a")
+    for path in ["b/rates", "b/maps/north", "c/rates", "c/maps/north"] {
+      write_file(path, path[..1])
+    }
+
+    jobs: List<List<Str>> = [
+      ["publish store b", "prune store --max-age 0s"],
+      ["publish store c", "prune store --max-age 0s"],
+      ["read store report"],
+      ["read store report"],
+    ]
+
+    results = simulate(only: [], () => {
+      tasks.map(jobs, commands => commands.map(command => run_command(command)))
+    })
+
+    expect results.all(job => job.all(result => result.exit_code == 0))
+    expect results[2..].all(job => job[0].stdout is "a a\n" | "b b\n" | "c c\n")
+    expect check_store() is "b b\n" | "c c\n"
+    expect names_in("store/versions").last()?.starts_with("000003-") == true
+  })
+}
+
+fn lose_unsynced_changes() {
+  seed = Sim.below(9)
+  main_host().edit_disk(disk => disk.restart(seed))
+}
+
+test "whatever fails during a publish, the old version or the new one is current" with scenarios {
+  with_tool(() => {
+    _ = publish_contents("old")
+    for path in ["source/rates", "source/maps/north"] { write_file(path, "new") }
+    result = simulate(() => run_command("publish store source"))
+
+    // If the publish was killed before its last sync, this prune mustn't rely on what it did.
+    expect run_command("prune store --max-age 0s").exit_code == 0
+    lose_unsynced_changes()
+
+    seen = check_store()
+    expect seen == "new new\n" or (seen == "old old\n" and result.exit_code != 0)
+    _ = publish_contents("next")
+    expect check_store() == "next next\n"
+  })
+}
+
+test "a first publish that's interrupted can be run again" with scenarios {
+  with_tool(() => {
+    write_file("source/rates", "hills")
+    _ = simulate(() => run_command("publish store source"))
+    _ = publish_contents("a")
+    expect check_store() == "a a\n"
+  })
+}
+
+test "whatever fails during a prune, no version is left incomplete" with scenarios {
+  with_tool(() => {
+    names = publish_hourly(["a", "a", "b"])
+    _ = simulate(() => run_command("prune store --max-age 0s"))
+    expect check_store() == "b b\n"
+
+    expect run_command("prune store --max-age 0s").exit_code == 0
+    lose_unsynced_changes()
+    expect check_store() == "b b\n"
+    expect names_in("store/versions") == names[2..] and names_in("store/.pinprune").is_empty()
   })
 }
