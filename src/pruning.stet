@@ -75,7 +75,7 @@ fn Pruner.try_to_remove(edit self, removal: Removal) {
     :unused(unused) => @writer.retire(unused)
     :current => return
     :pinned => {
-      @kept[version] = :pinned
+      @kept[version] = :pinned(@writer.holders_of(version, is_pinned: true))
       return
     }
   }
@@ -122,8 +122,8 @@ fn Pruner.report_remaining(edit self) {
 fn Pruner.reason_to_keep(self, version: Version) -> report.KeptFor {
   if @kept.get(version) is some(reason) { return reason }
   match @writer.use_of(version) {
-    :current => :current
-    :pinned => :pinned
+    :current => :current(@writer.holders_of(version, is_pinned: false))
+    :pinned => :pinned(@writer.holders_of(version, is_pinned: true))
     :unused(_) => :within_limits
   }
 }

@@ -1,9 +1,12 @@
-// What a prune prints. Each line starts with a word that says what it's about.
+// What a prune prints. Each line starts with a word that says what it's about, and those that name
+// a version's readers are indented below it.
 import printf
+import shlex
+import ./holders { Holder }
 import ./policy
 import ./versions { Version }
 
-pub type KeptFor = current | pinned | within_limits | failure
+pub type KeptFor = current(List<Holder>) | pinned(List<Holder>) | within_limits | failure
 
 pub fn cleared(place: Str, freed: Int) {
   name = printf.replace_control_chars(place)
@@ -21,13 +24,26 @@ pub fn removed(removal: policy.Removal, freed: Int) {
 
 pub fn kept(version: Version, kept_for: KeptFor) {
   reason = match kept_for {
-    :current => "current"
-    :pinned => "pinned"
+    :current(_) => "current"
+    :pinned(_) => "pinned"
     :within_limits => "within the limits"
     :failure => "an error got in the way"
   }
 
   Console.print("kept {version.name()}: {reason}")
+  match kept_for {
+    :pinned(holders) if holders.is_empty() =>
+      Console.print("  pinned by a process that can't be seen from here")
+    :current(holders) | :pinned(holders) => for holder in holders { pinned_by(holder) }
+    :within_limits | :failure => {}
+  }
+}
+
+// Anyone can choose a command line, so it mustn't be able to forge a line of the report.
+fn pinned_by(holder: Holder) {
+  command = shlex.join(holder.command.map(word => word[..]))
+  line = "  pinned by pid {holder.pid} ({holder.user}): {command}"
+  Console.print(printf.replace_control_chars(line))
 }
 
 pub fn totals(freed: Int, used: Int) {

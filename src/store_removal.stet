@@ -4,6 +4,7 @@ part of store
 
 import file_trees
 import unix
+import ./holders
 import ./space
 
 // Returns the current version, after making sure that a power cut can't undo what this turn sees.
@@ -37,6 +38,14 @@ pub fn Writer.use_of(self, version: Version) -> Use {
   :unused(Unused { version, lock })
 }
 
+pub fn Writer.holders_of(self, version: Version, is_pinned: Bool) -> List<holders.Holder> {
+  holders.find(@details_of(place_of(version)).inode, @details_of(work_folder).inode, is_pinned)
+}
+
+fn Writer.details_of(self, place: Str) -> unix.Metadata {
+  file_details.metadata_in(@top, place) else fail @top.error(place, :missing)
+}
+
 // Something in the work folder. No reader can be using it, and its removal from the versions is
 // durable.
 pub type Trash { pub readonly place: Text }
@@ -63,7 +72,7 @@ pub fn Writer.links_in_trash(self, trash: Trash) -> List<space.Link> { @links_at
 
 // Returns a link for `place`, and one for each name below it.
 fn Writer.links_at(self, place: Str) -> List<space.Link> {
-  details = file_details.metadata_in(@top, place) else fail @top.error(place, :missing)
+  details = @details_of(place)
   var links: List<space.Link> = [link_of(details)]
   if details.kind is not :folder { return links }
 

@@ -1,0 +1,81 @@
+// Finds out from /proc who has locked a folder. Readers then needn't write anything to be named,
+// and nothing goes stale when one is killed. This only informs the report, and never decides what's
+// removed, so whatever can't be read is left out.
+import io
+import system
+import unix
+
+pub data Holder { pid: Int, user: Text, command: List<Text> }
+
+// `taker` is the process that took the lock. It may have ended, and left the lock to its children.
+data Flock { taker: Int, disk: Text, inode: Int }
+
+// Reads a line of /proc/locks, such as "1: FLOCK  ADVISORY  READ 812 fe:00:5243 0 EOF". Returns
+// none for another kind of lock, or for a process that's only waiting.
+fn parse_flock(line: Str) -> Flock? {
+  [_, "FLOCK", _, _, taker, file, ..] = line.words().list() else return none
+  (disk, inode) = file.cut_last(':')
+  Flock { taker: try taker.to_int(), disk, inode: try inode?.to_int() }
+}
+
+fn read_lines(path: Path) -> List<Text> {
+  contents = io.read(path) catch _ { return [] }
+  contents.utf8_lossy().lines().map(line => copy line)
+}
+
+// Returns the locks that a process has open, or none if it's another user's and won't say.
+fn flocks_of(pid: Int) -> List<Flock>? {
+  descriptors = io.list_names("/proc/{pid}/fdinfo") catch e {
+    return if e.reason is :denied { none } else { List<Flock>() }
+  }
+
+  lines = descriptors.flat_map(descriptor => read_lines("/proc/{pid}/fdinfo/{descriptor}"))
+  lines.filter_map(line => parse_flock(try line.strip_prefix("lock:")))
+}
+
+// Returns who has locked the folder with this inode. `own_inode` is that of a folder on the same
+// disk that this process has locked. If `is_locked`, it looks harder before it finds nobody.
+pub fn find(inode: Int, own_inode: Int, is_locked: Bool) -> List<Holder> {
+  // On Btrfs and overlays, /proc doesn't give a disk the number that stat does.
+  own_locks = flocks_of(Process.pid()) else []
+  own = own_locks.first_where(lock => lock.inode == own_inode) else return []
+
+  all_locks = read_lines("/proc/locks").filter_map(line => parse_flock(line))
+  locks = all_locks.filter(lock => lock.inode == inode and lock.disk == own.disk)
+  kept_by_taker = locks.filter(lock => flocks_of(lock.taker)?.has(lock) else true)
+  var pids = kept_by_taker.map(lock => lock.taker)
+
+  // In a container, /proc/locks leaves out a lock whose taker has ended.
+  if kept_by_taker.size < locks.size or (is_locked and locks.is_empty()) {
+    for pid in all_pids() {
+      held = (flocks_of(pid) else []).filter(lock => lock.inode == inode and lock.disk == own.disk)
+      if held.any(lock => not kept_by_taker.has(lock)) { pids.push(pid) }
+    }
+  }
+
+  pids.sort()
+  pids.dedup()
+  pids.filter_map(pid => describe(pid))
+}
+
+fn all_pids() -> List<Int> {
+  names = io.list_names("/proc") catch _ { return [] }
+  names.filter_map(name => name.to_int())
+}
+
+// Returns none if the process has ended.
+fn describe(pid: Int) -> Holder? {
+  status = read_lines("/proc/{pid}/status")
+  user_id = try status.first_where(line => line.starts_with("Uid:"))?.words().get(1)
+  command_line = io.read("/proc/{pid}/cmdline") catch _ { return none }
+  words = (command_line.strip_suffix([0]) else command_line).split(0)
+  Holder { pid, user: user_name(user_id), command: words.map(word => word.utf8_lossy()) }
+}
+
+fn user_name(user_id: Str) -> Text {
+  for line in read_lines("/etc/passwd") {
+    if line.split(':').list() is [name, _, id, ..] and id == user_id { return name }
+  }
+
+  "user {user_id}"
+}

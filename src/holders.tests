@@ -1,0 +1,70 @@
+import system { FakeDisk }
+import unix { FakeProcess }
+
+with Fs, Disk, FileInfo, FileControl = FakeDisk.new(), Process = FakeProcess.new()
+
+const turn_inode = 7
+const version_inode = 8
+
+fn flock_line(taker: Int, inode: Int, disk: Str = "fe:00") -> Text {
+  "1: FLOCK  ADVISORY  READ {taker} {disk}:{inode} 0 EOF\n"
+}
+
+fn add_process(pid: Int, user: Int, command: Str, lock: Str = "") {
+  Fs.files["/proc/{pid}/status"] = "Name:\tx\nUid:\t{user}\t{user}\t{user}\t{user}\n".bytes
+  Fs.files["/proc/{pid}/cmdline"] = concat([command.replace(" ", "\0"), [0]])
+  Fs.files["/proc/{pid}/fdinfo/20"] = "pos:\t0\nlock:\t{lock}".bytes
+}
+
+// Adds this process, with the lock on its turn, and lists these other locks.
+fn set_up(listed: [Text]) {
+  own = flock_line(Process.pid(), turn_inode)
+  add_process(Process.pid(), 0, "pinprune prune", own)
+  Fs.files["/proc/locks"] = (own + listed.join("")).bytes
+  Fs.files["/etc/passwd"] = "root:x:0:0::/root:/bin/sh\nann:x:1000:1000::/home/ann:/bin/sh\n".bytes
+}
+
+fn pids_found() -> List<Int> {
+  find(version_inode, turn_inode, true).map(holder => holder.pid)
+}
+
+expect parse_flock("1: -> FLOCK  ADVISORY  WRITE 812 fe:00:8 0 EOF") is none
+expect parse_flock("2: POSIX  ADVISORY  WRITE 812 fe:00:8 0 EOF") is none
+
+test "each reader is named once, and not its children or the holders of other locks" {
+  locks = [
+    flock_line(501, version_inode),
+    flock_line(503, version_inode),
+    flock_line(504, version_inode, disk: "00:2a"),
+    flock_line(505, 9),
+  ]
+
+  set_up(locks)
+  add_process(501, 1000, "pinprune read", locks[0])
+  add_process(502, 1000, "child", locks[0])
+  add_process(503, 1234, "flock", locks[1])
+  add_process(504, 0, "other", locks[2])
+  add_process(505, 0, "other", locks[3])
+  expect find(version_inode, turn_inode, true) == [
+    Holder { pid: 501, user: "ann", command: ["pinprune", "read"] },
+    Holder { pid: 503, user: "user 1234", command: ["flock"] },
+  ]
+}
+
+test "a lock that outlives its taker is traced to the process that inherited it" {
+  lock = flock_line(501, version_inode)
+  set_up(if each(true, false) { [lock] } else { [] })
+  if each(true, false) { add_process(501, 0, "a stranger with the same pid") }
+  add_process(502, 1000, "daemon", lock)
+  expect pids_found() == [502]
+}
+
+test "another user's reader is named though its descriptors can't be seen" {
+  lock = flock_line(501, version_inode)
+  set_up([lock])
+  add_process(501, 1000, "pinprune read", lock)
+  Fs.denied = ["/proc/501/fdinfo"]
+  expect pids_found() == [501]
+}
+
+test "nobody is named without /proc" { expect pids_found().is_empty() }
