@@ -1,6 +1,6 @@
 // pinprune publish STORE SOURCE
 // pinprune read STORE PROGRAM [ARGUMENT...]
-// pinprune prune STORE [--max-age AGE] [--max-size SIZE]
+// pinprune prune STORE [--max-age AGE] [--max-size SIZE] [--dry-run]
 import cli
 import io
 import settings
@@ -8,6 +8,7 @@ import ./policy
 import ./pruning
 import ./publishing
 import ./reading
+import ./report
 
 // Publishes versions of a data folder, pins them for readers, and prunes the rest.
 type Pinprune =
@@ -18,10 +19,14 @@ type Pinprune =
 data Prune {
   max_age: policy.Age?,  // remove versions published longer ago than this, such as 36h or 7d
   max_size: ByteCount?,  // then remove the oldest until the rest fit in this, such as 20G
+  dry_run: Bool,         // only say what would go and what would stay
 }
 
 Pinprune is cli.Cli
-Prune is cli.Cli { max_age as "--max-age AGE", max_size as "--max-size SIZE" }
+
+Prune is cli.Cli {
+  max_age as "--max-age AGE", max_size as "--max-size SIZE", dry_run as "-n --dry-run"
+}
 
 data ByteCount { bytes: Size }
 
@@ -59,7 +64,8 @@ fn read(store: Path, words: [Text]) -> u8 {
 
 fn prune(store: Path, options: Prune) -> u8 {
   limits = policy.Policy { max_age: options.max_age, max_size: options.max_size?.bytes }
-  outcome = pruning.prune(store, limits) catch e { return io.report(1, "pinprune: {e}") }
+  mode: report.Mode = if options.dry_run { :dry_run } else { :real }
+  outcome = pruning.prune(store, limits, mode) catch e { return io.report(1, "pinprune: {e}") }
   match outcome {
     :done => 0
     :had_failures => 1

@@ -470,3 +470,123 @@ test "whatever fails during a prune, no version is left incomplete" with scenari
     expect names_in("store/versions") == names[2..] and names_in("store/.pinprune").is_empty()
   })
 }
+
+// What may happen in the hour before a prune. Files come in two sizes, and are often unchanged.
+type Content = short | long
+type Event = publish(rates: Content, north: Content) | pin | back_up_rates
+
+// A version as the spec sees it: two folders and two files, each with a number for its identity.
+data ModelFile { id: Int, bytes: Int }
+data ModelVersion { name: Text, hour: Int, files: List<ModelFile>, is_pinned: Bool = false }
+data Model { versions: List<ModelVersion> = [], backed_up: List<ModelFile> = [], hour: Int = 0 }
+
+fn Content.bytes(self) -> Int {
+  if self is :short { 512 } else { 20480 }
+}
+
+fn Model.publish(edit self, contents: [Content]) {
+  write_file("source/rates", "x".repeat(contents[0].bytes()))
+  write_file("source/maps/north", "x".repeat(contents[1].bytes()))
+  var files = List<ModelFile>()
+  for at, content in contents {
+    new = ModelFile { id: @versions.size * 2 + at, bytes: content.bytes() }
+    previous = @versions.last()?.files[at] else new
+    files.push(if previous.bytes == new.bytes { previous } else { new })
+  }
+
+  @versions.push(ModelVersion { name: publish_source(), hour: @hour, files })
+}
+
+fn Model.play(edit self, event: Event) {
+  newest = @versions.size - 1
+  match event {
+    :publish(rates, north) => @publish([rates, north])
+    :pin => {
+      _ = start_command("read store stuck")
+      @versions[newest].is_pinned = true
+    }
+    :back_up_rates => {
+      main_host()
+        .run_function(() => file_details.make_hard_link("store/current/rates", "backup{@hour}"))
+      @backed_up.push(@versions[newest].files[0])
+    }
+  }
+
+  _ = tasks.sleep(1h)
+  @hour += 1
+}
+
+fn space_of(versions: [ModelVersion], also: [ModelFile] = []) -> Int {
+  files = Set.of(versions.flat_map(version => version.files) + also)
+  versions.size * 8192 + files.keys().sum(file => file.bytes)
+}
+
+// Returns the versions that a prune leaves.
+fn Model.pruned(self, max_hours: Int, max_size: Int) -> List<ModelVersion> {
+  current = @versions[@versions.size - 1].name
+  var left = @versions.filter(version => {
+    version.is_pinned or version.name == current or @hour - version.hour <= max_hours
+  })
+
+  for oldest in @versions {
+    if space_of(left) > max_size and not oldest.is_pinned and oldest.name != current {
+      left.retain(version => version.name != oldest.name)
+    }
+  }
+
+  left
+}
+
+type Events = List<Event> where it.size <= 12
+type Hours = Int where 0 <= it <= 13
+type Kibibytes = Int where 0 <= it <= 200
+
+test "a prune and its dry run match a simple model" (events: Events, hours: Hours, limit: Kibibytes)
+    with scenarios {
+  with_tool(() => {
+    Exec.register("stuck", exec.Script { steps: [:sleep(100h)] })
+    var model = Model {}
+    model.play(:publish(:long, :long))
+    for event in events { model.play(event) }
+
+    command = "prune store --max-age {hours}h30m --max-size {limit}K"
+    preview = run_command("{command} --dry-run")
+    expect names_in("store/versions") == model.versions.map(version => version.name)
+
+    result = run_command(command)
+    left = model.pruned(hours, limit * 1024)
+    expect names_in("store/versions") == left.map(version => version.name)
+    expect result.exit_code == if space_of(left) > limit * 1024 { 3 } else { 0 }
+
+    for version in model.versions {
+      expect result.stdout.count(version.name) == 1
+      expect result.stdout.contains(
+        "{if left.has(version) { "kept" } else { "removed" }} {version.name}"
+      )
+    }
+
+    freed = space_of(model.versions, model.backed_up) - space_of(left, model.backed_up)
+    expect result.stdout.contains("\nfreed {freed} bytes")
+    expect result.stdout.contains("take up {space_of(left)} bytes")
+
+    as_if_done = preview.stdout
+      .replace("would remove", "removed")
+      .replace("would keep", "kept")
+      .replace("would free", "freed")
+    expect CommandResult { ..preview, stdout: as_if_done } == result
+  })
+}
+
+test "a dry run leaves an interrupted run's files, but counts them" with scenarios {
+  with_tool(() => {
+    names = publish_hourly(["a", "a", "b"])
+    main_host()
+      .run_function(() => io.rename("store/versions/{names[0]}", "store/.pinprune/{names[0]}"))
+    expect run_command("prune store -n --max-age 0s").stdout.lines()[..2] == [
+      "would clear .pinprune/{names[0]}: left by an earlier run, freeing 8192 bytes (8.0 KiB)",
+      "would remove {names[1]}: too old, freeing 9216 bytes (9.0 KiB)",
+    ]
+
+    expect names_in("store/.pinprune") == names[..1]
+  })
+}

@@ -9,22 +9,29 @@ pub type Outcome = done | had_failures | still_too_large
 
 type Pruner {
   writer: store.Writer,
+  mode: report.Mode,
   // The versions that haven't been removed, oldest first, and the space that they take up.
   remaining: List<Version>,
   usage: space.Usage = space.Usage.new(),
   // Why each version is staying, for those where that's been found out.
   kept: Map<Version, report.KeptFor> = Map(),
   freed: Int = 0,
+  // In a dry run, the links that would have been removed by now.
+  spared: space.Freed = space.Freed.new(),
   had_failures: Bool = false,
 }
 
 // A failure with one version is reported, and doesn't stop the work on the others. Otherwise one
 // that can't be removed would let the disk fill up.
-pub fn prune(store_path: Path, policy: Policy) -> Outcome {
+pub fn prune(store_path: Path, policy: Policy, mode: report.Mode) -> Outcome {
+  claim if mode is :dry_run {
+    store.Writer.retire never called and store.Writer.delete never called
+  }
+
   writer = store.Writer.open(store_path)
   _ = writer.settle()
   remaining = writer.list()
-  var pruner = Pruner { writer, remaining }
+  var pruner = Pruner { writer, mode, remaining }
 
   for trash in pruner.writer.leftovers() { pruner.clear(trash) }
   pruner.measure()
@@ -37,7 +44,8 @@ pub fn prune(store_path: Path, policy: Policy) -> Outcome {
 
 fn Pruner.clear(edit self, trash: store.Trash) {
   links = @writer.links_in_trash(trash) catch e { return @note_failure("{e}") }
-  report.cleared(trash.place, @delete(trash, links))
+  freed = if @mode is :dry_run { @pretend_to_delete(links) } else { @delete(trash, links) }
+  report.cleared(@mode, trash.place, freed)
 }
 
 // A version that can't be read is left out, which never makes another one go.
@@ -71,26 +79,26 @@ fn Pruner.apply(edit self, policy: Policy, now: Moment) {
 
 fn Pruner.try_to_remove(edit self, removal: Removal) {
   version = removal.version
-  trash = match @writer.use_of(version) {
-    :unused(unused) => @writer.retire(unused)
-    :current => return
-    :pinned => {
-      @kept[version] = :pinned(@writer.holders_of(version, is_pinned: true))
-      return
-    }
+  match @writer.use_of(version) {
+    :unused(_) if @mode is :dry_run => @pretend_to_remove(removal)
+    :unused(unused) => @finish_removing(removal, @writer.retire(unused))
+    :pinned => @kept[version] = :pinned(@writer.holders_of(version, is_pinned: true))
+    :current => {}
   }
+}
 
-  @remaining.retain(other => other != version)
+fn Pruner.finish_removing(edit self, removal: Removal, trash: store.Trash) {
+  @remaining.retain(version => version != removal.version)
 
   // The links are counted only now, when nothing can reach the version by its name to add one.
   links = @writer.links_in_trash(trash) catch e {
     @note_failure("{e}")
     @measure()
-    return report.removed(removal, 0)
+    return report.removed(@mode, removal, 0)
   }
 
   for link in links { @usage.remove(link) }
-  report.removed(removal, @delete(trash, links))
+  report.removed(@mode, removal, @delete(trash, links))
 }
 
 // Returns the bytes that were freed. None are counted if any link may be left.
@@ -106,6 +114,21 @@ fn Pruner.delete(edit self, trash: store.Trash, links: [space.Link]) -> Int {
   freed.total
 }
 
+fn Pruner.pretend_to_remove(edit self, removal: Removal) {
+  links = @writer.links_in_version(removal.version)
+  @remaining.retain(version => version != removal.version)
+  for link in links { @usage.remove(link) }
+  report.removed(@mode, removal, @pretend_to_delete(links))
+}
+
+// The link counts on the disk don't go down in a dry run, so one tally has to span the versions.
+fn Pruner.pretend_to_delete(edit self, links: [space.Link]) -> Int {
+  before = @freed
+  for link in links { @spared.add(link) }
+  @freed = @spared.total
+  @freed - before
+}
+
 fn Pruner.report_remaining(edit self) {
   for version in copy @remaining {
     reason = @reason_to_keep(version) catch e {
@@ -113,10 +136,10 @@ fn Pruner.report_remaining(edit self) {
       :failure
     }
 
-    report.kept(version, reason)
+    report.kept(@mode, version, reason)
   }
 
-  report.totals(@freed, @usage.total)
+  report.totals(@mode, @freed, @usage.total)
 }
 
 fn Pruner.reason_to_keep(self, version: Version) -> report.KeptFor {

@@ -1,4 +1,4 @@
-// What a prune prints. Each line starts with a word that says what it's about, and those that name
+// What a prune prints. Each line starts by saying what was done, and those that name
 // a version's readers are indented below it.
 import printf
 import shlex
@@ -6,23 +6,29 @@ import ./holders { Holder }
 import ./policy
 import ./versions { Version }
 
-pub type KeptFor = current(List<Holder>) | pinned(List<Holder>) | within_limits | failure
-
-pub fn cleared(place: Str, freed: Int) {
-  name = printf.replace_control_chars(place)
-  Console.print("cleared {name}: left by an earlier run, freeing {size_text(freed)}")
+// A dry run prints the same lines, apart from how they start.
+pub table Mode | cleared: Str  | removed: Str   | kept: Str    | freed: Str {
+  real         | "cleared"     | "removed"      | "kept"       | "freed"
+  dry_run      | "would clear" | "would remove" | "would keep" | "would free"
 }
 
-pub fn removed(removal: policy.Removal, freed: Int) {
+pub type KeptFor = current(List<Holder>) | pinned(List<Holder>) | within_limits | failure
+
+pub fn cleared(mode: Mode, place: Str, freed: Int) {
+  name = printf.replace_control_chars(place)
+  Console.print("{mode.cleared} {name}: left by an earlier run, freeing {size_text(freed)}")
+}
+
+pub fn removed(mode: Mode, removal: policy.Removal, freed: Int) {
   reason = match removal.reason {
     :too_old => "too old"
     :over_size => "over the size limit"
   }
 
-  Console.print("removed {removal.version.name()}: {reason}, freeing {size_text(freed)}")
+  Console.print("{mode.removed} {removal.version.name()}: {reason}, freeing {size_text(freed)}")
 }
 
-pub fn kept(version: Version, kept_for: KeptFor) {
+pub fn kept(mode: Mode, version: Version, kept_for: KeptFor) {
   reason = match kept_for {
     :current(_) => "current"
     :pinned(_) => "pinned"
@@ -30,7 +36,7 @@ pub fn kept(version: Version, kept_for: KeptFor) {
     :failure => "an error got in the way"
   }
 
-  Console.print("kept {version.name()}: {reason}")
+  Console.print("{mode.kept} {version.name()}: {reason}")
   match kept_for {
     :pinned(holders) if holders.is_empty() =>
       Console.print("  pinned by a process that can't be seen from here")
@@ -46,8 +52,8 @@ fn pinned_by(holder: Holder) {
   Console.print(printf.replace_control_chars(line))
 }
 
-pub fn totals(freed: Int, used: Int) {
-  Console.print("freed {size_text(freed)}, and the kept versions take up {size_text(used)}")
+pub fn totals(mode: Mode, freed: Int, used: Int) {
+  Console.print("{mode.freed} {size_text(freed)}, and the kept versions take up {size_text(used)}")
 }
 
 fn size_text(bytes: Int) -> Text {
