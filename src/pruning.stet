@@ -28,8 +28,18 @@ pub fn prune(store_path: Path, policy: Policy, mode: report.Mode) -> Outcome {
     store.Writer.retire never called and store.Writer.delete never called
   }
 
+  // Those two are its only ways to change a file. The others take locks and sync.
+  claim never uses files except [
+    files.read,
+    store.Writer.retire,
+    store.Writer.delete,
+    store.Writer.open,
+    store.Writer.settle,
+    store.Writer.use_of,
+  ]
+
   writer = store.Writer.open(store_path)
-  _ = writer.settle()
+  writer.settle()
   remaining = writer.list()
   var pruner = Pruner { writer, mode, remaining }
 
@@ -65,6 +75,10 @@ fn Pruner.apply(edit self, policy: Policy, now: Moment) {
   // Only the version that the policy has just chosen is ever removed.
   claim before store.Writer.retire(_, unused) {
     last Policy.next_removal returned some(removal) and removal.version == unused.version
+  }
+
+  claim if old @mode is :dry_run {
+    store.Writer.retire never called and store.Writer.delete never called
   }
 
   var candidates = copy @remaining

@@ -46,10 +46,7 @@ fn copy_tree(source: io.Folder, entries: [io.Entry], draft: store.Draft) {
   copy_folder_mode(source, draft.folder)
   for entry in entries {
     match entry.stat.kind {
-      :folder => {
-        draft.folder.make_folders(entry.name, durable: false)
-        copy_folder_mode(source.subfolder(entry.name), draft.folder.subfolder(entry.name))
-      }
+      :folder => add_folder(source.subfolder(entry.name), draft.folder, entry.name)
       :file => add_file(source.open(entry.name), draft, entry.name)
       :link => copy_link(source, draft.folder, entry.name)
       :pipe | :socket | :char_device | :block_device | :unknown => {
@@ -57,6 +54,15 @@ fn copy_tree(source: io.Folder, entries: [io.Entry], draft: store.Draft) {
       }
     }
   }
+}
+
+// Given a whole path, `make_folders` would visit every folder above it, which is slow in a deep
+// tree.
+fn add_folder(original: io.Folder, draft: io.Folder, name: Str) {
+  draft.with_parent(name, (parent, last_name) => {
+    parent.make_folders(last_name, durable: false)
+    copy_folder_mode(original, parent.subfolder(last_name))
+  })
 }
 
 fn copy_folder_mode(original: io.Folder, duplicate: io.Folder) {

@@ -7,14 +7,13 @@ import unix
 import ./holders
 import ./space
 
-// Returns the current version, after making sure that a power cut can't undo what this turn sees.
-// A run that was killed may have renamed something without syncing it. If that came undone later,
-// an older version would be current again, or listed again, with its files gone.
-pub fn Writer.settle(self) -> Version {
+// Fails unless there's a current version, and makes sure that a power cut can't undo what this turn
+// sees. A run that was killed may have renamed something without syncing it. If that came undone
+// later, an older version would be current again, or listed again, with its files gone.
+pub fn Writer.settle(self) {
   current = current_in(@top) else fail nothing_published(@top)
   if not @top.exists(place_of(current)) { fail @top.error(place_of(current), :missing) }
   for folder in [work_folder, versions_folder, ""] { @top.sync(folder) }
-  current
 }
 
 // A version that isn't current or pinned. Nobody can pin it until this is dropped.

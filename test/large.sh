@@ -1,0 +1,26 @@
+#!/bin/sh
+# Publishes and prunes a wide tree, a deep one, odd names, and a year of hourly versions.
+set -eu
+. "$(dirname "$0")/helpers.sh"
+
+mkdir -p source/wide "source/$(printf 'd/%.0s' $(seq 600))"
+(cd source/wide && seq 20000 | split --lines=1 --suffix-length=4)
+head -c 50000000 /dev/urandom > source/long
+odd=$(printf 'caf\351\n-x')
+echo odd > "source/$odd"
+ln -s "$odd" source/link
+
+for _ in 1 2 3; do expect_exit 0 timeout 60 "$PROGRAM" publish store source; done
+expect_same "$(find store/current/ -type f ! -links 3)" ""
+
+seq -f 'store/versions/%06g-20200101T000000Z' 4 8760 | xargs mkdir
+expect_exit 0 "$PROGRAM" publish store source
+expect_match out '^published 008761-'
+expect_exit 0 "$PROGRAM" prune store --dry-run --max-age 0s
+expect_same "$(grep -c '^would remove' out)" 8760
+
+# Each real removal waits for the disk several times, so only a hundred are left to do.
+seq -f 'store/versions/%06g-20200101T000000Z' 101 8760 | xargs rmdir
+expect_exit 0 "$PROGRAM" prune store --max-age 0s
+expect_same "$(grep -c '^removed' out)" 100
+diff -r source store/current/
