@@ -590,3 +590,32 @@ test "a dry run leaves an interrupted run's files, but counts them" with scenari
     expect names_in("store/.pinprune") == names[..1]
   })
 }
+
+test "a reader needs no right to write in the store" with scenarios {
+  with_tool(() => {
+    name = publish_contents("a")
+    main_host().run_function(() => {
+      file_details.chmod("store/.pinprune", 0)
+      for folder in ["store/versions/{name}", "store/versions", "store"] {
+        file_details.chmod(system.any_path(folder), 0o555)
+      }
+    })
+
+    expect run_command("read store report") == CommandResult { stdout: "a a\n" }
+  })
+}
+
+test "a version that can't be moved is reported as kept, and the others still go" with scenarios {
+  with_tool(() => {
+    names = publish_hourly(["a", "b", "c"])
+    FileControl.rename_new_in.answer_next(:failed(:denied))
+    result = run_command("prune store --max-age 0s")
+    expect result.exit_code == 1 and result.stderr.contains(names[0])
+    expect result.stdout.lines()[..2] == [
+      "removed {names[1]}: too old, freeing 9216 bytes (9.0 KiB)",
+      "kept {names[0]}: an error got in the way",
+    ]
+
+    expect check_store() == "c c\n"
+  })
+}
