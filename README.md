@@ -1,5 +1,49 @@
 # pinprune
 
-Publishes successive versions of a data folder, lets readers pin the ones that they use, and prunes the rest.
+Publishes successive versions of a data folder on Linux, lets long-running readers pin the one that they use, and prunes the rest by age and total space.
 
-    pinprune publish STORE SOURCE
+Build it with `stet release -o out/pinprune`, and put `out` on your PATH. Then:
+
+    mkdir rates && echo 'EUR 1.09' > rates/today
+    pinprune publish store rates
+    pinprune read store sh -c 'cat "$PINPRUNE_DATA/today"'
+    pinprune prune store --max-age 7d --max-size 20G
+
+## Commands
+**`publish STORE SOURCE`** copies a folder in, and makes it current in one step. It creates the store if that's missing or empty. A file with the same path, bytes and mode as in the current version is hard linked, and takes no more space. The publish fails if it sees the source change meanwhile, or finds a pipe, a device or a link that may lead out of it.
+
+**`read STORE PROGRAM [ARGUMENT...]`** runs a command with the current version pinned by a shared `flock`. `$PINPRUNE_DATA` is that version's folder, and `$PINPRUNE_VERSION` its name. Read from there, since `STORE/current` moves on. The pin lasts until the command ends, however it ends, or longer if something that it left running has inherited the lock. A reader needs no right to write in the store, and doesn't wait for a publish or a prune.
+
+**`prune STORE [--max-age AGE] [--max-size SIZE] [--dry-run]`** removes the versions that are too old, and then the oldest until the rest fit. It never removes the current version or a pinned one. With no limits, it lists them all.
+
+    removed 000039-20270106T030000Z: too old, freeing 1056768 bytes (1.0 MiB)
+    kept 000040-20270106T040000Z: pinned
+      pinned by pid 4121 (ann): pinprune read store ./monthly-report
+    kept 000041-20270106T050000Z: within the limits
+    kept 000042-20270106T060000Z: current
+    freed 1056768 bytes (1.0 MiB), and the kept versions take up 55603200 bytes (53.0 MiB)
+
+Sizes are disk space as `du` counts it, with each file counted once, and `K`, `M` and `G` are powers of 1,024. A file is counted as freed only when its last link goes, including links from outside the store.
+
+| Exit code | Meaning |
+|-|-|
+| 1 | A publish or a prune failed. A prune still does what it can with the other versions |
+| 2 | The command line is wrong |
+| 3 | The current and pinned versions alone are over `--max-size` |
+| 125, 126, 127 | `read` couldn't pin a version, run the program or find it. Otherwise it exits as its command did |
+
+Keep the store on a local disk, since a lock on a folder doesn't reach other machines. Run publishes and prunes as one user, though root may prune too. They take turns, and a prune clears whatever an interrupted one left.
+
+## What's proved
+- The policy picks a version only if it's past the age limit, or if none is, the size that it's given is over the limit, and that version is the oldest candidate. It doesn't stop while a candidate breaks a limit. A prune moves out only the version that the policy has just picked.
+- A version is cleared for removal only after the current one was read and found to be another, and an exclusive lock was won. That this lock keeps readers out until the version is gone is only tested.
+- Given a list of links, the space in use counts each file once, and the space freed counts a file once, and only if the list has as many links to it as the disk says it has. Finding the links, and printing the totals, are only tested.
+- A dry run moves and deletes nothing.
+
+## What's only tested
+- That a reader sees one whole version. A simulation replaces and prunes it at each of the reader's file operations, and test/crowd.py runs real readers, publishers and pruners together, and kills some.
+- That the store survives a kill, a power cut or a failing disk during a publish or a prune, in simulation.
+- What a prune and its dry run remove and report, against a simple model, and against `du` on a real disk.
+- Copying, passing on signals and descriptors, and naming readers from /proc. A reader in another container may go unnamed, but its pin still holds. A reader who can't write in the store has only been simulated.
+
+The store's layout is described in src/store.stet, and NOTES.md has the finer rules.
