@@ -36,9 +36,9 @@ Keep the store on a local disk, since a lock on a folder doesn't reach other mac
 
 ## What's proved
 - The policy picks a version only if it's past the age limit, or if none is, the size that it's given is over the limit, and that version is the oldest candidate. It doesn't stop while a candidate breaks a limit. A prune moves out only the version that the policy has just picked.
-- A version is cleared for removal only after the current one was read and found to be another, and an exclusive lock was won. That this lock keeps readers out until the version is gone is only tested.
+- A version is cleared for removal only after the current one was read and found to be another, and an exclusive lock was won. That it's the right lock, and keeps readers out until the version is gone, is only tested.
 - Given a list of links, the space in use counts each file once, and the space freed counts a file once, and only if the list has as many links to it as the disk says it has. Finding the links, and printing the totals, are only tested.
-- A dry run moves and deletes nothing.
+- A prune deletes files only in the store's work folder, and a dry run moves and deletes nothing.
 
 ## What's only tested
 - That a reader sees one whole version. A simulation replaces and prunes it at each of the reader's file operations, and test/crowd.py runs real readers, publishers and pruners together, and kills some.

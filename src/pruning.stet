@@ -1,4 +1,5 @@
 // Applies a policy to a store, and reports on each version.
+import io
 import ./policy { Policy, Removal }
 import ./report
 import ./space
@@ -33,10 +34,12 @@ pub fn prune(store_path: Path, policy: Policy, mode: report.Mode) -> Outcome {
     files.read,
     store.Writer.retire,
     store.Writer.delete,
-    store.Writer.open,
-    store.Writer.settle,
-    store.Writer.use_of,
+    io.Folder.open_to_edit,
+    io.Folder.lock,
+    io.Folder.sync,
   ]
+
+  claim never uses store.Writer.retire except [Pruner.apply]
 
   writer = store.Writer.open(store_path)
   writer.settle()

@@ -48,8 +48,12 @@ fn Writer.details_of(self, place: Str) -> unix.Metadata {
 // Something in the work folder. No reader can be using it, and its removal from the versions is
 // durable.
 pub type Trash { pub readonly place: Text }
+  claim @place.starts_with("{work_folder}/")
 
 pub fn Writer.retire(self, take unused: Unused) -> Trash {
+  claim before io.Folder.rename_new(_, from, _, _, _) { from == place_of(old unused.version) }
+  claim never uses files except [io.Folder.rename_new]
+
   place = "{work_folder}/{unused.version.name()}"
   @top.rename_new(place_of(unused.version), place)
   _ = take unused  // The lock has to last until here.
@@ -61,7 +65,12 @@ pub fn Writer.leftovers(self) -> List<Trash> {
   @top.list_names(work_folder).map(name => Trash { place: "{work_folder}/{name}" })
 }
 
-pub fn Writer.delete(self, trash: Trash) { @top.remove_tree(trash.place) }
+pub fn Writer.delete(self, trash: Trash) {
+  claim before io.Folder.remove_tree(_, place, _) { place == trash.place }
+  claim never uses files except [io.Folder.remove_tree]
+
+  @top.remove_tree(trash.place)
+}
 
 pub fn Writer.links_in_version(self, version: Version) -> List<space.Link> {
   @links_at(place_of(version))
