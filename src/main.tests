@@ -402,6 +402,35 @@ test "a reader that starts at any step of a prune gets the current version at on
   })
 }
 
+test "a reader that's late for its version keeps it or moves on, at any step of its removal"
+    with scenarios {
+  with_tool(() => {
+    names = publish_hourly(["old", "new"])
+    operation = each(1..=180)
+    (pruned, reader) = sim.pause_at_file_operation(
+      operation,
+      1m,
+      () => run_command("prune store --max-age 0s"),
+      _ => {
+        // It's as if the reader had followed `current` before the last publish, and then stalled.
+        FileInfo.read_link_in.answer_next(:ok("versions/{names[0]}".bytes))
+        started = start_command("read store report")
+        _ = tasks.sleep(10s)
+        started
+      },
+    )
+
+    expect pruned.exit_code == 0
+    if operation == 180 { expect reader is none }  // So no operation was left out.
+    late = reader else return
+
+    is_kept = names_in("store/versions").has(names[0])
+    if operation == 1 { expect is_kept }  // So the reader did try the old version.
+    expect late.wait_for_exit(2h) == 0
+    expect late.stdout() == if is_kept { "old old\n" } else { "new new\n" }
+  })
+}
+
 test "readers, publishers and pruners can all run at once" with scenarios {
   with_tool(() => {
     _ = publish_contents("a")

@@ -34,6 +34,17 @@ fn nothing_published(top: io.Folder) -> error.Error {
   error.other("nothing has been published in {top.name}")
 }
 
+// Says that `lock` was won on the folder that was opened by this version's name.
+spec fn is_lock_on(top: io.Folder, version: Version, lock: io.Lock, is_shared: Bool) -> Bool {
+  any io.Folder.subfolder(parent, place) returned folder {
+    parent.handle == top.handle
+      and place == place_of(version)
+      and any io.Folder.lock(locked, _, shared) returned won {
+        locked.handle == folder.handle and shared == is_shared and won.file == lock.file
+      }
+  }
+}
+
 // A version that can't be removed while this lock, or a child's copy of it, is open.
 pub type Pin { pub readonly version: Version, pub readonly path: Text, pub readonly lock: io.Lock }
 

@@ -25,8 +25,12 @@ pub fn Writer.use_of(self, version: Version) -> Use {
   claim if succeeds and result is :unused(unused) {
     unused.version == version
       and (last current_in returned some(current) and current != version)
-      and last io.Folder.lock(shared: false) returned _
+      and is_lock_on(@top, version, unused.lock, is_shared: false)
   }
+
+  // Nothing else keeps a version from going.
+  claim if succeeds and result is :current { current_in returned some(version) }
+  claim if succeeds and result is :pinned { io.Folder.lock failed io.Error { reason: :busy, .. } }
 
   // The current version is never locked, since that would hold up its new readers.
   current = current_in(@top) else fail nothing_published(@top)
@@ -50,13 +54,13 @@ fn Writer.details_of(self, place: Str) -> unix.Metadata {
 pub type Trash { pub readonly place: Text }
   claim @place.starts_with("{work_folder}/")
 
-pub fn Writer.retire(self, take unused: Unused) -> Trash {
-  claim before io.Folder.rename_new(_, from, _, _, _) { from == place_of(old unused.version) }
+// `unused` is borrowed, so its lock can't be dropped until the move is over.
+pub fn Writer.retire(self, unused: Unused) -> Trash {
+  claim before io.Folder.rename_new(_, from, _, _, _) { from == place_of(unused.version) }
   claim never uses files except [io.Folder.rename_new]
 
   place = "{work_folder}/{unused.version.name()}"
   @top.rename_new(place_of(unused.version), place)
-  _ = take unused  // The lock has to last until here.
   Trash { place }
 }
 
