@@ -272,6 +272,19 @@ test "the oldest go until the rest fit, where a shared file counts once" with sc
   })
 }
 
+test "a symbolic link counts for its own space, and not for what it leads to" with scenarios {
+  with_tool(() => {
+    long_name = "n".repeat(200)
+    write_file("source/{long_name}", "x".repeat(2048))
+    make_link("source", "link", long_name)
+    _ = publish_hourly(["a", "b"])
+
+    // Each version has 512 bytes more for its own link, and they share the file that it leads to.
+    expect run_command("prune store --max-age 0s").stdout.lines()[2]
+      == "freed 9728 bytes (9.5 KiB), and the kept versions take up 11776 bytes (11.5 KiB)"
+  })
+}
+
 test "a pinned version stays until its reader ends, and the current one always" with scenarios {
   with_tool(() => {
     first = publish_contents("a")

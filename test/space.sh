@@ -16,6 +16,16 @@ prune_and_compare() {
 mkdir -p source/deep/er backup
 head -c 3000000 /dev/urandom > source/deep/er/constant
 ln -s deep/er/constant source/shortcut
+
+# A short target is kept in the link's inode, but this one takes up a block.
+long_name=$(printf 'n%.0s' $(seq 200))
+echo far > "source/$long_name"
+ln -s "$long_name" source/long_way
+
+# So do a folder's names, when there are many. An empty file takes none.
+mkdir source/crowded source/empty
+for number in $(seq 100); do touch "source/crowded/$number$long_name"; done
+
 for hour in 1 2 3 4 5; do
   head -c 100000 /dev/urandom > source/hourly
   [ $((hour % 2)) = 0 ] || head -c 700000 /dev/urandom > source/slower
