@@ -661,3 +661,52 @@ test "a version that can't be moved is reported as kept, and the others still go
     expect check_store() == "c c\n"
   })
 }
+
+// Returns the number that follows `word` in a line of a prune's report.
+fn number_after(word: Str, line: Str) -> Int {
+  line.cut_text("{word} ").1?.words().first()?.to_int() else panic("the line has that number")
+}
+
+test "whichever call fails in a prune, no more goes than has to, and the report is true"
+    with scenarios {
+  with_tool(() => {
+    names = publish_hourly(["a", "b", "c"])
+    call = each(0..=200)
+    main_host().edit_disk(disk => { disk.failing_calls = [call] })
+    result = run_command("prune store --max-size 18K")  // Any two of the versions fit.
+    main_host().edit_disk(disk => {
+      if call == 200 { expect disk.failing_calls != [] }  // So no call was left out.
+      disk.failing_calls = []
+    })
+
+    left = names_in("store/versions")
+    expect left.size >= 2 and check_store() == "c c\n"
+    expect result.exit_code == if result.stderr == "" { 0 } else { 1 }
+    if result.exit_code == 0 {
+      expect left == names[1..] and names_in("store/.pinprune").is_empty()
+    }
+
+    lines = result.stdout.lines()
+    totals = lines.last() else {
+      expect left == names
+      return
+    }
+
+    expect lines.size == names.size + 1
+    var freed = 0
+    for name in names {
+      heading = if left.has(name) { "kept {name}:" } else { "removed {name}:" }
+      matching = lines.filter(line => line.starts_with(heading))
+      expect matching.size == 1
+      if left.has(name) { continue }
+
+      bytes = number_after("freeing", matching[0])
+      is_deleted = not names_in("store/.pinprune").has(name)
+      expect (bytes == 9216 and is_deleted) or (bytes == 0 and result.exit_code == 1)
+      freed += bytes
+    }
+
+    expect number_after("freed", totals) == freed
+    expect number_after("take up", totals) <= left.size * 9216
+  })
+}

@@ -49,18 +49,18 @@ fn Writer.details_of(self, place: Str) -> unix.Metadata {
   file_details.metadata_in(@top, place) else fail @top.error(place, :missing)
 }
 
-// Something in the work folder. No reader can be using it, and its removal from the versions is
-// durable.
+// Something in the work folder, which no reader can be using.
 pub type Trash { pub readonly place: Text }
   claim @place.starts_with("{work_folder}/")
 
-// `unused` is borrowed, so its lock can't be dropped until the move is over.
+// `unused` is borrowed, so its lock can't be dropped until the move is over. The sync is left to
+// `delete`, so that a failure here means that the version has stayed.
 pub fn Writer.retire(self, unused: Unused) -> Trash {
   claim before io.Folder.rename_new(_, from, _, _, _) { from == place_of(unused.version) }
   claim never uses files except [io.Folder.rename_new]
 
   place = "{work_folder}/{unused.version.name()}"
-  @top.rename_new(place_of(unused.version), place)
+  @top.rename_new(place_of(unused.version), place, durable: false)
   Trash { place }
 }
 
@@ -69,10 +69,19 @@ pub fn Writer.leftovers(self) -> List<Trash> {
   @top.list_names(work_folder).map(name => Trash { place: "{work_folder}/{name}" })
 }
 
+spec fn is_synced(place: Str) -> Bool { io.Folder.sync(path: place) returned _ }
+
 pub fn Writer.delete(self, trash: Trash) {
   claim before io.Folder.remove_tree(_, place, _) { place == trash.place }
-  claim never uses files except [io.Folder.remove_tree]
+  claim never uses files except [io.Folder.sync, io.Folder.remove_tree]
 
+  // A power cut mustn't put a version back in the list with some of its files gone.
+  claim before io.Folder.remove_tree(_, _, _) {
+    is_synced(work_folder) and is_synced(versions_folder)
+  }
+
+  @top.sync(work_folder)
+  @top.sync(versions_folder)
   @top.remove_tree(trash.place)
 }
 
