@@ -444,6 +444,21 @@ test "a reader that's late for its version keeps it or moves on, at any step of 
   })
 }
 
+test "a reader doesn't start its command until it has won the lock" with scenarios {
+  with_tool(() => {
+    name = publish_contents("a")
+    reader = main_host().run_function(() => {
+      _lock = io.lock("store/versions/{name}/")
+      started = start_command("read store report --quick")
+      _ = tasks.sleep(10s)
+      expect started.stdout() == ""
+      started
+    })
+
+    expect reader.wait_for_exit(2s) == 0 and reader.stdout() == "a a\n"
+  })
+}
+
 test "readers, publishers and pruners can all run at once" with scenarios {
   with_tool(() => {
     _ = publish_contents("a")

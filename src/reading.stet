@@ -25,7 +25,32 @@ const relayed_signals: List<unix.SignalKind> = [:term, :hup, :int, :quit, :usr1,
 
 // Returns the command's exit code, as a shell would report it.
 pub fn run(store_path: Path, program: Str, arguments: [Text]) -> u8 {
+  claim before run_pinned(pin, _, _) {
+    any store.pin_current(path) returned won {
+      path == store_path and won.path == pin.path and won.lock.file == pin.lock.file
+    }
+  }
+
+  // No command runs without the pin, and nothing unlocks it.
+  claim never uses programs except [run_pinned]
+  claim never uses files except [store.pin_current, exec.start]
+
   pin = store.pin_current(store_path)
+  run_pinned(pin, program, arguments)
+}
+
+// `pin` is borrowed, so its lock can't be dropped until this returns.
+fn run_pinned(pin: store.Pin, program: Str, arguments: [Text]) -> u8 {
+  claim before exec.start(_, options) {
+    options.env.filter(variable => variable.name == "PINPRUNE_DATA").map(variable => variable.value)
+      == [pin.path]
+  }
+
+  // It doesn't return or fail while the command is running.
+  claim exec.start.calls.size <= 1
+  claim after exec.start(_, _) returned :started(child) {
+    any exec.wait_for_end(awaited) returned :exited(_) | :killed(_) { awaited == child }
+  }
 
   // The command gets a copy of the lock, so whatever it leaves running keeps the version too. This
   // process holds on to its own, since a command may close descriptors that it doesn't know.

@@ -19,6 +19,8 @@ const draft_link = ".pinprune/current"
 
 fn place_of(version: Version) -> Text { "{versions_folder}/{version.name()}" }
 
+fn folder_path(store_path: Str, version: Version) -> Text { "{store_path}/{place_of(version)}" }
+
 // Returns none if nothing has been published yet.
 fn current_in(top: io.Folder) -> Version? {
   target = file_details.link_target_in(top, current_link) catch io.Error { reason: :missing, .. } {
@@ -45,17 +47,50 @@ spec fn is_lock_on(top: io.Folder, version: Version, lock: io.Lock, is_shared: B
   }
 }
 
+// Says that the version's name was seen to lead to this open folder.
+spec fn is_seen_in_place(top: io.Folder, version: Version, folder: io.Folder) -> Bool {
+  any io.Folder.stat(parent, place) returned some(named) {
+    parent.handle == top.handle
+      and place == place_of(version)
+      and any io.Folder.stat(opened, below) returned some(own) {
+        opened.handle == folder.handle
+          and below == ""
+          and own.device == named.device
+          and own.inode == named.inode
+      }
+  }
+}
+
 // A version that can't be removed while this lock, or a child's copy of it, is open.
 pub type Pin { pub readonly version: Version, pub readonly path: Text, pub readonly lock: io.Lock }
 
 // Pins the current version. It writes nothing, and never waits for a publisher's or pruner's turn.
 pub fn pin_current(path: Path) -> Pin {
+  // The lock is on a version that was current in this store, and the path is that version's.
+  claim if succeeds {
+    current_in returned some(result.version) and any io.Folder.open_to_read(opened) returned store {
+      opened == path and any try_pin(top, version) returned some(lock) {
+        top.handle == store.handle and version == result.version and lock.file == result.lock.file
+      }
+    }
+  }
+
+  claim if succeeds {
+    any io.real_path(resolved) returned real_path {
+      resolved == path and result.path == folder_path(real_path, result.version)
+    }
+  }
+
+  // It can't keep another reader out, and it can't unlock what it has locked.
+  claim before io.Folder.lock(_, wait, shared) { shared and wait < 1s }
+  claim never uses files except [files.read, io.Folder.lock]
+
   top = io.Folder.open_to_read(path)
   real_path = io.real_path(path)
   loop {
     version = current_in(top) else fail nothing_published(top)
     if try_pin(top, version) is some(lock) {
-      return Pin { version, path: "{real_path}/{place_of(version)}", lock }
+      return Pin { version, path: folder_path(real_path, version), lock }
     }
 
     // Usually the version has just been replaced and pruned, and there's a newer one to try.
@@ -67,6 +102,11 @@ pub fn pin_current(path: Path) -> Pin {
 
 // Returns none if the version has been removed, or a pruner is deciding on it.
 fn try_pin(top: io.Folder, version: Version) -> io.Lock? {
+  claim if succeeds and result is some(lock) { is_lock_on(top, version, lock, is_shared: true) }
+  claim if succeeds and result is not none {
+    after io.Folder.lock(locked, _, _) returned _ { is_seen_in_place(top, version, locked) }
+  }
+
   folder = top.subfolder(place_of(version)) catch io.Error { reason: :missing, .. } { return none }
   lock = folder.lock(wait: 20ms, shared: true) catch io.Error { reason: :busy, .. } { return none }
 

@@ -55,6 +55,28 @@ kill -KILL "$reader"
 wait_until is_unpinned
 rm running
 
+# A command that has no copy of the lock is pinned all the same, and ends if its reader is killed.
+"$PROGRAM" read store sh -c 'echo $$ > pid; touch running; exec sleep 100' 3> /dev/null &
+reader=$!
+wait_until test -e running
+ls -l "/proc/$(cat pid)/fd" > descriptors
+! grep -q "$name" descriptors || die "the command has a copy of the lock, so this tests nothing"
+is_pinned || die "the version isn't pinned"
+kill -KILL "$reader"
+has_ended() { ! grep -qs '^State:.[^Z]' "/proc/$1/status"; }
+wait_until has_ended "$(cat pid)"
+wait_until is_unpinned
+rm running
+
+# So is one that closes its copy.
+"$PROGRAM" read store python3 -c 'import os, sys; os.closerange(3, 1024); os.execvp("sh", sys.argv[1:])' \
+  sh -c "$hold" sh running &
+reader=$!
+wait_until test -e running
+is_pinned || die "the version isn't pinned"
+rm running
+expect_exit 0 wait "$reader"
+
 # What the command leaves running keeps the pin, even through a read of another store.
 expect_exit 0 "$PROGRAM" read store "$PROGRAM" read "$odd" sh -c "($hold) &" sh running
 wait_until test -e running
