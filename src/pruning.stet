@@ -1,7 +1,7 @@
 // Applies a policy to a store, and reports on each version.
 import io
 import ./policy { Policy, Removal }
-import ./report
+import ./report { KeptFor, Mode, Report }
 import ./space
 import ./store
 import ./versions { Version }
@@ -10,21 +10,29 @@ pub type Outcome = done | had_failures | still_too_large
 
 type Pruner {
   writer: store.Writer,
-  mode: report.Mode,
+  report: Report,
   // The versions that haven't been removed, oldest first, and the space that they take up.
   remaining: List<Version>,
   usage: space.Usage = space.Usage.new(),
   // Why each version is staying, for those where that's been found out.
-  kept: Map<Version, report.KeptFor> = Map(),
-  freed: Int = 0,
+  kept: Map<Version, KeptFor> = Map(),
   // In a dry run, the links that would have been removed by now.
   spared: space.Freed = space.Freed.new(),
   had_failures: Bool = false,
 }
 
+// Says that the latest deletion was of `place` and succeeded, and that `freed` is for its links.
+spec fn is_freed_at(place: Str, freed: Int) -> Bool {
+  last store.Writer.delete(_, deleted) returned _
+    and deleted.place == place
+    and last store.Writer.links_in_trash(_, counted) returned links
+    and counted.place == place
+    and any space.freed_by(given) returned bytes { given == links and bytes == freed }
+}
+
 // A failure with one version is reported, and doesn't stop the work on the others. Otherwise one
 // that can't be removed would let the disk fill up.
-pub fn prune(store_path: Path, policy: Policy, mode: report.Mode) -> Outcome {
+pub fn prune(store_path: Path, policy: Policy, mode: Mode) -> Outcome {
   claim if mode is :dry_run {
     store.Writer.retire never called and store.Writer.delete never called
   }
@@ -41,10 +49,27 @@ pub fn prune(store_path: Path, policy: Policy, mode: report.Mode) -> Outcome {
 
   claim never uses store.Writer.retire except [Pruner.apply]
 
+  // A line has bytes only if what it names has been deleted.
+  claim before Report.cleared(_, place, freed) {
+    mode is :dry_run or freed == 0 or is_freed_at(place, freed)
+  }
+
+  claim before Report.removed(_, removal, freed) {
+    mode is :dry_run or freed == 0 or any store.Writer.retire(_, unused) returned trash {
+      unused.version == removal.version and is_freed_at(trash.place, freed)
+    }
+  }
+
+  // There's one report, and its total comes after all the lines that it adds up.
+  claim Report.new.calls.size <= 1
+  claim before Report.print_freeing(_, _, _) { Report.totals never called }
+  claim if succeeds { Report.totals.calls.size == 1 }
+  claim never uses Console except [Report.cleared, Report.removed, Report.kept, Report.totals]
+
   writer = store.Writer.open(store_path)
   writer.settle()
   remaining = writer.list()
-  var pruner = Pruner { writer, mode, remaining }
+  var pruner = Pruner { writer, report: Report(mode), remaining }
 
   for trash in pruner.writer.leftovers() { pruner.clear(trash) }
   pruner.measure()
@@ -57,8 +82,8 @@ pub fn prune(store_path: Path, policy: Policy, mode: report.Mode) -> Outcome {
 
 fn Pruner.clear(edit self, trash: store.Trash) {
   links = @writer.links_in_trash(trash) catch e { return @note_failure("{e}") }
-  freed = if @mode is :dry_run { @pretend_to_delete(links) } else { @delete(trash, links) }
-  report.cleared(@mode, trash.place, freed)
+  freed = if @report.mode is :dry_run { @pretend_to_delete(links) } else { @delete(trash, links) }
+  @report.cleared(trash.place, freed)
 }
 
 // A version that can't be read is left out, which never makes another one go.
@@ -80,7 +105,7 @@ fn Pruner.apply(edit self, policy: Policy, now: Moment) {
     last Policy.next_removal returned some(removal) and removal.version == unused.version
   }
 
-  claim if old @mode is :dry_run {
+  claim if old @report.mode is :dry_run {
     store.Writer.retire never called and store.Writer.delete never called
   }
 
@@ -97,7 +122,7 @@ fn Pruner.apply(edit self, policy: Policy, now: Moment) {
 fn Pruner.try_to_remove(edit self, removal: Removal) {
   version = removal.version
   match @writer.use_of(version) {
-    :unused(_) if @mode is :dry_run => @pretend_to_remove(removal)
+    :unused(_) if @report.mode is :dry_run => @pretend_to_remove(removal)
     :unused(unused) => @finish_removing(removal, @writer.retire(unused))
     :pinned => @kept[version] = :pinned(@writer.holders_of(version, is_pinned: true))
     :current => {}
@@ -111,11 +136,11 @@ fn Pruner.finish_removing(edit self, removal: Removal, trash: store.Trash) {
   links = @writer.links_in_trash(trash) catch e {
     @note_failure("{e}")
     @measure()
-    return report.removed(@mode, removal, 0)
+    return @report.removed(removal, 0)
   }
 
   for link in links { @usage.remove(link) }
-  report.removed(@mode, removal, @delete(trash, links))
+  @report.removed(removal, @delete(trash, links))
 }
 
 // Returns the bytes that were freed. None are counted if any link may be left.
@@ -125,25 +150,21 @@ fn Pruner.delete(edit self, trash: store.Trash, links: [space.Link]) -> Int {
     return 0
   }
 
-  var freed = space.Freed.new()
-  for link in links { freed.add(link) }
-  @freed += freed.total
-  freed.total
+  space.freed_by(links)
 }
 
 fn Pruner.pretend_to_remove(edit self, removal: Removal) {
   links = @writer.links_in_version(removal.version)
   @remaining.retain(version => version != removal.version)
   for link in links { @usage.remove(link) }
-  report.removed(@mode, removal, @pretend_to_delete(links))
+  @report.removed(removal, @pretend_to_delete(links))
 }
 
 // The link counts on the disk don't go down in a dry run, so one tally has to span the versions.
 fn Pruner.pretend_to_delete(edit self, links: [space.Link]) -> Int {
-  before = @freed
+  before = @spared.total
   for link in links { @spared.add(link) }
-  @freed = @spared.total
-  @freed - before
+  @spared.total - before
 }
 
 fn Pruner.report_remaining(edit self) {
@@ -153,13 +174,13 @@ fn Pruner.report_remaining(edit self) {
       :failure
     }
 
-    report.kept(@mode, version, reason)
+    @report.kept(version, reason)
   }
 
-  report.totals(@mode, @freed, @usage.total)
+  @report.totals(@usage.total)
 }
 
-fn Pruner.reason_to_keep(self, version: Version) -> report.KeptFor {
+fn Pruner.reason_to_keep(self, version: Version) -> KeptFor {
   if @kept.get(version) is some(reason) { return reason }
   match @writer.use_of(version) {
     :current => :current(@writer.holders_of(version, is_pinned: false))

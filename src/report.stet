@@ -14,21 +14,49 @@ pub table Mode | cleared: Str  | removed: Str   | kept: Str    | freed: Str {
 
 pub type KeptFor = current(List<Holder>) | pinned(List<Holder>) | within_limits | failure
 
-pub fn cleared(mode: Mode, place: Str, freed: Int) {
-  name = printf.replace_control_chars(place)
-  Console.print("{mode.cleared} {name}: left by an earlier run, freeing {size_text(freed)}")
+// `amounts` has the bytes that each line so far has said were freed.
+pub unique type Report {
+  pub readonly mode: Mode,
+  freed: Int = 0,
+  amounts: ProofOnly<List<Int>> = proof_only([]),
+}
+  claim @freed == @amounts.sum()
+
+pub fn Report.new(mode: Mode) -> Report {
+  claim result.mode == mode and result.amounts.is_empty()
+
+  Report { mode }
 }
 
-pub fn removed(mode: Mode, removal: policy.Removal, freed: Int) {
+pub fn Report.cleared(edit self, place: Str, freed: Int) {
+  claim @amounts == old @amounts + [freed]
+
+  name = printf.replace_control_chars(place)
+  @print_freeing("{@mode.cleared} {name}: left by an earlier run", freed)
+}
+
+pub fn Report.removed(edit self, removal: policy.Removal, freed: Int) {
+  claim @amounts == old @amounts + [freed]
+
   reason = match removal.reason {
     :too_old => "too old"
     :over_size => "over the size limit"
   }
 
-  Console.print("{mode.removed} {removal.version.name()}: {reason}, freeing {size_text(freed)}")
+  @print_freeing("{@mode.removed} {removal.version.name()}: {reason}", freed)
 }
 
-pub fn kept(mode: Mode, version: Version, kept_for: KeptFor) {
+fn Report.print_freeing(edit self, start: Str, freed: Int) {
+  claim @amounts == old @amounts + [freed]
+  claim Console.print.calls.size == 1
+  claim before Console.print(line) { line == "{start}, freeing {size_text(freed)}" }
+
+  Console.print("{start}, freeing {size_text(freed)}")
+  @freed += freed
+  @amounts = proof_only(@amounts + [freed])
+}
+
+pub fn Report.kept(self, version: Version, kept_for: KeptFor) {
   reason = match kept_for {
     :current(_) => "current"
     :pinned(_) => "pinned"
@@ -36,7 +64,7 @@ pub fn kept(mode: Mode, version: Version, kept_for: KeptFor) {
     :failure => "an error got in the way"
   }
 
-  Console.print("{mode.kept} {version.name()}: {reason}")
+  Console.print("{@mode.kept} {version.name()}: {reason}")
   match kept_for {
     :pinned(holders) if holders.is_empty() =>
       Console.print("  pinned by a process that can't be seen from here")
@@ -52,11 +80,18 @@ fn pinned_by(holder: Holder) {
   Console.print(printf.replace_control_chars(line))
 }
 
-pub fn totals(mode: Mode, freed: Int, used: Int) {
-  Console.print("{mode.freed} {size_text(freed)}, and the kept versions take up {size_text(used)}")
+pub fn Report.totals(self, used: Int) {
+  claim Console.print.calls.size == 1
+  claim before Console.print(line) { line.starts_with("{@mode.freed} {size_text(@freed)},") }
+
+  Console.print(
+    "{@mode.freed} {size_text(@freed)}, and the kept versions take up {size_text(used)}"
+  )
 }
 
 fn size_text(bytes: Int) -> Text {
+  claim result.starts_with("{bytes} bytes")
+
   if bytes < 1024 {
     "{bytes} bytes"
   } else {

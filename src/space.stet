@@ -104,3 +104,41 @@ pub fn Freed.add(edit self, link: Link) {
 spec fn Freed.has_freed(self, id: FileId) -> Bool {
   @files.get(id) is some(file) and file.unlinked >= file.link_count
 }
+
+// Returns the space that's freed by removing these links.
+pub fn freed_by(links: [Link]) -> Int {
+  claim if is_steady(links) { result == bytes_at_last_links(links) }
+
+  var freed = Freed.new()
+  for at, link in links {
+    invariant every file: FileId {
+      freed.links_to(file) == links[..at].count(each => each.file == file)
+    }
+
+    invariant if is_steady(links) {
+      freed.total == bytes_at_last_links(links[..at]) and every each in links {
+        if freed.files.get(each.file) is some(file) {
+          file.bytes == each.bytes and file.link_count == each.link_count
+        }
+      }
+    }
+
+    freed.add(link)
+  }
+
+  freed.total
+}
+
+// Says that no file changed between the times that its links were looked at.
+spec fn is_steady(links: [Link]) -> Bool {
+  every link in links {
+    link.link_count >= 1 and every other in links { other.file != link.file or other == link }
+  }
+}
+
+// Counts a file's bytes at the link that brings its names here up to all that it has.
+spec fn bytes_at_last_links(links: [Link]) -> Int {
+  link = links.last() else return 0
+  is_last = links.count(other => other.file == link.file) == link.link_count
+  bytes_at_last_links(links[..links.size - 1]) + if is_last { link.bytes } else { 0 }
+}

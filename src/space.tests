@@ -34,6 +34,7 @@ test "the totals match a count of each file's names" (names: List<(File, Place)>
   }
 
   expect usage.total == still_used and freed.total == gone
+  expect freed_by(links.filter(link => link.1 is :removed).map(link => link.0)) == gone
 }
 
 test "the same inode on another disk is another file" {
