@@ -30,6 +30,18 @@ spec fn is_freed_at(place: Str, freed: Int) -> Bool {
     and any space.freed_by(given) returned bytes { given == links and bytes == freed }
 }
 
+spec fn is_written_off(freed: Int) -> Bool {
+  freed == 0 and (store.Writer.links_in_trash failed _ or store.Writer.delete failed _)
+}
+
+spec fn is_retired(version: Version) -> Bool {
+  any store.Writer.retire(_, unused) returned _ { unused.version == version }
+}
+
+spec fn is_reported_removed(version: Version) -> Bool {
+  any Report.removed(_, removal, _) returned _ { removal.version == version }
+}
+
 // A failure with one version is reported, and doesn't stop the work on the others. Otherwise one
 // that can't be removed would let the disk fill up.
 pub fn prune(store_path: Path, policy: Policy, mode: Mode) -> Outcome {
@@ -49,16 +61,31 @@ pub fn prune(store_path: Path, policy: Policy, mode: Mode) -> Outcome {
 
   claim never uses store.Writer.retire except [Pruner.apply]
 
-  // A line has bytes only if what it names has been deleted.
+  // A line has the bytes of what it names, once that has been deleted.
   claim before Report.cleared(_, place, freed) {
-    mode is :dry_run or freed == 0 or is_freed_at(place, freed)
+    mode is :dry_run or is_freed_at(place, freed) or is_written_off(freed)
   }
 
   claim before Report.removed(_, removal, freed) {
-    mode is :dry_run or freed == 0 or any store.Writer.retire(_, unused) returned trash {
-      unused.version == removal.version and is_freed_at(trash.place, freed)
+    mode is :dry_run or any store.Writer.retire(_, unused) returned trash {
+      unused.version == removal.version
+        and (is_freed_at(trash.place, freed) or is_written_off(freed))
     }
   }
+
+  // Every version is named, and one that has been moved out is never said to be kept.
+  claim if succeeds {
+    any store.Writer.list(_) returned listed {
+      every version in listed {
+        is_reported_removed(version) or Report.kept(version: version) called
+      }
+    }
+  }
+
+  claim before Report.kept(_, version, _) { not is_retired(version) }
+
+  // The policy is the user's, and goes by the real time.
+  claim before Policy.next_removal(asked, _, now, _) { asked == policy and Clock.now returned now }
 
   // There's one report, and its total comes after all the lines that it adds up.
   claim Report.new.calls.size <= 1
@@ -109,8 +136,17 @@ fn Pruner.apply(edit self, policy: Policy, now: Moment) {
     store.Writer.retire never called and store.Writer.delete never called
   }
 
+  claim every version in old @remaining { @remaining.has(version) or is_reported_removed(version) }
+  claim every version in @remaining { not is_retired(version) }
+
   var candidates = copy @remaining
   while policy.next_removal(candidates, now, @usage.total) is some(removal) {
+    invariant every version in old @remaining {
+      @remaining.has(version) or is_reported_removed(version)
+    }
+
+    invariant every version in @remaining { not is_retired(version) }
+
     candidates.retain(version => version != removal.version)
     @try_to_remove(removal) catch e {
       @note_failure("{e}")
@@ -168,6 +204,9 @@ fn Pruner.pretend_to_delete(edit self, links: [space.Link]) -> Int {
 }
 
 fn Pruner.report_remaining(edit self) {
+  claim every version in old @remaining { Report.kept(version: version) called }
+  claim before Report.kept(_, version, _) { (old @remaining).has(version) }
+
   for version in copy @remaining {
     reason = @reason_to_keep(version) catch e {
       @note_failure("{e}")
