@@ -459,6 +459,28 @@ test "a reader doesn't start its command until it has won the lock" with scenari
   })
 }
 
+test "a prune that starts at any step of a publish waits for its turn" with scenarios {
+  with_tool(() => {
+    _ = publish_contents("old")
+    for path in ["source/rates", "source/maps/north"] { write_file(path, "new") }
+    operation = each(1..=200)
+    (published, pruner) = sim.pause_at_file_operation(
+      operation,
+      1m,
+      () => run_command("publish store source"),
+      _ => {
+        started = start_command("prune store --max-age 0s")
+        _ = tasks.sleep(100ms)
+        started
+      },
+    )
+
+    if operation == 200 { expect pruner is none }  // So no operation was left out.
+    if pruner is some(started) { expect started.wait_for_exit(1m) == 0 }
+    expect published.exit_code == 0 and check_store() == "new new\n"
+  })
+}
+
 test "readers, publishers and pruners can all run at once" with scenarios {
   with_tool(() => {
     _ = publish_contents("a")

@@ -61,6 +61,10 @@ pub fn prune(store_path: Path, policy: Policy, mode: Mode) -> Outcome {
 
   claim never uses store.Writer.retire except [Pruner.apply]
 
+  // A power cut mustn't make a version current again after it has been removed.
+  claim before store.Writer.retire(_, _) { store.Writer.settle returned _ }
+  claim before store.Writer.delete(_, _) { store.Writer.settle returned _ }
+
   // A line has the bytes of what it names, once that has been deleted.
   claim before Report.cleared(_, place, freed) {
     mode is :dry_run or is_freed_at(place, freed) or is_written_off(freed)

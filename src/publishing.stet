@@ -10,6 +10,22 @@ import ./versions { Version }
 const compared_bytes = 1 << 18  // at a time
 
 pub fn publish(store_path: Path, source_path: Path) -> Version {
+  // A version is listed only when it has all been copied, and then synced.
+  claim before io.Folder.rename_new(_, draft, _, is_durable, _) {
+    is_durable
+      and copy_tree returned _
+      and after copy_tree(_, _, _) returned _ { io.Folder.sync_tree(path: draft) returned _ }
+  }
+
+  // It becomes current only when it's listed.
+  claim before io.Folder.rename(_, link, _, is_durable, _) {
+    is_durable and any io.Folder.rename_new(_, _, place, _, _) returned _ {
+      any file_details.make_symlink_below(_, name, target) returned _ {
+        name == link and target == place
+      }
+    }
+  }
+
   _ = io.Folder.open_to_read(source_path)  // A mistyped source mustn't leave a new store behind.
   if io.is_within(store_path, source_path) {
     fail error.other("the store can't be inside the folder that's published")

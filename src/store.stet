@@ -36,11 +36,11 @@ fn nothing_published(top: io.Folder) -> error.Error {
   error.other("nothing has been published in {top.name}")
 }
 
-// Says that `lock` was won on the folder that was opened by this version's name.
-spec fn is_lock_on(top: io.Folder, version: Version, lock: io.Lock, is_shared: Bool) -> Bool {
+// Says that `lock` was won on the folder that was opened as `name`.
+spec fn is_lock_on(top: io.Folder, name: Str, lock: io.Lock, is_shared: Bool) -> Bool {
   any io.Folder.subfolder(parent, place) returned folder {
     parent.handle == top.handle
-      and place == place_of(version)
+      and place == name
       and any io.Folder.lock(locked, _, shared) returned won {
         locked.handle == folder.handle and shared == is_shared and won.file == lock.file
       }
@@ -102,7 +102,10 @@ pub fn pin_current(path: Path) -> Pin {
 
 // Returns none if the version has been removed, or a pruner is deciding on it.
 fn try_pin(top: io.Folder, version: Version) -> io.Lock? {
-  claim if succeeds and result is some(lock) { is_lock_on(top, version, lock, is_shared: true) }
+  claim if succeeds and result is some(lock) {
+    is_lock_on(top, place_of(version), lock, is_shared: true)
+  }
+
   claim if succeeds and result is not none {
     after io.Folder.lock(locked, _, _) returned _ { is_seen_in_place(top, version, locked) }
   }
@@ -120,6 +123,10 @@ pub type Writer { top: io.Folder, turn: io.Lock }
 
 // Waits for a turn at the store, and first creates it if `path` is missing or empty.
 pub fn Writer.open_or_create(path: Path) -> Writer {
+  claim if succeeds {
+    is_lock_on(result.top, work_folder, result.turn, is_shared: false)
+  }
+
   top = io.Folder.open_or_create(path)
 
   // The work folder marks a store, so it's made first. Another first publisher may be just ahead.
@@ -137,6 +144,10 @@ pub fn Writer.open_or_create(path: Path) -> Writer {
 
 // Waits for a turn at a store that exists.
 pub fn Writer.open(path: Path) -> Writer {
+  claim if succeeds {
+    is_lock_on(result.top, work_folder, result.turn, is_shared: false)
+  }
+
   top = io.Folder.open_to_edit(path)
   if not top.exists(work_folder) { fail error.other("{top.name} isn't a store") }
   turn = top.subfolder(work_folder).lock()
@@ -151,6 +162,25 @@ pub fn Writer.list(self) -> List<Version> {
 
 // Has `fill` write a new version where no reader looks, and then makes it the current one.
 pub fn Writer.publish<E>(self, fill: fn(Draft) fails E) -> Version {
+  // It removes only its own drafts, and replaces only the link to the current version.
+  claim before io.Folder.remove_tree(_, place, _) { place == draft_folder }
+  claim before io.Folder.remove(_, place, _) { place == draft_link }
+  claim before io.Folder.rename_new(_, from, _, _, _) { from == draft_folder }
+  claim before io.Folder.rename(_, from, to, _, _) { from == draft_link and to == current_link }
+  claim never uses files except [
+    fill,
+    files.read,
+    io.Folder.make_folders,
+    io.Folder.sync_tree,
+    io.Folder.remove_tree,
+    io.Folder.remove,
+    io.Folder.rename_new,
+    io.Folder.rename,
+    file_details.make_symlink_below,
+  ]
+
+  claim if succeeds { io.Folder.rename(to: current_link) returned _ }
+
   previous = current_in(@top)
   @clear_draft()
   @top.make_folders(draft_folder, durable: false)

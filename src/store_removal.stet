@@ -7,10 +7,14 @@ import unix
 import ./holders
 import ./space
 
+spec fn is_synced(place: Str) -> Bool { io.Folder.sync(path: place) returned _ }
+
 // Fails unless there's a current version, and makes sure that a power cut can't undo what this turn
 // sees. A run that was killed may have renamed something without syncing it. If that came undone
 // later, an older version would be current again, or listed again, with its files gone.
 pub fn Writer.settle(self) {
+  claim if succeeds { current_in returned some(_) and is_synced("") }
+
   current = current_in(@top) else fail nothing_published(@top)
   if not @top.exists(place_of(current)) { fail @top.error(place_of(current), :missing) }
   for folder in [work_folder, versions_folder, ""] { @top.sync(folder) }
@@ -25,7 +29,7 @@ pub fn Writer.use_of(self, version: Version) -> Use {
   claim if succeeds and result is :unused(unused) {
     unused.version == version
       and (last current_in returned some(current) and current != version)
-      and is_lock_on(@top, version, unused.lock, is_shared: false)
+      and is_lock_on(@top, place_of(version), unused.lock, is_shared: false)
   }
 
   // Nothing else keeps a version from going.
@@ -68,8 +72,6 @@ pub fn Writer.retire(self, unused: Unused) -> Trash {
 pub fn Writer.leftovers(self) -> List<Trash> {
   @top.list_names(work_folder).map(name => Trash { place: "{work_folder}/{name}" })
 }
-
-spec fn is_synced(place: Str) -> Bool { io.Folder.sync(path: place) returned _ }
 
 pub fn Writer.delete(self, trash: Trash) {
   claim before io.Folder.remove_tree(_, place, _) { place == trash.place }
