@@ -308,6 +308,36 @@ test "a pinned version stays until its reader ends, and the current one always" 
   })
 }
 
+test "a version that stayed for its pin is reported as pinned, even if that has ended since"
+    with scenarios {
+  with_tool(() => {
+    names = publish_hourly(["a", "b"])
+    FileControl.flock.answer_next(:done)  // for the prune's turn
+    FileControl.flock.answer_next(:failed(:busy))
+    expect run_command("prune store --max-age 0s").stdout.lines()[0] == "kept {names[0]}: pinned"
+  })
+}
+
+test "versions are listed by number, even once that has more digits" with scenarios {
+  with_tool(() => {
+    write_file("store/.pinprune/draft/rates", "")
+    write_file("store/versions/999999-20200101T000000Z/rates", "")
+    name = publish_source()
+    expect name.starts_with("1000000-")
+    expect run_command("prune store").stdout.lines()[..2]
+      == ["kept 999999-20200101T000000Z: within the limits", "kept {name}: current"]
+  })
+}
+
+test "a leftover's name can't forge a line of the report" with scenarios {
+  with_tool(() => {
+    _ = publish_source()
+    write_file("store/.pinprune/x\nremoved all", "")
+    expect run_command("prune store").stdout.lines().map(line => copy line.cut(' ').0)
+      == ["cleared", "kept", "freed"]
+  })
+}
+
 test "a prune clears what an interrupted run left, and nothing else" with scenarios {
   with_tool(() => {
     name = publish_source()
@@ -345,6 +375,10 @@ test "a prune removes nothing unless it knows which version is current" with sce
 
     main_host().run_function(() => io.remove("store/current"))
     expect run_command("prune store --max-size 0") == refusal("nothing has been published in store")
+
+    make_link("store", "current", "versions/notes")
+    expect run_command("prune store --max-size 0")
+      == refusal(`"store/current" doesn't lead to a version`)
     expect names_in("store/versions") == names[..1]
   })
 }
@@ -616,6 +650,17 @@ fn Model.pruned(self, max_hours: Int, max_size: Int) -> List<ModelVersion> {
   left
 }
 
+// Returns how the report's line on a version starts.
+fn Model.line_start(self, version: ModelVersion, left: [ModelVersion], max_hours: Int) -> Text {
+  if not left.has(version) {
+    reason = if @hour - version.hour > max_hours { "too old" } else { "over the size limit" }
+    return "removed {version.name}: {reason},"
+  }
+
+  if version == @versions.last() { return "kept {version.name}: current\n" }
+  "kept {version.name}: {if version.is_pinned { "pinned" } else { "within the limits" }}\n"
+}
+
 type Events = List<Event> where it.size <= 12
 type Hours = Int where 0 <= it <= 13
 type Kibibytes = Int where 0 <= it <= 200
@@ -639,9 +684,7 @@ test "a prune and its dry run match a simple model" (events: Events, hours: Hour
 
     for version in model.versions {
       expect result.stdout.count(version.name) == 1
-      expect result.stdout.contains(
-        "{if left.has(version) { "kept" } else { "removed" }} {version.name}"
-      )
+      expect result.stdout.contains(model.line_start(version, left, hours))
     }
 
     freed = space_of(model.versions, model.backed_up) - space_of(left, model.backed_up)
@@ -708,6 +751,7 @@ test "whichever call fails in a prune, no more goes than has to, and the report 
     with scenarios {
   with_tool(() => {
     names = publish_hourly(["a", "b", "c"])
+    write_file("store/.pinprune/draft/rates", "x")
     call = each(0..=200)
     main_host().edit_disk(disk => { disk.failing_calls = [call] })
     result = run_command("prune store --max-size 18K")  // Any two of the versions fit.
@@ -729,8 +773,14 @@ test "whichever call fails in a prune, no more goes than has to, and the report 
       return
     }
 
-    expect lines.size == names.size + 1
-    var freed = 0
+    cleared = lines.filter(line => line.starts_with("cleared .pinprune/draft:"))
+    expect lines.size == cleared.size + names.size + 1
+    expect not lines.has("kept {names[2]}: within the limits")
+
+    var freed = cleared.sum(line => number_after("freeing", line))
+    expect (freed == 4608 and not names_in("store/.pinprune").has("draft"))
+      or (freed == 0 and result.exit_code == 1)
+
     for name in names {
       heading = if left.has(name) { "kept {name}:" } else { "removed {name}:" }
       matching = lines.filter(line => line.starts_with(heading))
