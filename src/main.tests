@@ -60,12 +60,37 @@ test "a version's files are read-only, and as private as their sources" with sce
     main_host().run_function(() => {
       file_details.chmod("source/rates", 0o4770)
       file_details.chmod("source/maps", 0o550)
+      file_details.chmod("source", 0o710)
     })
 
     _ = publish_source()
     main_host().run_function(() => {
       expect file_details.metadata("store/current/rates", true)?.mode == 0o550
       expect file_details.metadata("store/current/maps", true)?.mode == 0o750
+      expect file_details.metadata("store/current", true)?.mode == 0o710
+    })
+  })
+}
+
+test "a file keeps its time, and a shared one has the time that it was first published with"
+    with scenarios {
+  with_tool(() => {
+    original = main_host().run_function(() => io.stat("source/rates")?.modified)
+    for _ in 0..2 {
+      _ = tasks.sleep(1h)
+      _ = publish_source()
+      expect main_host().run_function(() => io.stat("store/current/rates")?.modified) == original
+      write_file("source/rates", "1")
+    }
+  })
+}
+
+test "a store can be a new disk, and other users can't hold its writers' turn" with scenarios {
+  with_tool(() => {
+    main_host().run_function(() => io.make_folders("store/lost+found"))
+    _ = publish_source()
+    main_host().run_function(() => {
+      expect file_details.metadata("store/.pinprune", false)?.mode == 0o700
     })
   })
 }
@@ -143,6 +168,30 @@ test "a source that's rewritten during a publish never gives a mixed version" wi
       contents = (io.read_text("store/current/rates"), io.read_text("store/current/maps/north"))
       expect contents is ("1", "hills") | ("rewritten", "rewritten")
     })
+  })
+}
+
+test "a source that's moved aside and emptied during a publish never gives part of a version"
+    with scenarios {
+  with_tool(() => {
+    _ = publish_contents("old")
+    operation = each(1..=200)
+    (_, swap) = sim.pause_at_file_operation(
+      operation,
+      1m,
+      () => run_command("publish store source"),
+      _ => {
+        main_host().run_function(() => {
+          io.rename("source", "aside")
+          io.remove("aside/rates")
+        })
+
+        for path in ["source/rates", "source/maps/north"] { write_file(path, "new") }
+      },
+    )
+
+    if operation == 200 { expect swap is none }  // So no operation was left out.
+    expect check_store() is "old old\n" | "new new\n"
   })
 }
 
