@@ -30,6 +30,11 @@ expect_same "$(echo in | "$PROGRAM" read store sh -c 'cat <&5; cat <&9' 5<&0 9< 
 expect_exit 0 "$PROGRAM" publish "$odd" source
 expect_same "$("$PROGRAM" read "$odd" sh -c '"$PINPRUNE_DATA/tool"')" packed
 
+# The copy of the lock is clear of the single digits that scripts use.
+with_only_streams() { python3 -c 'import subprocess, sys; subprocess.check_call(sys.argv[1:])' "$@"; }
+expect_exit 0 with_only_streams "$PROGRAM" read store sh -c 'readlink "/proc/$$/fd/20"'
+expect_same "$(cat out)" "$(realpath "store/versions/$name")"
+
 expect_exit 7 "$PROGRAM" read store sh -c 'exit 7'
 expect_exit 137 "$PROGRAM" read store sh -c 'kill -KILL $$'
 expect_exit 127 "$PROGRAM" read store ./missing
