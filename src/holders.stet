@@ -46,7 +46,7 @@ pub fn find(inode: Int, own_inode: Int, is_locked: Bool) -> List<Holder> {
   var pids = kept_by_taker.map(lock => lock.taker)
 
   // In a container, /proc/locks leaves out a lock whose taker has ended.
-  if kept_by_taker.size < locks.size or (is_locked and locks.is_empty()) {
+  if kept_by_taker.size < locks.size or (is_locked and locks.is_empty()) or may_be_in_container() {
     for pid in all_pids() {
       held = (flocks_of(pid) else []).filter(lock => lock.inode == inode and lock.disk == own.disk)
       if held.any(lock => not kept_by_taker.has(lock)) { pids.push(pid) }
@@ -57,6 +57,9 @@ pub fn find(inode: Int, own_inode: Int, is_locked: Bool) -> List<Holder> {
   pids.dedup()
   pids.filter_map(pid => describe(pid))
 }
+
+// The kernel's own threads, which start at pid 2, can only be seen from outside every container.
+fn may_be_in_container() -> Bool { read_lines("/proc/2/comm") != ["kthreadd"] }
 
 fn all_pids() -> List<Int> {
   names = io.list_names("/proc") catch _ { return [] }

@@ -20,6 +20,7 @@ fn add_process(pid: Int, user: Int, command: Str, lock: Str = "") {
 fn set_up(listed: [Text]) {
   own = flock_line(Process.pid(), turn_inode)
   add_process(Process.pid(), 0, "pinprune prune", own)
+  Fs.files["/proc/2/comm"] = "kthreadd\n".bytes
   Fs.files["/proc/locks"] = (own + listed.join("")).bytes
   Fs.files["/etc/passwd"] = "root:x:0:0::/root:/bin/sh\nann:x:1000:1000::/home/ann:/bin/sh\n".bytes
 }
@@ -57,6 +58,23 @@ test "a lock that outlives its taker is traced to the process that inherited it"
   if each(true, false) { add_process(501, 0, "a stranger with the same pid") }
   add_process(502, 1000, "daemon", lock)
   expect pids_found() == [502]
+}
+
+test "in a container, an inherited lock is found even if nothing else hints at it" {
+  listed = flock_line(501, version_inode)
+  set_up([listed])
+  Fs.files["/proc/2/comm"] = "sh\n".bytes
+  add_process(501, 1000, "pinprune read", listed)
+  add_process(502, 1000, "daemon", flock_line(0, version_inode))
+  expect find(version_inode, turn_inode, each(true, false)).map(holder => holder.pid) == [501, 502]
+}
+
+test "outside a container, other processes aren't searched if /proc/locks explains the pin" {
+  listed = flock_line(501, version_inode)
+  set_up([listed])
+  add_process(501, 1000, "pinprune read", listed)
+  add_process(502, 1000, "only a search would find this", flock_line(0, version_inode))
+  expect pids_found() == [501]
 }
 
 test "another user's reader is named though its descriptors can't be seen" {
