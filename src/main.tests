@@ -357,6 +357,16 @@ test "a pinned version stays until its reader ends, and the current one always" 
   })
 }
 
+test "a pinned version is reported as pinned, even if it's within the limits" with scenarios {
+  with_tool(() => {
+    first = publish_contents("a")
+    _ = start_command("read store report")
+    _ = tasks.sleep(1m)
+    _ = publish_contents("b")
+    expect run_command("prune store").stdout.lines()[0] == "kept {first}: pinned"
+  })
+}
+
 test "a version that stayed for its pin is reported as pinned, even if that has ended since"
     with scenarios {
   with_tool(() => {
