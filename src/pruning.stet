@@ -30,6 +30,7 @@ spec fn is_freed_at(place: Str, freed: Int) -> Bool {
     and any space.freed_by(given) returned bytes { given == links and bytes == freed }
 }
 
+// Says that a line has no bytes because counting or deleting has failed.
 spec fn is_written_off(freed: Int) -> Bool {
   freed == 0 and (store.Writer.links_in_trash failed _ or store.Writer.delete failed _)
 }

@@ -61,6 +61,7 @@ pub type Trash { pub readonly place: Text }
 // `delete`, so that a failure here means that the version has stayed.
 pub fn Writer.retire(self, unused: Unused) -> Trash {
   claim before io.Folder.rename_new(_, from, _, _, _) { from == place_of(unused.version) }
+  claim if succeeds { io.Folder.rename_new(to: result.place) returned _ }
   claim never uses files except [io.Folder.rename_new]
 
   place = "{work_folder}/{unused.version.name()}"
