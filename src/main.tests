@@ -856,3 +856,21 @@ test "whichever call fails in a prune, no more goes than has to, and the report 
     expect number_after("take up", totals) <= left.size * 9216
   })
 }
+
+test "a file that leaves a version during a prune doesn't make newer versions go" with scenarios {
+  with_tool(() => {
+    names = publish_hourly(["a", "b", "c"])
+    write_file("store/versions/{names[0]}/scratch", "x".repeat(100_000))
+    operation = each(1..=220)
+    (result, removal) = sim.pause_at_file_operation(
+      operation,
+      1m,
+      () => run_command("prune store --max-size 18K"),  // Any two of the versions fit.
+      _ => main_host().run_function(() => io.remove("store/versions/{names[0]}/scratch")),
+    )
+
+    if operation == 220 { expect removal is none }  // So no operation was left out.
+    expect names_in("store/versions") == names[1..]
+    expect result.exit_code == 0 and number_after("take up", result.stdout) == 18432
+  })
+}
