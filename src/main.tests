@@ -874,3 +874,50 @@ test "a file that leaves a version during a prune doesn't make newer versions go
     expect result.exit_code == 0 and number_after("take up", result.stdout) == 18432
   })
 }
+
+// What a reader, or someone who is making room by hand, might do to a version.
+type Meddling = add_file | remove_file | replace_file | link_to_current | remove_folder | remove_all
+type PruneStep = Int where 1 <= it <= 330
+
+// Does nothing if the version has already gone.
+fn Meddling.apply(self, name: Str) {
+  folder: Path = "store/versions/{name}"
+  main_host().run_function(() => {
+    if not io.exists(folder) { return }
+    match self {
+      :add_file => io.save("{folder}/new", "x".repeat(50_000))
+      :remove_file => io.remove("{folder}/rates")
+      :replace_file => io.rename("source/rates", "{folder}/rates")
+      :link_to_current => file_details.make_hard_link("store/current/rates", "{folder}/new")
+      :remove_folder => io.remove_tree("{folder}/maps")
+      :remove_all => io.remove_tree(folder)
+    }
+  })
+}
+
+test "whatever is done to a version that has to go, the right ones stay and their size is true" (
+  meddling: Meddling,
+  is_oldest: Bool,
+  operation: PruneStep,
+  is_dry_run: Bool,
+) with scenarios {
+  with_tool(() => {
+    names = publish_hourly(["a", "b", "c", "d"])
+    (result, meddled) = sim.pause_at_file_operation(
+      operation,
+      1m,
+      // Two of the versions fit, but not with any part of a third.
+      () => run_command("prune store --max-size 18K {if is_dry_run { "--dry-run" } else { "" }}"),
+      _ => meddling.apply(names[if is_oldest { 0 } else { 1 }]),
+    )
+
+    if operation == 330 { expect meddled is none }  // So no operation was left out.
+    expect result.stdout.contains("{names[2]}: within the limits")
+    expect number_after("take up", result.stdout) == 18432
+    if not is_dry_run { expect names_in("store/versions") == names[2..] }
+
+    // A prune may complain of something that has vanished, but of nothing else.
+    expect result.exit_code == if result.stderr == "" { 0 } else { 1 }
+    expect result.stderr.lines().all(line => line.ends_with("no such file or folder"))
+  })
+}
