@@ -23,6 +23,7 @@
 - A publish that's killed at its last step may leave a complete version that was never current. It's pruned like any other.
 - A prune removes nothing if `current` is missing or leads nowhere. It leaves alone, and doesn't count, any name in `versions` that isn't a version's.
 - A version counts as removed once it has left `versions`. If that can't be synced, or its files can't all be counted and deleted, none of its bytes are reported as freed. They no longer count toward the size limit, and each later prune tries again.
+- A prune goes by the sizes that it found at its start, and measures again if a version that has to go has changed since. One that was deleted by hand meanwhile is reported as kept, with an error.
 - A version that can't be read doesn't count toward the size limit. So after an error, the space that's reported as kept may be too low, but never too high.
 - A published file belongs to the publisher, and keeps its read and execute bits and its modification time. A shared file has the time of the version that first had it. ACLs, attributes, holes and hard links within the source aren't kept. Files are read-only, but root can still write one, which would change every version that shares it.
 - A symbolic link is refused if it's absolute, climbs above the source, or has `..` after a name.

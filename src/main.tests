@@ -877,7 +877,6 @@ test "a file that leaves a version during a prune doesn't make newer versions go
 
 // What a reader, or someone who is making room by hand, might do to a version.
 type Meddling = add_file | remove_file | replace_file | link_to_current | remove_folder | remove_all
-type PruneStep = Int where 1 <= it <= 330
 
 // Does nothing if the version has already gone.
 fn Meddling.apply(self, name: Str) {
@@ -895,23 +894,21 @@ fn Meddling.apply(self, name: Str) {
   })
 }
 
-test "whatever is done to a version that has to go, the right ones stay and their size is true" (
-  meddling: Meddling,
-  is_oldest: Bool,
-  operation: PruneStep,
-  is_dry_run: Bool,
-) with scenarios {
+test "whatever is done to a version that has to go, the right ones stay and their size is true"
+    with scenarios {
   with_tool(() => {
     names = publish_hourly(["a", "b", "c", "d"])
+    (meddling, target, is_dry_run) = (each(Meddling.all), each(0, 1), each(false, true))
+    operation = each(1..=170)
     (result, meddled) = sim.pause_at_file_operation(
       operation,
       1m,
       // Two of the versions fit, but not with any part of a third.
       () => run_command("prune store --max-size 18K {if is_dry_run { "--dry-run" } else { "" }}"),
-      _ => meddling.apply(names[if is_oldest { 0 } else { 1 }]),
+      _ => meddling.apply(names[target]),
     )
 
-    if operation == 330 { expect meddled is none }  // So no operation was left out.
+    if operation == 170 { expect meddled is none }  // So no operation was left out.
     expect result.stdout.contains("{names[2]}: within the limits")
     expect number_after("take up", result.stdout) == 18432
     if not is_dry_run { expect names_in("store/versions") == names[2..] }

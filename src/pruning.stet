@@ -14,6 +14,8 @@ type Pruner {
   // The versions that haven't been removed, oldest first, and the space that they take up.
   remaining: List<Version>,
   usage: space.Usage = space.Usage.new(),
+  // The fingerprint of the links that `usage` was given for each version.
+  measured: Map<Version, u64> = Map(),
   // Why each version is staying, for those where that's been found out.
   kept: Map<Version, KeptFor> = Map(),
   // In a dry run, the links that would have been removed by now.
@@ -121,6 +123,7 @@ fn Pruner.clear(edit self, trash: store.Trash) {
 // A version that can't be read is left out, which never makes another one go.
 fn Pruner.measure(edit self) {
   @usage = space.Usage.new()
+  @measured = Map()
   for version in copy @remaining {
     links = @writer.links_in_version(version) catch e {
       @note_failure("{e}")
@@ -128,7 +131,16 @@ fn Pruner.measure(edit self) {
     }
 
     for link in links { @usage.add(link) }
+    @measured[version] = space.fingerprint(links)
   }
+}
+
+// Takes a version that's no longer among the remaining ones out of `usage`. If it has changed since
+// it was measured, as when a reader has deleted a scratch file, `links` aren't what it was counted
+// for, so the rest are measured again.
+fn Pruner.stop_counting(edit self, version: Version, links: [space.Link]) {
+  if @measured.get(version) != space.fingerprint(links) { return @measure() }
+  for link in links { @usage.remove(link) }
 }
 
 fn Pruner.apply(edit self, policy: Policy, now: Moment) {
@@ -156,6 +168,9 @@ fn Pruner.apply(edit self, policy: Policy, now: Moment) {
     @try_to_remove(removal) catch e {
       @note_failure("{e}")
       @kept[removal.version] = :failure
+
+      // Someone has deleted it by hand, so newer versions mustn't go in its place.
+      if e is io.Error { reason: :missing, .. } and @measured.has(removal.version) { @measure() }
     }
   }
 }
@@ -180,7 +195,7 @@ fn Pruner.finish_removing(edit self, removal: Removal, trash: store.Trash) {
     return @report.removed(removal, 0)
   }
 
-  for link in links { @usage.remove(link) }
+  @stop_counting(removal.version, links)
   @report.removed(removal, @delete(trash, links))
 }
 
@@ -197,7 +212,7 @@ fn Pruner.delete(edit self, trash: store.Trash, links: [space.Link]) -> Int {
 fn Pruner.pretend_to_remove(edit self, removal: Removal) {
   links = @writer.links_in_version(removal.version)
   @remaining.retain(version => version != removal.version)
-  for link in links { @usage.remove(link) }
+  @stop_counting(removal.version, links)
   @report.removed(removal, @pretend_to_delete(links))
 }
 

@@ -1,10 +1,22 @@
 // Adds up disk space, where one file may have a name in several versions, and outside them too.
+import xxh
 
 pub data FileId { device: Int, inode: Int }
 
 // One name of a file. `bytes` is the file's space on the disk, and `link_count` is how many names
 // it has there in all. A folder counts as a file with one name.
 pub data Link { file: FileId, bytes: Size, link_count: Int }
+
+// Tells whether two walks found the same files, without keeping every version's links in memory.
+pub fn fingerprint(links: [Link]) -> u64 {
+  var hash = xxh.Xxh64.new()
+  for link in links {
+    hash.add(u64.wrap(link.file.device).le_bytes())
+    hash.add(u64.wrap(link.file.inode).le_bytes())
+  }
+
+  hash.digest()
+}
 
 data UsedFile { bytes: Size, links: Int }
 
@@ -38,16 +50,15 @@ pub fn Usage.add(edit self, link: Link) {
   }
 }
 
-// A file that was never added, as when someone has put it in a version by hand, changes nothing.
 pub fn Usage.remove(edit self, link: Link) {
-  claim @links_to(link.file) == max((old self).links_to(link.file) - 1, 0)
+  claim @links_to(link.file) == (old self).links_to(link.file) - 1
   claim every other: FileId {
     other == link.file or @files.get(other) == (old @files).get(other)
   }
 
   claim if @links_to(link.file) > 0 { @total == old @total }
 
-  edit file = @files.get(link.file) else return
+  edit file = @files.get(link.file) else panic("only a link that was added is removed")
   if file.links > 1 {
     file.links -= 1
   } else {
