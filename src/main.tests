@@ -171,6 +171,33 @@ test "a source that's rewritten during a publish never gives a mixed version" wi
   })
 }
 
+// Overwrites a file with as many bytes as it had, and puts its time back, as `cp -p` may.
+fn overwrite_keeping_time(path: Path, contents: Str) {
+  before = file_details.metadata(path, false) else panic("the file is there")
+  io.open_to_write(path).write_at(0, contents)
+  file_details.set_times(path, before.modified, before.accessed)
+}
+
+test "a source that's rewritten with the same sizes and times never gives a mixed version"
+    with scenarios {
+  with_tool(() => {
+    _ = publish_contents("old")
+    operation = each(1..=200)
+    (_, rewrite) = sim.pause_at_file_operation(
+      operation,
+      1m,
+      () => run_command("publish store source"),
+      _ => main_host().run_function(() => {
+        overwrite_keeping_time("source/rates", "new")
+        overwrite_keeping_time("source/maps/north", "new")
+      }),
+    )
+
+    if operation == 200 { expect rewrite is none }  // So no operation was left out.
+    expect check_store() is "old old\n" | "new new\n"
+  })
+}
+
 test "a source that's moved aside and emptied during a publish never gives part of a version"
     with scenarios {
   with_tool(() => {
