@@ -198,6 +198,63 @@ test "a source that's rewritten with the same sizes and times never gives a mixe
   })
 }
 
+type Edit = overwrite | replace | recreate | make_private | remove | add_beside
+
+fn Edit.apply(self, path: Path) {
+  match self {
+    :overwrite => io.open_to_write(path).write_at(0, "new")
+    :replace => io.save(path, "new")
+    :recreate => {
+      io.remove(path)
+      io.save_new(path, "new")
+    }
+    :make_private => file_details.chmod(path, 0o600)
+    :remove => io.remove(path)
+    :add_beside => io.save("{path}.more", "new")
+  }
+}
+
+// Edits both files of the source, and then puts back every time that a program can set.
+fn edit_source_unseen(change: Edit) {
+  paths: List<Path> = ["source/rates", "source/maps/north", "source/maps", "source"]
+  times = paths.map(path => io.stat(path)?.modified else panic("the source is whole"))
+  for path in paths[..2] { change.apply(path) }
+  for at, path in paths {
+    if io.exists(path) { file_details.set_times(path, times[at], times[at]) }
+  }
+}
+
+// Returns each file's name, its bytes and who may read it.
+fn files_in(folder: Path) -> List<(Text, Text, Int)> {
+  main_host().run_function(() => {
+    top = io.Folder.open_to_read(folder)
+    top.walk(enter: _ => true).filter(entry => entry.stat.kind is :file).map(entry => {
+      mode = file_details.metadata_of(top.open(entry.name)).mode
+      (copy entry.name, top.read_text(entry.name), mode & 0o444)
+    })
+  })
+}
+
+test "however a source is edited during a publish, a version has its files from one moment"
+    with scenarios {
+  with_tool(() => {
+    _ = publish_contents("old")
+    before = files_in("source")
+    (change, operation) = (each(Edit.all), each(1..=150))
+    (result, edited) = sim.pause_at_file_operation(
+      operation,
+      1m,
+      () => run_command("publish store source"),
+      _ => main_host().run_function(() => edit_source_unseen(change)),
+    )
+
+    if operation == 150 { expect edited is none }  // So no operation was left out.
+    if operation == 1 or edited is none { expect result.exit_code == 0 }
+    published = files_in("store/current")
+    expect published == before or (result.exit_code == 0 and published == files_in("source"))
+  })
+}
+
 test "a source that's moved aside and emptied during a publish never gives part of a version"
     with scenarios {
   with_tool(() => {
