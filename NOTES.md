@@ -27,4 +27,4 @@
 - A version that can't be read doesn't count toward the size limit. So after an error, the space that's reported as kept may be too low, but never too high.
 - A published file belongs to the publisher, and keeps its read and execute bits and its modification time. A shared file has the time of the version that first had it. ACLs, attributes, holes and hard links within the source aren't kept. Files are read-only, but root can still write one, which would change every version that shares it.
 - A symbolic link is refused if it's absolute, climbs above the source, or has `..` after a name.
-- A publish notices a change to its source by names, sizes, inodes and modification times. It can't tell that a source which is standing still is only half written.
+- A publish notices a change to its source by names, sizes, modes, inodes, modification times and change times. So it also fails if a backup hard links a source file meanwhile. It ignores the change time of a read-only file that has several links, so that a version can be a source. It can't tell that a source which is standing still is only half written.

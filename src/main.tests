@@ -279,6 +279,33 @@ test "a source that's moved aside and emptied during a publish never gives part 
   })
 }
 
+test "an older version can be published again, though that gives its files more links"
+    with scenarios {
+  with_tool(() => {
+    names = publish_hourly(["a", "a"])
+    _ = tasks.sleep(1h)
+    expect run_command("publish store store/versions/{names[0]}").exit_code == 0
+    expect link_count("store/current/rates") == 3
+  })
+}
+
+test "a version can be published to another store while its own gains or loses one" with scenarios {
+  with_tool(() => {
+    is_pruned = each(false, true)
+    names = publish_hourly(if is_pruned { ["a", "a"] } else { ["a"] })
+    operation = each(1..=150)
+    (result, meanwhile) = sim.pause_at_file_operation(
+      operation,
+      1m,
+      () => run_command("publish mirror store/versions/{names[names.size - 1]}"),
+      _ => run_command(if is_pruned { "prune store --max-age 0s" } else { "publish store source" }),
+    )
+
+    if operation == 150 { expect meanwhile is none }  // So no operation was left out.
+    expect result.exit_code == 0 and files_in("mirror/current") == files_in("source")
+  })
+}
+
 fn link_count(path: Path) -> Int? {
   main_host().run_function(() => file_details.metadata(path, false)?.links)
 }

@@ -2,8 +2,10 @@
 // current version is hard linked to that version's, and never to the source, which may be edited.
 import error
 import file_details
+import file_trees
 import io
 import system
+import unix
 import ./store
 import ./versions { Version }
 
@@ -35,21 +37,57 @@ pub fn publish(store_path: Path, source_path: Path) -> Version {
   writer.publish(draft => {
     source = io.Folder.open_to_read(source_path)
     listing = list_tree(source)
-    copy_tree(source, listing.entries, draft)
+    copy_tree(source, listing[1..], draft)
 
     // Otherwise the version could mix old files with new ones. The source is opened again, in case
     // it was moved aside and is being emptied.
-    if list_tree(io.Folder.open_to_read(source_path)) != listing {
+    if has_changed(listing, list_tree(io.Folder.open_to_read(source_path))) {
       fail error.other("{source.name} changed while it was being copied")
     }
   })
 }
 
-// The entries are sorted by name, so each folder comes before what's in it.
-data Listing { top: io.Stat?, entries: List<io.Entry> }
+data Entry { name: Text, details: unix.Metadata }
 
-fn list_tree(top: io.Folder) -> Listing {
-  Listing { top: top.stat(), entries: top.walk(enter: _ => true) }
+// Each folder comes before what's in it, so the first entry is `top` itself.
+fn list_tree(top: io.Folder) -> List<Entry> {
+  var entries: List<Entry> = [Entry { name: "", details: file_details.metadata_of(top) }]
+  file_trees.walk_in(top, entry => {
+    match entry.event {
+      :found(_) => if file_trees.metadata_of(entry) is some(details) {
+        entries.push(Entry { name: system.decode_file_name(entry.relative_path), details })
+      }
+      :failed(reason) => fail file_trees.error_at(entry, reason)
+      :leaving(..) => {}
+    }
+
+    :enter
+  })
+
+  entries
+}
+
+fn has_changed(before: [Entry], after: [Entry]) -> Bool {
+  if before.size != after.size { return true }
+  for at, entry in before {
+    if entry.name != after[at].name or was_edited(entry.details, after[at].details) { return true }
+  }
+
+  false
+}
+
+// A job can put a file's modification time back, but not its change time. That also moves when the
+// file gains or loses a link, which is all that it means if the source is itself a version.
+fn was_edited(before: unix.Metadata, after: unix.Metadata) -> Bool {
+  not before.is_same_file(after)
+    or (before.size, before.mode, before.modified) != (after.size, after.mode, after.modified)
+    or (before.changed != after.changed
+      and not looks_published(before)
+      and not looks_published(after))
+}
+
+fn looks_published(details: unix.Metadata) -> Bool {
+  details.kind is :file and details.links > 1 and details.mode == file_mode(details.mode)
 }
 
 // Files lose their write and set-id bits, since a version never changes.
@@ -58,10 +96,10 @@ fn file_mode(source_mode: Int) -> Int { (source_mode & 0o555) | 0o400 }
 // A folder stays writable for its owner, who has to be able to prune it.
 fn folder_mode(source_mode: Int) -> Int { (source_mode & 0o055) | 0o700 }
 
-fn copy_tree(source: io.Folder, entries: [io.Entry], draft: store.Draft) {
+fn copy_tree(source: io.Folder, entries: [Entry], draft: store.Draft) {
   copy_folder_mode(source, draft.folder)
   for entry in entries {
-    match entry.stat.kind {
+    match entry.details.kind {
       :folder => add_folder(source.subfolder(entry.name), draft.folder, entry.name)
       :file => add_file(source.open(entry.name), draft, entry.name)
       :link => copy_link(source, draft.folder, entry.name)
