@@ -86,3 +86,36 @@ test "another user's reader is named though its descriptors can't be seen" {
 }
 
 test "nobody is named without /proc" { expect pids_found().is_empty() }
+
+// Linux hands out a long /proc/locks a page at a time, and finds its place again by counting. So a
+// read skips some locks if others were released meanwhile. These are what the next reads return.
+type BusyLockList { reads: List<Text> }
+
+BusyLockList is Fs {
+  forward begin,
+    write,
+    list,
+    list_with_stat,
+    stat_path,
+    prefetch,
+    mkdir,
+    mkdir_above,
+    rename,
+    remove
+
+  fn read(edit self, at: system.At, max_bytes: Int) -> Fs.read {
+    if at is :path(path) and "{path}" == "/proc/locks" and not @reads.is_empty() {
+      return :ok(@reads.remove(0).bytes)
+    }
+
+    Fs.read(at, max_bytes)
+  }
+}
+
+test "a reader is named even if a read of /proc/locks skips its lock" {
+  locks = [flock_line(501, version_inode), flock_line(502, version_inode)]
+  set_up(locks)
+  add_process(501, 1000, "pinprune read", locks[0])
+  add_process(502, 1000, "pinprune read", locks[1])
+  with Fs = BusyLockList { reads: [locks[0]] } { expect pids_found() == [501, 502] }
+}
