@@ -119,3 +119,22 @@ test "a reader is named even if a read of /proc/locks skips its lock" {
   add_process(502, 1000, "pinprune read", locks[1])
   with Fs = BusyLockList { reads: [locks[0]] } { expect pids_found() == [501, 502] }
 }
+
+test "each reader is named once if any of five reads shows it, whoever it belongs to" {
+  locks = [flock_line(501, version_inode), flock_line(502, version_inode)]
+  set_up([])
+  add_process(501, 1000, "pinprune read", locks[0])
+  add_process(502, 1000, "pinprune read", locks[1])
+  if each(false, true) { Fs.denied = ["/proc/501/fdinfo", "/proc/502/fdinfo"] }
+
+  // Each read misses a lock, lists it or, if others were taken meanwhile, lists it twice.
+  var reads: List<Text> = ["", "", "", "", ""]
+  for lock in locks {
+    for _ in 0..2 { reads[each(0..5)].add(lock) }
+  }
+
+  with Fs = BusyLockList { reads } {
+    holders = find(version_inode, turn_inode, is_locked: each(true, false))
+    expect holders.map(holder => holder.pid) == [501, 502]
+  }
+}
