@@ -23,6 +23,23 @@ fn read_lines(path: Path) -> List<Text> {
   contents.utf8_lossy().lines().map(line => copy line)
 }
 
+// Linux hands out a long /proc/locks a page at a time, so a read can skip a lock if others are
+// released meanwhile. It's very unlikely that several reads all skip the same one.
+const reads_of_lock_list = 5
+
+fn listed_flocks(disk: Str, inode: Int) -> List<Flock> {
+  var locks = List<Flock>()
+  for _ in 0..reads_of_lock_list {
+    for line in read_lines("/proc/locks") {
+      if parse_flock(line) is some(lock) and lock.inode == inode and lock.disk == disk {
+        locks.push_unique(lock)
+      }
+    }
+  }
+
+  locks
+}
+
 // Returns the locks that a process has open, or none if it's another user's and won't say.
 fn flocks_of(pid: Int) -> List<Flock>? {
   descriptors = io.list_names("/proc/{pid}/fdinfo") catch e {
@@ -40,8 +57,7 @@ pub fn find(inode: Int, own_inode: Int, is_locked: Bool) -> List<Holder> {
   own_locks = flocks_of(Process.pid()) else []
   own = own_locks.first_where(lock => lock.inode == own_inode) else return []
 
-  all_locks = read_lines("/proc/locks").filter_map(line => parse_flock(line))
-  locks = all_locks.filter(lock => lock.inode == inode and lock.disk == own.disk)
+  locks = listed_flocks(own.disk, inode)
   kept_by_taker = locks.filter(lock => flocks_of(lock.taker)?.has(lock) else true)
   var pids = kept_by_taker.map(lock => lock.taker)
 
