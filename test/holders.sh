@@ -50,3 +50,8 @@ wait
 wait_until flock --nonblock "store/versions/$inherited" true
 expect_exit 0 "$PROGRAM" prune store --max-age 0s
 expect_same "$(ls store/versions)" "$current"
+
+# If it comes too late, flock makes a file where the version was. That isn't a version.
+flock --shared "store/versions/$by_hand" true
+expect_exit 0 "$PROGRAM" prune store --max-age 0s
+expect_same "$(grep ^kept out)" "kept $current: current"
