@@ -521,6 +521,41 @@ test "a prune clears what an interrupted run left, and nothing else" with scenar
   })
 }
 
+type Impostor = file | pipe | link | broken_link
+
+// Puts something that isn't a folder at a version's name. A link leads to the version `real`.
+fn Impostor.plant(self, name: Str, real: Str) {
+  match self {
+    :file => write_file("store/versions/{name}", "x")
+    :pipe => main_host().run_function(() => file_details.make_pipe("store/versions/{name}", 0o600))
+    :link => make_link("store/versions", name, real)
+    :broken_link => make_link("store/versions", name, "nowhere")
+  }
+}
+
+test "only a folder is a version, and a prune leaves anything else alone" with scenarios {
+  with_tool(() => {
+    names = publish_hourly(["a", "b"])
+    command = "prune store {each("--max-age 0s", "--max-size 9K", "--max-size 18K")}"
+    preview = run_command("{command} --dry-run")
+    each(Impostor.all).plant("000001-20200101T000000Z", names[1])
+    expect run_command("{command} --dry-run") == preview
+    expect run_command(command).exit_code == 0
+    expect names_in("store/versions").has("000001-20200101T000000Z")
+  })
+}
+
+test "a prune removes nothing if what's current isn't a folder" with scenarios {
+  with_tool(() => {
+    names = publish_hourly(["a", "b"])
+    main_host().run_function(() => io.remove_tree("store/versions/{names[1]}"))
+    each(Impostor.all).plant(names[1], names[0])
+    expect run_command("prune store --max-age 0s")
+      == refusal("\"store/versions/{names[1]}\": it isn't a folder")
+    expect names_in("store/versions") == names
+  })
+}
+
 test "a version that can't be deleted frees nothing, and doesn't hold up the others"
     with scenarios {
   with_tool(() => {
