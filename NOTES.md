@@ -17,11 +17,11 @@
 - A reader's command inherits a copy of the lock, usually as descriptor 20. It gets none if descriptor 3, or one in an unbroken run from 3, is open on a device or a folder. Then the pin lasts only as long as `pinprune read` does.
 - `read` passes SIGTERM, SIGHUP, SIGUSR1, SIGUSR2 and SIGALRM on to its command. It passes on SIGINT and SIGQUIT unless it's on a terminal, which sends them to the command itself.
 - A command that's killed by a signal makes `read` exit with 128 plus its number, except that SIGINT ends `read` by SIGINT too. If `read` is killed, so is its command. Variables whose names begin with `STET_` don't reach the command.
-- Any `flock` on a version's folder pins it, so `flock --shared STORE/versions/NAME COMMAND` keeps an older one. An exclusive one on the current version holds up new readers until it's released.
+- Any `flock` on a version's folder pins it, so `flock --shared STORE/versions/NAME/ COMMAND` keeps an older one. Without the last slash, `flock` makes a file if the version has gone, and runs the command anyway. An exclusive one on the current version holds up new readers until it's released.
 - Versions are ordered by number. Their age goes by the UTC second in their name, so one that's dated in the future can only go for its size. A version or a store that's exactly at its limit is kept.
 - A pinned version counts toward the size limit, so newer ones may go in its place.
 - A publish that's killed at its last step may leave a complete version that was never current. It's pruned like any other.
-- A prune removes nothing if `current` is missing or leads nowhere. It leaves alone, and doesn't count, any name in `versions` that isn't a version's.
+- A prune removes nothing if `current` is missing or doesn't lead to a folder. It leaves alone, and doesn't count, anything in `versions` that isn't a folder with a version's name.
 - A version counts as removed once it has left `versions`. If that can't be synced, or its files can't all be counted and deleted, none of its bytes are reported as freed. They no longer count toward the size limit, and each later prune tries again.
 - A prune goes by the sizes that it found at its start, and measures again if a version that has to go has changed since. One that was deleted by hand meanwhile is reported as kept, with an error.
 - A version that can't be read doesn't count toward the size limit. So after an error, the space that's reported as kept may be too low, but never too high.

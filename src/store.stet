@@ -156,8 +156,15 @@ pub fn Writer.open(path: Path) -> Writer {
 
 // Returns the versions, oldest first.
 pub fn Writer.list(self) -> List<Version> {
-  names = @top.list_names(versions_folder)
-  names.filter_map(name => versions.parse(name)).sorted_by(version => version.number)
+  named = @top.list_names(versions_folder).filter_map(name => versions.parse(name))
+  named.filter(version => @may_be_folder(version)).sorted_by(version => version.number)
+}
+
+// Only a folder is a version: `flock` leaves a file at the name of one that has gone. One that
+// can't be looked at stays listed, so that a prune reports it and goes on with the others.
+fn Writer.may_be_folder(self, version: Version) -> Bool {
+  stat = @top.stat(place_of(version)) catch _ { return true }
+  stat?.kind == :folder
 }
 
 // Has `fill` write a new version where no reader looks, and then makes it the current one.

@@ -16,7 +16,8 @@ pub fn Writer.settle(self) {
   claim if succeeds { current_in returned some(_) and is_synced("") }
 
   current = current_in(@top) else fail nothing_published(@top)
-  if not @top.exists(place_of(current)) { fail @top.error(place_of(current), :missing) }
+  place = place_of(current)
+  if @details_of(place).kind is not :folder { fail @top.error(place, :not_folder) }
   for folder in [work_folder, versions_folder, ""] { @top.sync(folder) }
 }
 
