@@ -637,6 +637,40 @@ test "a reader gets a whole version, at whichever step its own is replaced and p
   })
 }
 
+test "a reader's version is pinned in the store that it reads, if a link to that is repointed"
+    with scenarios {
+  with_tool(() => {
+    // The second store begins as a copy of the first, so their versions have the same name.
+    name = publish_contents("old")
+    write_file("copy/versions/{name}/rates", "old")
+    write_file("copy/versions/{name}/maps/north", "old")
+    main_host().run_function(() => io.make_folders("copy/.pinprune"))
+    make_link("copy", "current", "versions/{name}")
+    make_link(".", "live", "store")
+    make_link(".", "next", "copy")
+
+    operation = each(1..=40)
+    (reader, repointed) = sim.pause_at_file_operation(
+      operation,
+      1m,
+      () => {
+        started = start_command("read live report")
+        _ = tasks.sleep(10m)
+        started
+      },
+      _ => main_host().run_function(() => io.rename("next", "live")),
+    )
+
+    if operation == 40 { expect repointed is none }  // So no operation was left out.
+    for store in ["store", "copy"] {
+      expect run_command("publish {store} source").exit_code == 0
+      expect run_command("prune {store} --max-age 0s").exit_code == 0
+    }
+
+    expect reader.wait_for_exit(2h) == 0 and reader.stdout() == "old old\n"
+  })
+}
+
 test "a reader that starts at any step of a prune gets the current version at once" with scenarios {
   with_tool(() => {
     _ = publish_hourly(["a", "b", "c"])
