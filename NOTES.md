@@ -15,6 +15,7 @@
 
 ## Other rules
 - A reader's command inherits a copy of the lock, usually as descriptor 20. It gets none if descriptor 3, or one in an unbroken run from 3, is open on a device or a folder. Then the pin lasts only as long as `pinprune read` does.
+- `$PINPRUNE_DATA` has no links in it, so a link to the store can be repointed at any time. Where there's no /proc, that isn't safe at the moment when a reader starts.
 - `read` passes SIGTERM, SIGHUP, SIGUSR1, SIGUSR2 and SIGALRM on to its command. It passes on SIGINT and SIGQUIT unless it's on a terminal, which sends them to the command itself.
 - A command that's killed by a signal makes `read` exit with 128 plus its number, except that SIGINT ends `read` by SIGINT too. If `read` is killed, so is its command. Variables whose names begin with `STET_` don't reach the command.
 - Any `flock` on a version's folder pins it, so `flock --shared STORE/versions/NAME/ COMMAND` keeps an older one. Without the last slash, `flock` makes a file if the version has gone, and runs the command anyway. An exclusive one on the current version holds up new readers until it's released.

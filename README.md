@@ -35,7 +35,7 @@ Sizes are disk space as `du` counts it, with each file counted once, and `K`, `M
 Keep the store on a local disk, since a lock on a folder doesn't reach other machines. Run publishes and prunes as one user, though root may prune too. They take turns, and a prune clears whatever an interrupted one left.
 
 ## What's proved
-The proofs are about the calls that one run makes, and their order. They take for granted what Linux does with those calls, and that nobody moves the store, or repoints a link to it, while it's in use.
+The proofs are about the calls that one run makes, and their order. They take for granted what Linux does with those calls, and that nobody moves the store while it's in use.
 
 - **A reader's pin.** A command starts only under a shared lock on a version that was read as current, and `$PINPRUNE_DATA` is that version's path. The locked folder was seen at that version's name after the lock was won. `read` holds the lock until it has seen the command end. The command's own copy of the lock, and what happens if `read` is killed, are only tested.
 - **What may be removed.** A version is moved out only after the current one was read and found to be another, and an exclusive lock was won on its folder. That lock is held until the move is over. Publishers and pruners hold an exclusive lock on the work folder, so they take turns.

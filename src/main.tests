@@ -671,6 +671,14 @@ test "a reader's version is pinned in the store that it reads, if a link to that
   })
 }
 
+test "a reader can start on a machine that has no /proc" with scenarios {
+  with_tool(() => {
+    _ = publish_contents("a")
+    FileInfo.real_path_of.answer_next(:failed(:unsupported))
+    expect run_command("read store report --quick") == CommandResult { stdout: "a a\n" }
+  })
+}
+
 test "a reader that starts at any step of a prune gets the current version at once" with scenarios {
   with_tool(() => {
     _ = publish_hourly(["a", "b", "c"])

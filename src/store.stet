@@ -9,6 +9,7 @@ part store_removal
 import error
 import file_details
 import io
+import unix
 import ./versions { Version }
 
 const current_link = "current"
@@ -76,17 +77,20 @@ pub fn pin_current(path: Path) -> Pin {
   }
 
   claim if succeeds {
-    any io.real_path(resolved) returned real_path {
-      resolved == path and result.path == folder_path(real_path, result.version)
+    any io.Folder.open_to_read(_) returned store {
+      any real_path_of(top, _) returned real_path {
+        top.handle == store.handle and result.path == folder_path(real_path, result.version)
+      }
     }
   }
 
   // It can't keep another reader out, and it can't unlock what it has locked.
   claim before io.Folder.lock(_, wait, shared) { shared and wait < 1s }
   claim never uses files except [files.read, io.Folder.lock]
+  claim io.Folder.open_to_read.calls.size <= 1
 
   top = io.Folder.open_to_read(path)
-  real_path = io.real_path(path)
+  real_path = real_path_of(top, path)
   loop {
     version = current_in(top) else fail nothing_published(top)
     if try_pin(top, version) is some(lock) {
@@ -97,6 +101,22 @@ pub fn pin_current(path: Path) -> Pin {
     if not top.exists(place_of(version)) and current_in(top) == version {
       fail top.error(place_of(version), :missing)
     }
+  }
+}
+
+// Asks the open store where it is, since a link in `path` may have been repointed. That takes
+// /proc.
+fn real_path_of(top: io.Folder, path: Path) -> Text {
+  claim if succeeds {
+    any FileInfo.real_path_of(handle) returned answer {
+      handle == top.handle and (answer == :ok(result) or answer is :failed(:unsupported))
+    }
+  }
+
+  match FileInfo.real_path_of(top.handle) {
+    :ok(real_path) => real_path
+    :failed(:unsupported) => io.real_path(path)
+    :failed(reason) => fail top.error("", reason)
   }
 }
 
