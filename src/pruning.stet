@@ -64,6 +64,11 @@ pub fn prune(store_path: Path, policy: Policy, mode: Mode) -> Outcome {
 
   claim never uses store.Writer.retire except [Pruner.apply]
 
+  // A version goes only under the lock with which it was found to be unused.
+  claim before store.Writer.retire(_, unused) {
+    any store.Writer.use_of(_, _) returned :unused(found) { found.is_same_as(unused) }
+  }
+
   // A power cut mustn't make a version current again after it has been removed.
   claim before store.Writer.retire(_, _) { store.Writer.settle returned _ }
   claim before store.Writer.delete(_, _) { store.Writer.settle returned _ }
@@ -91,7 +96,8 @@ pub fn prune(store_path: Path, policy: Policy, mode: Mode) -> Outcome {
 
   claim before Report.kept(_, version, _) { not is_retired(version) }
 
-  // The policy is the user's, and goes by the real time.
+  // The policy is the user's, goes by the real time, and is asked until it picks nothing.
+  claim if succeeds { last Policy.next_removal returned none }
   claim before Policy.next_removal(asked, _, now, _) { asked == policy and Clock.now returned now }
 
   // There's one report, and its total comes after all the lines that it adds up.

@@ -24,6 +24,10 @@ pub fn Writer.settle(self) {
 // A version that isn't current or pinned. Nobody can pin it until this is dropped.
 pub type Unused { pub readonly version: Version, lock: io.Lock }
 
+pub spec fn Unused.is_same_as(self, other: Unused) -> Bool {
+  @version == other.version and @lock.file == other.lock.file
+}
+
 pub type Use = current | pinned | unused(Unused)
 
 pub fn Writer.use_of(self, version: Version) -> Use {
