@@ -55,7 +55,7 @@ test "each publish adds a version, and makes it current" with scenarios {
   })
 }
 
-test "a version's files are read-only, and as private as their sources" with scenarios {
+test "a version's files are read-only, and keep their read and execute bits" with scenarios {
   with_tool(() => {
     main_host().run_function(() => {
       file_details.chmod("source/rates", 0o4770)
