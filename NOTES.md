@@ -4,6 +4,11 @@
 - **What does "thin by age" keep?** It's read as a cutoff, counted from when a version was published. There's no schedule such as "one a day after a week".
 - **What are "space" and "bytes"?** They're read as disk blocks, as `du` counts them, and not as the lengths of files.
 - **What if the current and pinned versions alone are over the size limit?** Every other version is removed, and the prune says that the limit wasn't met.
+- **Does a reader's run include what its command leaves running?** It's read as the command alone. A background job keeps the version only while it has the copy of the lock, which it may never get (see below) or may close, as Python's `subprocess` does. The alternative is for `read` to wait for every descendant.
+- **Who may read a published file?** Its mode is kept, but its group and ACL aren't, as with `cp -r`. So a file that only its own group could read becomes readable by the publisher's group instead. The alternative is to keep both, and refuse a file where that can't be done.
+- **Should a publish refuse a source that looks unfinished?** An empty folder, such as a disk that isn't mounted, or a half-written one that's standing still, becomes current. The alternative is to refuse an empty one, or to ask for a marker file.
+- **Do sources have large sparse files, or many hard links?** Holes are filled and each name is copied, so a version can take far more space than its source. The alternative is to keep both.
+- **Is everyone who can read the store trusted?** Any of them can pin a version for good, or hold up new readers with an exclusive lock on the current one, and those wait without a word. The alternative is for `read` to give up after a time.
 
 ## Rules that must always hold
 1. A reader sees one complete version for its whole run, even if it starts during a prune or a publish.
@@ -14,7 +19,7 @@
 6. The output names every version that went or stayed, and who is keeping each one that's pinned.
 
 ## Other rules
-- A reader's command inherits a copy of the lock, usually as descriptor 20. It gets none if descriptor 3, or one in an unbroken run from 3, is open on a device or a folder. Then the pin lasts only as long as `pinprune read` does.
+- A reader's command inherits a copy of the lock as descriptor 20, or, if it inherits others from 3 to 19, next to the first run of those, where a script's `exec 4>` may close it. It gets none if descriptor 3, or one in an unbroken run from 3, is open on a device or a folder. Then the pin lasts only as long as `pinprune read` does.
 - `$PINPRUNE_DATA` has no links in it, so a link to the store can be repointed at any time. Where there's no /proc, that isn't safe at the moment when a reader starts.
 - `read` passes SIGTERM, SIGHUP, SIGUSR1, SIGUSR2 and SIGALRM on to its command. It passes on SIGINT and SIGQUIT unless it's on a terminal, which sends them to the command itself.
 - A command that's killed by a signal makes `read` exit with 128 plus its number, except that SIGINT ends `read` by SIGINT too. If `read` is killed, so is its command. Variables whose names begin with `STET_` don't reach the command.
@@ -28,4 +33,4 @@
 - A version that can't be read doesn't count toward the size limit. So after an error, the space that's reported as kept may be too low, but never too high.
 - A published file belongs to the publisher, and keeps its read and execute bits and its modification time. A shared file has the time of the version that first had it. ACLs, attributes, holes and hard links within the source aren't kept. Files are read-only, but root can still write one, which would change every version that shares it.
 - A symbolic link is refused if it's absolute, climbs above the source, or has `..` after a name.
-- A publish notices a change to its source by names, sizes, modes, inodes, modification times and change times. So it also fails if a backup hard links a source file meanwhile. It ignores the change time of a read-only file that has several links, so that a version can be a source. It can't tell that a source which is standing still is only half written.
+- A publish notices a change to its source by names, sizes, modes, inodes, modification times and change times. So it also fails if a backup hard links a source file meanwhile. It ignores the change time of a read-only file that has several links, so that a version can be a source.

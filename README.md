@@ -12,7 +12,7 @@ Build it with `stet release -o out/pinprune`, and put `out` on your PATH. Then:
 ## Commands
 **`publish STORE SOURCE`** copies a folder in, and makes it current in one step. It creates the store if that's missing or empty. A file with the same path, bytes and mode as in the current version is hard linked, and takes no more space. The publish fails if it sees the source change meanwhile, or finds a pipe, a device or a link that may lead out of it.
 
-**`read STORE PROGRAM [ARGUMENT...]`** runs a command with the current version pinned by a shared `flock`. `$PINPRUNE_DATA` is that version's folder, and `$PINPRUNE_VERSION` its name. Read from there, since `STORE/current` moves on. The pin lasts until the command ends, however it ends, or longer if something that it left running has inherited the lock. A reader needs no right to write in the store, and doesn't wait for a publish or a prune.
+**`read STORE PROGRAM [ARGUMENT...]`** runs a command with the current version pinned by a shared `flock`. `$PINPRUNE_DATA` is that version's folder, and `$PINPRUNE_VERSION` its name. Read from there, since `STORE/current` moves on. The pin lasts until the command ends, however it ends, or longer if something that it left running has inherited the lock and kept it open. A reader needs no right to write in the store, and doesn't wait for a publish or a prune.
 
 **`prune STORE [--max-age AGE] [--max-size SIZE] [--dry-run]`** removes the versions that are too old, and then the oldest until the rest fit. It never removes the current version or a pinned one. With no limits, it lists them all.
 
@@ -37,11 +37,11 @@ Keep the store on a local disk, since a lock on a folder doesn't reach other mac
 ## What's proved
 The proofs are about the calls that one run makes, and their order. They take for granted what Linux does with those calls, and that nobody moves the store while it's in use.
 
-- **A reader's pin.** A command starts only under a shared lock on a version that was read as current, and `$PINPRUNE_DATA` is that version's path. The locked folder was seen at that version's name after the lock was won. `read` holds the lock until it has seen the command end. The command's own copy of the lock, and what happens if `read` is killed, are only tested.
+- **A reader's pin.** A command starts only under a shared lock on a version that was read as current, and `$PINPRUNE_DATA` is that version's path in the store that was opened. The locked folder was seen at that version's name after the lock was won. `read` holds the lock until it has seen the command end. The command's own copy of the lock, and what happens if `read` is killed, are only tested.
 - **What may be removed.** A version is moved out only after the current one was read and found to be another, and an exclusive lock was won on its folder. That lock is held until the move is over. Publishers and pruners hold an exclusive lock on the work folder, so they take turns.
-- **The policy.** It picks a version only if it's past the age limit, or if none is, the size that it's given is over the limit, and that version is the oldest candidate. It doesn't stop while a candidate breaks a limit. A prune moves out only the version that the policy has just picked. That the policy is given the right size and candidates is only tested.
-- **The bytes freed.** A line reports bytes only after the deletion of what it names has succeeded. They're worked out from the links that were found there, and a file counts once, if all of its links are among them. A line falls back to 0 only in a prune where a walk or a deletion has failed. The total is the sum of the lines. Finding the links, and the amounts on a dry run's lines, are only tested.
-- **The space in use.** Given a list of links, each file counts once. Keeping that list in step with the versions that are left is only tested.
+- **The policy.** It picks a version only if it's past the age limit, or if none is, the size that it's given is over the limit, and that version is the oldest candidate. It doesn't stop while a candidate breaks a limit. A prune moves out only the version that the policy has just picked, and asks until it picks none. That the policy is given the right size and candidates, and that an unused version which it picks does go, are only tested.
+- **The bytes freed.** A line reports bytes only after the deletion of what it names has succeeded. They're worked out from the links that were found there, and a file counts once, if all of its links are among them. That holds if no file changes while its links are found. A link that's made or removed elsewhere just then can put a line out by that file's size. A line falls back to 0 only in a prune where a walk or a deletion has failed. The total is the sum of the lines. Finding the links, and the amounts on a dry run's lines, are only tested.
+- **The space in use.** Given a list of links, each file counts once. Keeping that list in step with the versions that are left, even if one changes during the prune, is only tested.
 - **The report.** A prune that runs to its end reports each version that it listed as removed or kept. Outside a dry run, it says removed only of one that it has moved out, and never says kept of such a one. The reasons, and the wording of the lines, are only tested.
 - **The order of writes.** A version is listed only after its copy has finished and been synced, and becomes current only after that. A prune syncs `current` before it removes anything, and syncs a move before it deletes the files.
 - **What's left alone.** A prune deletes files only in the store's work folder, and a dry run moves and deletes nothing. Apart from filling its draft, a publish removes only drafts, and replaces only `current`.
@@ -50,6 +50,7 @@ The proofs are about the calls that one run makes, and their order. They take fo
 - That these steps together give a reader one whole version. Simulations run a publish and a prune at each of a reader's file operations, a reader at each of a prune's, and a prune at each of a publish's. test/crowd.py runs real readers, publishers and pruners together, and kills some.
 - That the store survives a kill, a power cut or a failing disk during a publish or a prune, in simulation. Each file call of a prune is also failed in turn, to check that no more goes than has to, and that the report stays true.
 - What a prune and its dry run remove and report, against a simple model, and against `du` on a real disk.
-- Copying, passing on signals and descriptors, and naming readers from /proc. A reader in another container may go unnamed, but its pin still holds. A prune inside a container, and a reader who can't write in the store, have only been simulated.
+- That a publish notices a change to its source, with each kind of edit made at each of its file operations.
+- Copying, passing on signals and descriptors, and naming readers from /proc. A reader may go unnamed if it's in another container, or rarely if many locks are coming and going, but its pin still holds. A prune inside a container, and a reader who can't write in the store, have only been simulated.
 
 The store's layout is described in src/store.stet, and NOTES.md has the finer rules.
