@@ -1,14 +1,7 @@
 # Notes
 
 ## Open questions about the spec
-- **What does "thin by age" keep?** It's read as a cutoff, counted from when a version was published. There's no schedule such as "one a day after a week".
-- **What are "space" and "bytes"?** They're read as disk blocks, as `du` counts them, and not as the lengths of files.
-- **What if the current and pinned versions alone are over the size limit?** Every other version is removed, and the prune says that the limit wasn't met.
-- **Does a reader's run include what its command leaves running?** It's read as the command alone. A background job keeps the version only while it has the copy of the lock, which it may never get (see below) or may close, as Python's `subprocess` does. The alternative is for `read` to wait for every descendant.
-- **Who may read a published file?** Its mode is kept, but its group and ACL aren't, as with `cp -r`. So a file that only its own group could read becomes readable by the publisher's group instead. The alternative is to keep both, and refuse a file where that can't be done.
-- **Should a publish refuse a source that looks unfinished?** An empty folder, such as a disk that isn't mounted, or a half-written one that's standing still, becomes current. The alternative is to refuse an empty one, or to ask for a marker file.
-- **Do sources have large sparse files, or many hard links?** Holes are filled and each name is copied, so a version can take far more space than its source. The alternative is to keep both.
-- **Is everyone who can read the store trusted?** Any of them can pin a version for good, or hold up new readers with an exclusive lock on the current one, and those wait without a word. The alternative is for `read` to give up after a time.
+None.
 
 ## Rules that must always hold
 1. A reader sees one complete version for its whole run, even if it starts during a prune or a publish.
@@ -17,6 +10,8 @@
 4. A version is removed only if it's too old, or the versions together are too large.
 5. After a kill, a power cut or a failing disk, every version that's still listed is complete, and one of them is current.
 6. The output names every version that went or stayed, and who is keeping each one that's pinned.
+7. Publishing never lets anyone but the publisher read what the source's permissions kept from them.
+8. A publish that's refused leaves the versions, and which one is current, as they were.
 
 ## Other rules
 - A reader's command inherits a copy of the lock as descriptor 20, or, if it inherits others from 3 to 19, next to the first run of those, where a script's `exec 4>` may close it. It gets none if descriptor 3, or one in an unbroken run from 3, is open on a device or a folder. Then the pin lasts only as long as `pinprune read` does.
@@ -31,6 +26,7 @@
 - A version counts as removed once it has left `versions`. If that can't be synced, or its files can't all be counted and deleted, none of its bytes are reported as freed. They no longer count toward the size limit, and each later prune tries again.
 - A prune goes by the sizes that it found at its start, and measures again if a version that has to go has changed since. One that was deleted by hand meanwhile is reported as kept, with an error.
 - A version that can't be read doesn't count toward the size limit. So after an error, the space that's reported as kept may be too low, but never too high.
-- A published file belongs to the publisher, and keeps its read and execute bits and its modification time. A shared file has the time of the version that first had it. ACLs, attributes, holes and hard links within the source aren't kept. Files are read-only, but root can still write one, which would change every version that shares it.
+- A published file belongs to the publisher, and keeps its read and execute bits and its modification time. A shared file has the time of the version that first had it. ACLs and attributes aren't kept. Files are read-only, but root can still write one, which would change every version that shares it.
+- A source is checked for files before the store is touched, and again once it's the publisher's turn. So one that's emptied in between is refused too, though a first publish then leaves a store with no versions.
 - A symbolic link is refused if it's absolute, climbs above the source, or has `..` after a name.
 - A publish notices a change to its source by names, sizes, modes, inodes, modification times and change times. So it also fails if a backup hard links a source file meanwhile. It ignores the change time of a read-only file that has several links, so that a version can be a source.

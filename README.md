@@ -34,6 +34,15 @@ Sizes are disk space as `du` counts it, with each file counted once, and `K`, `M
 
 Keep the store on a local disk, since a lock on a folder doesn't reach other machines. Run publishes and prunes as one user, though root may prune too. They take turns, and a prune clears whatever an interrupted one left.
 
+## Limits
+- `--max-age` is a cutoff, counted from when a version was published. Bytes are disk blocks, and not the lengths of files.
+- If the current and pinned versions alone are over the size limit, all the others go, and the prune exits with 3.
+- A reader's run is its command alone. A job that it leaves running keeps the version only while it has a copy of the lock.
+- A half-written source that's standing still can't be told from a finished one.
+- Holes are filled, and hard links within a source are copied, so a version can take far more space than its source.
+- Everyone who can read the store is trusted not to hold it up. Any of them can pin a version for good, or make new readers wait.
+- A run whose output can't be written may exit with 101, though its work was done.
+
 ## What's proved
 The proofs are about the calls that one run makes, and their order. They take for granted what Linux does with those calls, and that nobody moves the store while it's in use.
 
