@@ -1,4 +1,4 @@
-// pinprune publish STORE SOURCE
+// pinprune publish STORE SOURCE [--allow-empty]
 // pinprune read STORE PROGRAM [ARGUMENT...]
 // pinprune prune STORE [--max-age AGE] [--max-size SIZE] [--dry-run]
 import cli
@@ -12,9 +12,13 @@ import ./report
 
 // Publishes versions of a data folder, pins them for readers, and prunes the rest.
 type Pinprune =
-  | publish(store: cli.File, source: cli.File)  // copy a folder in as the current version
-  | read(store: cli.File, command: cli.Rest)    // run a command, with $PINPRUNE_DATA pinned
-  | prune(store: cli.File, Prune)               // remove old versions that nobody is reading
+  | publish(store: cli.File, source: cli.File, Publish)  // copy a folder in as the current version
+  | read(store: cli.File, command: cli.Rest)  // run a command, with $PINPRUNE_DATA pinned
+  | prune(store: cli.File, Prune)  // remove old versions that nobody is reading
+
+data Publish {
+  allow_empty: Bool,  // publish a source even if it holds nothing but folders
+}
 
 data Prune {
   max_age: policy.Age?,  // remove versions published longer ago than this, such as 36h or 7d
@@ -23,6 +27,7 @@ data Prune {
 }
 
 Pinprune is cli.Cli
+Publish is cli.Cli
 
 Prune is cli.Cli {
   max_age as "--max-age AGE", max_size as "--max-size SIZE", dry_run as "-n --dry-run"
@@ -40,8 +45,11 @@ ByteCount is Shown, FromText {
   }
 }
 
-fn publish(store: Path, source: Path) -> u8 {
-  version = publishing.publish(store, source) catch e { return io.report(1, "pinprune: {e}") }
+fn publish(store: Path, source: Path, options: Publish) -> u8 {
+  version = publishing.publish(store, source, options.allow_empty) catch e {
+    return io.report(1, "pinprune: {e}")
+  }
+
   Console.print("published {version.name()}")
   0
 }
@@ -77,7 +85,7 @@ fn prune(store: Path, options: Prune) -> u8 {
 fn main() -> u8 {
   command = cli.read<Pinprune>("pinprune") catch e { return cli.report(e) }
   match command {
-    :publish(store, source) => publish(store.path(), source.path())
+    :publish(store, source, options) => publish(store.path(), source.path(), options)
     :read(store, words) => read(store.path(), words.texts())
     :prune(store, options) => prune(store.path(), options)
   }

@@ -139,6 +139,62 @@ test "a link that stays inside the folder is kept" with scenarios {
   })
 }
 
+const has_no_files = `"bare" has no files, so it takes --allow-empty to publish it`
+
+test "a source of nothing but folders is refused, unless that's allowed" with scenarios {
+  with_tool(() => {
+    first = publish_source()
+    deepest = system.any_path(each("bare", "bare/maps", "bare/maps/north"))
+    main_host().run_function(() => io.make_folders(deepest))
+    for store in ["store", "other"] {
+      expect run_command("publish {store} bare") == refusal(has_no_files)
+    }
+
+    expect names_in("store/versions") == [first] and files_in("store/current") == files_in("source")
+    expect not names_in(".").has("other")
+
+    expect run_command("publish store bare --allow-empty").exit_code == 0
+    expect names_in("store/current") == names_in("bare")
+  })
+}
+
+test "a file of no bytes counts as a file, and so does a link" with scenarios {
+  with_tool(() => {
+    main_host().run_function(() => {
+      for name in ["east", "north", "west"] { io.make_folders("bare/maps/{name}") }
+    })
+
+    if each(true, false) {
+      write_file("bare/maps/north/blank", "")
+    } else {
+      make_link("bare/maps/north", "blank", each("nowhere", "."))
+    }
+
+    expect run_command("publish store bare").exit_code == 0
+    expect names_in("store/current/maps/north") == ["blank"]
+  })
+}
+
+test "a source that's emptied at any step of a publish never gives an empty version"
+    with scenarios {
+  with_tool(() => {
+    _ = publish_contents("old")
+    operation = each(1..=200)
+    (_, emptied) = sim.pause_at_file_operation(
+      operation,
+      1m,
+      () => run_command("publish store source"),
+      _ => main_host().run_function(() => {
+        io.rename("source", "aside")
+        io.make_folders("source/maps")
+      }),
+    )
+
+    if operation == 200 { expect emptied is none }  // So no operation was left out.
+    expect check_store() == "old old\n"
+  })
+}
+
 test "a link that may lead out of the folder is refused" with scenarios {
   with_tool(() => {
     make_link("source/maps", "up", "..")
@@ -238,9 +294,10 @@ fn files_in(folder: Path) -> List<(Text, Text, Int)> {
 test "however a source is edited during a publish, a version has its files from one moment"
     with scenarios {
   with_tool(() => {
+    write_file("source/untouched", "")  // So that no edit leaves the source empty.
     _ = publish_contents("old")
     before = files_in("source")
-    (change, operation) = (each(Edit.all), each(1..=150))
+    (change, operation) = (each(Edit.all), each(1..=200))
     (result, edited) = sim.pause_at_file_operation(
       operation,
       1m,
@@ -248,7 +305,7 @@ test "however a source is edited during a publish, a version has its files from 
       _ => main_host().run_function(() => edit_source_unseen(change)),
     )
 
-    if operation == 150 { expect edited is none }  // So no operation was left out.
+    if operation == 200 { expect edited is none }  // So no operation was left out.
     if operation == 1 or edited is none { expect result.exit_code == 0 }
     published = files_in("store/current")
     expect published == before or (result.exit_code == 0 and published == files_in("source"))
@@ -293,7 +350,7 @@ test "a version can be published to another store while its own gains or loses o
   with_tool(() => {
     is_pruned = each(false, true)
     names = publish_hourly(if is_pruned { ["a", "a"] } else { ["a"] })
-    operation = each(1..=150)
+    operation = each(1..=200)
     (result, meanwhile) = sim.pause_at_file_operation(
       operation,
       1m,
@@ -301,7 +358,7 @@ test "a version can be published to another store while its own gains or loses o
       _ => run_command(if is_pruned { "prune store --max-age 0s" } else { "publish store source" }),
     )
 
-    if operation == 150 { expect meanwhile is none }  // So no operation was left out.
+    if operation == 200 { expect meanwhile is none }  // So no operation was left out.
     expect result.exit_code == 0 and files_in("mirror/current") == files_in("source")
   })
 }

@@ -11,7 +11,7 @@ import ./versions { Version }
 
 const compared_bytes = 1 << 18  // at a time
 
-pub fn publish(store_path: Path, source_path: Path) -> Version {
+pub fn publish(store_path: Path, source_path: Path, allows_empty: Bool) -> Version {
   // A version is listed only when it has all been copied, and then synced.
   claim before io.Folder.rename_new(_, draft, _, is_durable, _) {
     is_durable
@@ -28,16 +28,31 @@ pub fn publish(store_path: Path, source_path: Path) -> Version {
     }
   }
 
-  _ = io.Folder.open_to_read(source_path)  // A mistyped source mustn't leave a new store behind.
+  // Unless that's allowed, what's copied is more than folders.
+  claim before copy_tree(_, entries, _) {
+    allows_empty or any entry in entries { entry.details.kind is not :folder }
+  }
+
+  // A source that's mistyped or empty mustn't leave a new store behind.
+  first_look = io.Folder.open_to_read(source_path)
   if io.is_within(store_path, source_path) {
     fail error.other("the store can't be inside the folder that's published")
   }
+
+  if not allows_empty and not has_files(first_look) { fail no_files_in(first_look) }
 
   writer = store.Writer.open_or_create(store_path)
   writer.publish(draft => {
     source = io.Folder.open_to_read(source_path)
     listing = list_tree(source)
-    copy_tree(source, listing[1..], draft)
+    entries = listing[1..]
+
+    // Its disk may have been unmounted during the wait for a turn.
+    if not allows_empty and entries.all(entry => entry.details.kind is :folder) {
+      fail no_files_in(source)
+    }
+
+    copy_tree(source, entries, draft)
 
     // Otherwise the version could mix old files with new ones. The source is opened again, in case
     // it was moved aside and is being emptied.
@@ -45,6 +60,26 @@ pub fn publish(store_path: Path, source_path: Path) -> Version {
       fail error.other("{source.name} changed while it was being copied")
     }
   })
+}
+
+// Anything but a folder counts, and the walk stops at the first.
+fn has_files(top: io.Folder) -> Bool {
+  var is_found = false
+  file_trees.walk_in(top, entry => {
+    match entry.event {
+      :found(:folder) | :leaving(..) => {}
+      :found(_) => is_found = true
+      :failed(reason) => fail file_trees.error_at(entry, reason)
+    }
+
+    if is_found { :stop } else { :enter }
+  })
+
+  is_found
+}
+
+fn no_files_in(source: io.Folder) -> error.Error {
+  error.other("{source.name} has no files, so it takes --allow-empty to publish it")
 }
 
 data Entry { name: Text, details: unix.Metadata }
