@@ -230,7 +230,9 @@ test "a source that's rewritten during a publish never gives a mixed version" wi
 // Overwrites a file with as many bytes as it had, and puts its time back, as `cp -p` may.
 fn overwrite_keeping_time(path: Path, contents: Str) {
   before = file_details.metadata(path, false) else panic("the file is there")
+  file_details.chmod(path, before.mode | 0o200)
   io.open_to_write(path).write_at(0, contents)
+  file_details.chmod(path, before.mode)
   file_details.set_times(path, before.modified, before.accessed)
 }
 
@@ -238,6 +240,17 @@ test "a source that's rewritten with the same sizes and times never gives a mixe
     with scenarios {
   with_tool(() => {
     _ = publish_contents("old")
+
+    // Only a file that's both read-only and linked twice could be a version's.
+    (mode, is_linked) = each((0o644, false), (0o644, true), (0o444, false))
+    main_host().run_function(() => {
+      for at, name in ["rates", "maps/north"] {
+        path = system.any_path("source/{name}")
+        file_details.chmod(path, mode)
+        if is_linked { file_details.make_hard_link(path, "backup{at}") }
+      }
+    })
+
     operation = each(1..=200)
     (_, rewrite) = sim.pause_at_file_operation(
       operation,
