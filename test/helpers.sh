@@ -5,6 +5,18 @@ die() {
   exit 1
 }
 
+skip() {
+  echo "$*" > "$SKIP_FILE"
+  exit 0
+}
+
+# Runs a command without the one of root's powers that $1 names. Other users have none to lose.
+without_capability() {
+  capability=$1
+  shift
+  if [ "$(id -u)" = 0 ]; then setpriv --bounding-set "-$capability" "$@"; else "$@"; fi
+}
+
 # Runs a command, saves what it prints in the files out and err, and checks its exit code.
 expect_exit() {
   expected_code=$1
