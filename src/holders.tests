@@ -1,5 +1,9 @@
+import file_details
 import system { FakeDisk }
 import unix { FakeProcess }
+import ./policy
+import ./pruning
+import ./publishing
 
 with Fs, Disk, FileInfo, FileControl = FakeDisk.new(), Process = FakeProcess.new()
 
@@ -137,4 +141,82 @@ test "each reader is named once if any of five reads shows it, whoever it belong
     holders = find(version_inode, turn_inode, is_locked: each(true, false))
     expect holders.map(holder => holder.pid) == [501, 502]
   }
+}
+
+// What a prune can see of a process. A zombie has ended, but its parent hasn't yet noticed.
+type Seen = all | only_name | only_pid | zombie | nothing
+
+// A lock may have been left to an heir. One that's released is in just the first read of the list.
+type Pin = kept(taker: Seen) | left(taker: Seen, heir: Seen) | released
+type Pins = List<Pin> where it.size <= 4
+
+fn Seen.add(self, pid: Int, lock: Str) {
+  if self is :nothing { return }
+  add_process(pid, 1000, "job", lock)
+  if self is not :all { Fs.denied.push("/proc/{pid}/fdinfo") }
+  if self is :only_pid {
+    Fs.denied.extend(["/proc/{pid}/status", "/proc/{pid}/cmdline"])
+  }
+
+  if self is :zombie {
+    Fs.files["/proc/{pid}/status"].extend("State:\tZ (zombie)\n")
+  }
+}
+
+fn inode_of(path: Path) -> Int {
+  file_details.metadata(path, true)?.inode else panic("it's there")
+}
+
+test "a report names each pin's holder, or else says once that one can't be seen" (
+  pins: Pins,
+  is_current: Bool,
+) {
+  Fs.files["source/rates"] = "1".bytes
+  name = publishing.publish("store", "source", allows_empty: false).name()
+  if not is_current {
+    _ = publishing.publish("store", "source", allows_empty: false)
+  }
+
+  set_up([])
+  add_process(Process.pid(), 0, "pinprune prune", flock_line(1, inode_of("store/.pinprune")))
+
+  var held = "", first_read = "", expected = List<Text>(), has_unseen = false
+  for at, pin in pins {
+    (taker_pid, heir_pid) = (500 + 2 * at, 501 + 2 * at)
+    lock = flock_line(taker_pid, inode_of("store/versions/{name}"))
+    first_read.add(lock)
+    if pin is not :released { held.add(lock) }
+    named = match pin {
+      :kept(taker) => {
+        taker.add(taker_pid, lock)
+        if taker is :all | :only_name { some(taker_pid) } else { none }
+      }
+      :left(taker, heir) => {
+        // Nothing shows whether a taker that's only known by name has let go.
+        if taker is not :only_name { taker.add(taker_pid, "") }
+        heir.add(heir_pid, lock)
+        if heir is :all { some(heir_pid) } else { none }
+      }
+      :released => continue
+    }
+
+    if named is some(pid) { expected.push("  pinned by pid {pid} (ann): job") }
+    if named is none { has_unseen = true }
+  }
+
+  if has_unseen {
+    expected.push("  pinned by a process that can't be seen from here")
+  }
+
+  Fs.files["/proc/locks"] = held.bytes
+  folder = io.Folder.open_to_read("store/versions/{name}")
+  _lock = if held.is_empty() { none } else { some(folder.lock(shared: true)) }
+  with Fs = BusyLockList { reads: [first_read] } {
+    expect pruning.prune("store", policy.Policy { max_age: none, max_size: none }, :real) == :done
+  }
+
+  lines = Console.print.calls.map(call => copy call.args.t)
+  expect lines[0].starts_with("kept {name}:")
+  expect lines[1..1 + expected.size] == expected
+  expect lines.count(line => line.starts_with(" ")) == expected.size
 }
