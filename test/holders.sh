@@ -4,6 +4,7 @@ set -eu
 . "$(dirname "$0")/helpers.sh"
 
 mkdir source
+echo 1 > source/rates
 publish() { "$PROGRAM" publish store source | cut -d' ' -f2; }
 expect_holder() {
   awk -v heading="$1" '/^[^ ]/ { below = ($0 == heading) } below' out > holders
