@@ -9,7 +9,7 @@ None.
 3. The bytes reported as freed count a file only when its last link is gone, and only once.
 4. A version is removed only if it's too old, or the versions together are too large.
 5. After a kill, a power cut or a failing disk, every version that's still listed is complete, and one of them is current.
-6. The output names every version that went or stayed, and who is keeping each one that's pinned.
+6. The output names every version that went or stayed, and who is keeping each one that's pinned, or that a holder can't be seen.
 7. Publishing never lets anyone but the publisher read what the source's permissions kept from them.
 8. A publish that's refused leaves the versions, and which one is current, as they were.
 
@@ -19,6 +19,7 @@ None.
 - `read` passes SIGTERM, SIGHUP, SIGUSR1, SIGUSR2 and SIGALRM on to its command. It passes on SIGINT and SIGQUIT unless it's on a terminal, which sends them to the command itself.
 - A command that's killed by a signal makes `read` exit with 128 plus its number, except that SIGINT ends `read` by SIGINT too. If `read` is killed, so is its command. Variables whose names begin with `STET_` don't reach the command.
 - Any `flock` on a version's folder pins it, so `flock --shared STORE/versions/NAME/ COMMAND` keeps an older one. Without the last slash, `flock` makes a file if the version has gone, and runs the command anyway. An exclusive one on the current version holds up new readers until it's released.
+- A prune that can't look into another user's process names it if it has the pid that took the lock, though it may have passed the lock on, or be a stranger that got the pid later. A version that was found pinned gets the line for an unseen holder whenever nobody is named.
 - Versions are ordered by number. Their age goes by the UTC second in their name, so one that's dated in the future can only go for its size. A version or a store that's exactly at its limit is kept.
 - A pinned version counts toward the size limit, so newer ones may go in its place.
 - A publish that's killed at its last step may leave a complete version that was never current. It's pruned like any other.

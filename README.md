@@ -23,6 +23,8 @@ Build it with `stet release -o out/pinprune`, and put `out` on your PATH. Then:
     kept 000042-20270106T060000Z: current
     freed 1056768 bytes (1.0 MiB), and the kept versions take up 55603200 bytes (53.0 MiB)
 
+If a pin's holder can't be seen, as when another user's reader has left a job running, the version's list ends with `pinned by a process that can't be seen from here`. A prune by root sees more.
+
 Sizes are disk space as `du` counts it, with each file counted once, and `K`, `M` and `G` are powers of 1,024. A file is counted as freed only when its last link goes, including links from outside the store.
 
 | Exit code | Meaning |
@@ -60,6 +62,6 @@ The proofs are about the calls that one run makes, and their order. They take fo
 - That the store survives a kill, a power cut or a failing disk during a publish or a prune, in simulation. Each file call of a prune is also failed in turn, to check that no more goes than has to, and that the report stays true.
 - What a prune and its dry run remove and report, against a simple model, and against `du` on a real disk.
 - That a publish notices a change to its source, with each kind of edit made at each of its file operations.
-- Copying, passing on signals and descriptors, and naming readers from /proc. A reader may go unnamed if it's in another container, or rarely if many locks are coming and going, but its pin still holds. A prune inside a container, and a reader who can't write in the store, have only been simulated.
+- Copying, passing on signals and descriptors, and naming readers from /proc. A pin may go unmentioned if the prune is in a container and can't see its holder, or rarely if many locks are coming and going, but it still holds. A prune inside a container, and a reader who can't write in the store, have only been simulated.
 
 The store's layout is described in src/store.stet, and NOTES.md has the finer rules.

@@ -1,11 +1,14 @@
 // Finds out from /proc who has locked a folder. Readers then needn't write anything to be named,
 // and nothing goes stale when one is killed. This only informs the report, and never decides what's
-// removed, so whatever can't be read is left out.
+// removed, so whatever can't be read is no error.
 import io
 import system
 import unix
 
 pub data Holder { pid: Int, user: Text, command: List<Text> }
+
+// `has_unseen` says that there's also a lock that none of the named was found to hold.
+pub data Holders { named: List<Holder>, has_unseen: Bool }
 
 // `taker` is the process that took the lock. It may have ended, and left the lock to its children.
 data Flock { taker: Int, disk: Text, inode: Int }
@@ -52,26 +55,42 @@ fn flocks_of(pid: Int) -> List<Flock>? {
 
 // Returns who has locked the folder with this inode. `own_inode` is that of a folder on the same
 // disk that this process has locked. If `is_locked`, it looks harder before it finds nobody.
-pub fn find(inode: Int, own_inode: Int, is_locked: Bool) -> List<Holder> {
+pub fn find(inode: Int, own_inode: Int, is_locked: Bool) -> Holders {
   // On Btrfs and overlays, /proc doesn't give a disk the number that stat does.
   own_locks = flocks_of(Process.pid()) else []
-  own = own_locks.first_where(lock => lock.inode == own_inode) else return []
+  own = own_locks.first_where(lock => lock.inode == own_inode)
+    else return Holders { named: [], has_unseen: is_locked }
 
   locks = listed_flocks(own.disk, inode)
-  kept_by_taker = locks.filter(lock => flocks_of(lock.taker)?.has(lock) else true)
-  var pids = kept_by_taker.map(lock => lock.taker)
-
-  // In a container, /proc/locks leaves out a lock whose taker has ended.
-  if kept_by_taker.size < locks.size or (is_locked and locks.is_empty()) or may_be_in_container() {
-    for pid in all_pids() {
-      held = (flocks_of(pid) else []).filter(lock => lock.inode == inode and lock.disk == own.disk)
-      if held.any(lock => not kept_by_taker.has(lock)) { pids.push(pid) }
+  var named = List<Holder>(), kept_by_taker = List<Flock>()
+  for lock in locks {
+    if (flocks_of(lock.taker)?.has(lock) else true) and describe(lock.taker) is some(holder) {
+      named.push(holder)
+      kept_by_taker.push(lock)
     }
   }
 
-  pids.sort()
-  pids.dedup()
-  pids.filter_map(pid => describe(pid))
+  var untraced = locks.filter(lock => not kept_by_taker.has(lock))
+
+  // In a container, /proc/locks leaves out a lock whose taker has ended.
+  if not untraced.is_empty() or (is_locked and locks.is_empty()) or may_be_in_container() {
+    for pid in all_pids() {
+      held = (flocks_of(pid) else []).filter(lock => lock.inode == inode and lock.disk == own.disk)
+      if held.any(lock => not kept_by_taker.has(lock)) and describe(pid) is some(holder) {
+        named.push(holder)
+        untraced.retain(lock => not held.has(lock))
+      }
+    }
+  }
+
+  named.sort_by(holder => holder.pid)
+  named.dedup_by(holder => holder.pid)
+
+  // A reader that has finished meanwhile can't be found either, so its lock is looked for again.
+  has_unseen = (is_locked and named.is_empty())
+    or (not untraced.is_empty() and listed_flocks(own.disk, inode).any(lock => untraced.has(lock)))
+
+  Holders { named, has_unseen }
 }
 
 // The kernel's own threads, which start at pid 2, can only be seen from outside every container.
@@ -82,9 +101,10 @@ fn all_pids() -> List<Int> {
   names.filter_map(name => name.to_int())
 }
 
-// Returns none if the process has ended.
+// Returns none if the process is hidden, or has ended, as a zombie has.
 fn describe(pid: Int) -> Holder? {
   status = read_lines("/proc/{pid}/status")
+  if status.any(line => line.starts_with("State:\tZ")) { return none }
   user_id = try status.first_where(line => line.starts_with("Uid:"))?.words().get(1)
   command_line = io.read("/proc/{pid}/cmdline") catch _ { return none }
   words = (command_line.strip_suffix([0]) else command_line).split(0)

@@ -30,7 +30,7 @@ fn set_up(listed: [Text]) {
 }
 
 fn pids_found() -> List<Int> {
-  find(version_inode, turn_inode, true).map(holder => holder.pid)
+  find(version_inode, turn_inode, true).named.map(holder => holder.pid)
 }
 
 expect parse_flock("1: -> FLOCK  ADVISORY  WRITE 812 fe:00:8 0 EOF") is none
@@ -50,7 +50,7 @@ test "each reader is named once, and not its children or the holders of other lo
   add_process(503, 1234, "flock", locks[1])
   add_process(504, 0, "other", locks[2])
   add_process(505, 0, "other", locks[3])
-  expect find(version_inode, turn_inode, true) == [
+  expect find(version_inode, turn_inode, true).named == [
     Holder { pid: 501, user: "ann", command: ["pinprune", "read"] },
     Holder { pid: 503, user: "user 1234", command: ["flock"] },
   ]
@@ -70,7 +70,8 @@ test "in a container, an inherited lock is found even if nothing else hints at i
   Fs.files["/proc/2/comm"] = "sh\n".bytes
   add_process(501, 1000, "pinprune read", listed)
   add_process(502, 1000, "daemon", flock_line(0, version_inode))
-  expect find(version_inode, turn_inode, each(true, false)).map(holder => holder.pid) == [501, 502]
+  holders = find(version_inode, turn_inode, each(true, false))
+  expect holders.named.map(holder => holder.pid) == [501, 502]
 }
 
 test "outside a container, other processes aren't searched if /proc/locks explains the pin" {
@@ -139,7 +140,7 @@ test "each reader is named once if any of five reads shows it, whoever it belong
 
   with Fs = BusyLockList { reads } {
     holders = find(version_inode, turn_inode, is_locked: each(true, false))
-    expect holders.map(holder => holder.pid) == [501, 502]
+    expect holders.named.map(holder => holder.pid) == [501, 502]
   }
 }
 

@@ -2,7 +2,7 @@
 // a version's readers are indented below it.
 import printf
 import shlex
-import ./holders { Holder }
+import ./holders { Holder, Holders }
 import ./policy
 import ./versions { Version }
 
@@ -12,7 +12,7 @@ pub table Mode | cleared: Str  | removed: Str   | kept: Str    | freed: Str {
   dry_run      | "would clear" | "would remove" | "would keep" | "would free"
 }
 
-pub type KeptFor = current(List<Holder>) | pinned(List<Holder>) | within_limits | failure
+pub type KeptFor = current(Holders) | pinned(Holders) | within_limits | failure
 
 // `amounts` has the bytes that each line so far has said were freed.
 pub unique type Report {
@@ -66,9 +66,12 @@ pub fn Report.kept(self, version: Version, kept_for: KeptFor) {
 
   Console.print("{@mode.kept} {version.name()}: {reason}")
   match kept_for {
-    :pinned(holders) if holders.is_empty() =>
-      Console.print("  pinned by a process that can't be seen from here")
-    :current(holders) | :pinned(holders) => for holder in holders { pinned_by(holder) }
+    :current(holders) | :pinned(holders) => {
+      for holder in holders.named { pinned_by(holder) }
+      if holders.has_unseen {
+        Console.print("  pinned by a process that can't be seen from here")
+      }
+    }
     :within_limits | :failure => {}
   }
 }

@@ -50,7 +50,7 @@ pub fn Writer.use_of(self, version: Version) -> Use {
   :unused(Unused { version, lock })
 }
 
-pub fn Writer.holders_of(self, version: Version, is_pinned: Bool) -> List<holders.Holder> {
+pub fn Writer.holders_of(self, version: Version, is_pinned: Bool) -> holders.Holders {
   holders.find(@details_of(place_of(version)).inode, @details_of(work_folder).inode, is_pinned)
 }
 
