@@ -1,7 +1,7 @@
 # Notes
 
 ## Open questions about the spec
-None.
+- **Should permissions that a copy can't enforce be refused?** Rule 7 is put first, so a publish fails and names a file or folder in two rare cases. One is that its owner, who isn't the publisher, may not read it though others may, as with mode 044. The other is that its ACL's mask allows only writing while everyone else may read or execute, since Linux would ignore the ACL once writing is taken away. The alternative is to publish it with a rewritten ACL.
 
 ## Rules that must always hold
 1. A reader sees one complete version for its whole run, even if it starts during a prune or a publish.
@@ -27,7 +27,10 @@ None.
 - A version counts as removed once it has left `versions`. If that can't be synced, or its files can't all be counted and deleted, none of its bytes are reported as freed. They no longer count toward the size limit, and each later prune tries again.
 - A prune goes by the sizes that it found at its start, and measures again if a version that has to go has changed since. One that was deleted by hand meanwhile is reported as kept, with an error.
 - A version that can't be read doesn't count toward the size limit. So after an error, the space that's reported as kept may be too low, but never too high.
-- A published file belongs to the publisher, and keeps its read and execute bits and its modification time. A shared file has the time of the version that first had it. ACLs and attributes aren't kept. Files are read-only, but root can still write one, which would change every version that shares it.
+- A published file keeps its read and execute bits and its modification time. A shared file has the time of the version that first had it. Files are read-only, but root can still write one, which would change every version that shares it.
+- Writing is taken out of an ACL by its mask, so an entry may still say `rw-`. A publish fails if the store's disk can't hold a file's ACL. Default ACLs, NFSv4 ACLs and other attributes aren't kept, and a default ACL on the store gives nobody access to a version.
+- A file or folder whose group makes no difference, and can't be given, has the publisher's. A file that belongs to another publisher isn't shared. A source's owner keeps only the rights that the group, the ACL or everyone else has.
+- Only the source and what's in it decide who may read a version. The folders above it don't, so a source that relies on one of those needs a store that's as private.
 - A source is checked for files before the store is touched, and again once it's the publisher's turn. So one that's emptied in between is refused too, though a first publish then leaves a store with no versions.
 - A symbolic link is refused if it's absolute, climbs above the source, or has `..` after a name.
 - A publish notices a change to its source by names, sizes, modes, inodes, modification times and change times. So it also fails if a backup hard links a source file meanwhile. It ignores the change time of a read-only file that has several links, so that a version can be a source.

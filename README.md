@@ -10,7 +10,9 @@ Build it with `stet release -o out/pinprune`, and put `out` on your PATH. Then:
     pinprune prune store --max-age 7d --max-size 20G
 
 ## Commands
-**`publish STORE SOURCE [--allow-empty]`** copies a folder in, and makes it current in one step. It creates the store if that's missing or empty. A file with the same path, bytes and mode as in the current version is hard linked, and takes no more space. The publish fails if it sees the source change meanwhile, or finds a pipe, a device or a link that may lead out of it. Without `--allow-empty`, it also refuses a source that holds nothing but folders, such as a disk that isn't mounted.
+**`publish STORE SOURCE [--allow-empty]`** copies a folder in, and makes it current in one step. It creates the store if that's missing or empty. A file with the same path, bytes, mode, group and ACL as in the current version is hard linked, and takes no more space. The publish fails if it sees the source change meanwhile, or finds a pipe, a device or a link that may lead out of it. Without `--allow-empty`, it also refuses a source that holds nothing but folders, such as a disk that isn't mounted.
+
+Every published file and folder keeps its source's group and access ACL. It belongs to the publisher, and nobody else may write it. If the publisher can't give it that group, the publish fails and names it, but only if it has an ACL, or the group's read and execute rights differ from everyone else's. So one with mode 664 or 775 is published anyway, and is still shared.
 
 **`read STORE PROGRAM [ARGUMENT...]`** runs a command with the current version pinned by a shared `flock`. `$PINPRUNE_DATA` is that version's folder, and `$PINPRUNE_VERSION` its name. Read from there, since `STORE/current` moves on. The pin lasts until the command ends, however it ends, or longer if something that it left running has inherited the lock and kept it open. A reader needs no right to write in the store, and doesn't wait for a publish or a prune.
 

@@ -397,6 +397,57 @@ test "a file is shared with the last version only if its bytes and mode are the 
   })
 }
 
+// From here on, commands run as a user who has only group 100.
+fn stop_being_root() {
+  main_host().run_function(() => file_details.chown(".", 1000, 100))
+  main_host().edit_disk(disk => {
+    disk.user = 1000
+    disk.group = 100
+  })
+}
+
+fn set_group(path: Path, group: Int, mode: Int) {
+  main_host().run_function(() => {
+    file_details.chown(path, none, group)
+    file_details.chmod(path, mode)
+  })
+}
+
+test "a group that matters, and can't be given, is refused by name" with scenarios {
+  with_tool(() => {
+    name = each("source", "source/maps", "source/maps/north")
+    set_group(system.any_path(name), 4, each(0o754, 0o745, 0o774))
+    write_file("plain/rates", "1")
+    stop_being_root()
+    expect run_command("publish store plain").exit_code == 0
+    before = names_in("store/versions")
+
+    reason = "its group matters, and the copy can't be given that group"
+    expect run_command("publish store source") == refusal("\"{name}\" can't be published: {reason}")
+    expect names_in("store/versions") == before and files_in("store/current") == files_in("plain")
+  })
+}
+
+test "a group that makes no difference needn't be given, and its files are still shared"
+    with scenarios {
+  with_tool(() => {
+    set_group("source/rates", 4, 0o664)
+    set_group("source/maps", 4, 0o775)
+    stop_being_root()
+    for _ in 0..2 { _ = publish_source() }
+    expect link_count("store/current/rates") == 2
+  })
+}
+
+test "a file that belongs to another publisher isn't shared" with scenarios {
+  with_tool(() => {
+    _ = publish_source()
+    main_host().run_function(() => file_details.chown("store/current/rates", 1000, none))
+    _ = publish_source()
+    expect link_count("store/current/rates") == 1 and link_count("store/current/maps/north") == 2
+  })
+}
+
 test "a name can change from a file to a folder or a link, and back" with scenarios {
   with_tool(() => {
     write_file("other/rates/euro", "1")

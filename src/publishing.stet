@@ -6,6 +6,7 @@ import file_trees
 import io
 import system
 import unix
+import ./permissions { Leak, Publisher, file_mode }
 import ./store
 import ./versions { Version }
 
@@ -125,22 +126,35 @@ fn looks_published(details: unix.Metadata) -> Bool {
   details.kind is :file and details.links > 1 and details.mode == file_mode(details.mode)
 }
 
-// Files lose their write and set-id bits, since a version never changes.
-fn file_mode(source_mode: Int) -> Int { (source_mode & 0o555) | 0o400 }
-
-// A folder stays writable for its owner, who has to be able to prune it.
-fn folder_mode(source_mode: Int) -> Int { (source_mode & 0o055) | 0o700 }
-
 fn copy_tree(source: io.Folder, entries: [Entry], draft: store.Draft) {
-  copy_folder_mode(source, draft.folder)
+  groups = Set.of(entries.map(entry => entry.details.group))
+  publisher = naming(source, "", () => permissions.find_publisher(draft.folder.handle, groups))
+  naming(source, "", () => permissions.carry_over(source.handle, draft.folder.handle))
   for entry in entries {
-    match entry.details.kind {
+    naming(source, entry.name, () => match entry.details.kind {
       :folder => add_folder(source.subfolder(entry.name), draft.folder, entry.name)
-      :file => add_file(source.open(entry.name), draft, entry.name)
+      :file => add_file(source.open(entry.name), draft, entry.name, publisher)
       :link => copy_link(source, draft.folder, entry.name)
       :pipe | :socket | :char_device | :block_device | :unknown => {
         fail source.error(entry.name, :not_file)
       }
+    })
+  }
+}
+
+// Says which file it was, if `step` can't keep its permissions.
+fn naming<T: Owned>(
+  source: io.Folder,
+  name: Str,
+  step: fn() -> T fails Leak | system.FsError | io.Error | error.Error,
+) -> T {
+  step() catch e {
+    match e {
+      Leak(leak) => fail error.other("{source.name_of(name)} can't be published: {leak.message}")
+      system.FsError(reason) =>
+        fail error.other("{source.name_of(name)} can't keep its permissions: {reason}")
+      io.Error(other) => fail other
+      error.Error(other) => fail other
     }
   }
 }
@@ -148,18 +162,18 @@ fn copy_tree(source: io.Folder, entries: [Entry], draft: store.Draft) {
 // Given a whole path, `make_folders` would visit every folder above it, which is slow in a deep
 // tree.
 fn add_folder(original: io.Folder, draft: io.Folder, name: Str) {
-  draft.with_parent(name, (parent, last_name) => {
+  duplicate = draft.with_parent(name, (parent, last_name) => {
     parent.make_folders(last_name, durable: false)
-    copy_folder_mode(original, parent.subfolder(last_name))
+    parent.subfolder(last_name)
   })
+
+  permissions.carry_over(original.handle, duplicate.handle)
 }
 
-fn copy_folder_mode(original: io.Folder, duplicate: io.Folder) {
-  file_details.set_metadata(duplicate, mode: folder_mode(file_details.metadata_of(original).mode))
-}
-
-fn add_file(original: io.File, draft: store.Draft, name: Str) {
-  if draft.open_previous(name) is some(previous) and is_unchanged(original, previous) {
+fn add_file(original: io.File, draft: store.Draft, name: Str, publisher: Publisher) {
+  if draft.open_previous(name) is some(previous)
+      and publisher.can_share(permissions.of(original.handle), permissions.of(previous.handle))
+      and has_same_bytes(original, previous) {
     if draft.link_previous(name) { return }
   }
 
@@ -168,12 +182,12 @@ fn add_file(original: io.File, draft: store.Draft, name: Str) {
 
 // Times aren't compared. A job that rewrites every file gives the same bytes a new time, and one
 // that unpacks an archive may give new bytes the same time.
-fn is_unchanged(original: io.File, previous: io.File) -> Bool {
-  (now, before) = (file_details.metadata_of(original), file_details.metadata_of(previous))
-  if now.size != before.size or file_mode(now.mode) != before.mode { return false }
+fn has_same_bytes(original: io.File, previous: io.File) -> Bool {
+  length = original.size()
+  if previous.size() != length { return false }
 
-  for at in 0..now.size by compared_bytes {
-    size = min(now.size - at, compared_bytes)
+  for at in 0..length by compared_bytes {
+    size = min(length - at, compared_bytes)
     piece = original.read_exact(at, size) else return false
     if previous.read_exact(at, size) != piece { return false }
   }
@@ -185,7 +199,8 @@ fn copy_file(original: io.File, draft: io.Folder, name: Str) {
   details = file_details.metadata_of(original)
   duplicate = draft.create_new(name, replacing: none, mode: 0o600)
   original.read_with(chunk => duplicate.add(chunk))
-  file_details.set_metadata(duplicate, mode: file_mode(details.mode), modified: details.modified)
+  permissions.carry_over(original.handle, duplicate.handle)
+  file_details.set_metadata(duplicate, modified: details.modified)
   duplicate.close()
 }
 

@@ -157,8 +157,7 @@ def test_random_permissions(seed):
         context = f"seed {seed}: {result}, from {originals}, after {previous}"
 
         def can_have_group(name):
-            group = originals[name].group
-            return may_chown or group == 0 or (name, group) == (".", os.stat(store).st_gid)
+            return may_chown or originals[name].group == 0
 
         if result.returncode == 0:
             version = result.stdout.split()[1]
