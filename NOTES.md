@@ -33,4 +33,4 @@
 - Only the source and what's in it decide who may read a version. The folders above it don't, so a source that relies on one of those needs a store that's as private.
 - A source is checked for files before the store is touched, and again once it's the publisher's turn. So one that's emptied in between is refused too, though a first publish then leaves a store with no versions.
 - A symbolic link is refused if it's absolute, climbs above the source, or has `..` after a name.
-- A publish notices a change to its source by names, sizes, modes, inodes, modification times and change times. So it also fails if a backup hard links a source file meanwhile. It ignores the change time of a read-only file that has several links, so that a version can be a source.
+- A publish notices a change to its source by names, sizes, permissions, inodes, modification times and change times. So it also fails if a backup hard links a source file meanwhile. It ignores the change time of a read-only file that has several links, so that a version can be a source.

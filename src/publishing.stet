@@ -83,7 +83,8 @@ fn no_files_in(source: io.Folder) -> error.Error {
   error.other("{source.name} has no files, so it takes --allow-empty to publish it")
 }
 
-data Entry { name: Text, details: unix.Metadata }
+// `acl` is only read for a file that's read-only, since its change time may be ignored.
+data Entry { name: Text, details: unix.Metadata, acl: List<permissions.AclEntry> = [] }
 
 // Each folder comes before what's in it, so the first entry is `top` itself.
 fn list_tree(top: io.Folder) -> List<Entry> {
@@ -91,7 +92,10 @@ fn list_tree(top: io.Folder) -> List<Entry> {
   file_trees.walk_in(top, entry => {
     match entry.event {
       :found(_) => if file_trees.metadata_of(entry) is some(details) {
-        entries.push(Entry { name: system.decode_file_name(entry.relative_path), details })
+        is_read_only = details.kind is :file and details.mode == file_mode(details.mode)
+        file = if is_read_only { file_trees.open_entry(entry) } else { none }
+        acl = if file is some(opened) { permissions.acl_of(opened.handle) } else { [] }
+        entries.push(Entry { name: system.decode_file_name(entry.relative_path), details, acl })
       }
       :failed(reason) => fail file_trees.error_at(entry, reason)
       :leaving(..) => {}
@@ -106,7 +110,8 @@ fn list_tree(top: io.Folder) -> List<Entry> {
 fn has_changed(before: [Entry], after: [Entry]) -> Bool {
   if before.size != after.size { return true }
   for at, entry in before {
-    if entry.name != after[at].name or was_edited(entry.details, after[at].details) { return true }
+    if entry.name != after[at].name or entry.acl != after[at].acl { return true }
+    if was_edited(entry.details, after[at].details) { return true }
   }
 
   false
@@ -117,6 +122,7 @@ fn has_changed(before: [Entry], after: [Entry]) -> Bool {
 fn was_edited(before: unix.Metadata, after: unix.Metadata) -> Bool {
   not before.is_same_file(after)
     or (before.size, before.mode, before.modified) != (after.size, after.mode, after.modified)
+    or (before.user, before.group) != (after.user, after.group)
     or (before.changed != after.changed
       and not looks_published(before)
       and not looks_published(after))
