@@ -57,12 +57,15 @@ The proofs are about the calls that one run makes, and their order. They take fo
 - **The space in use.** Given a list of links, each file counts once. Keeping that list in step with the versions that are left, even if one changes during the prune, is only tested.
 - **The report.** A prune that runs to its end reports each version that it listed as removed or kept. Outside a dry run, it says removed only of one that it has moved out, and never says kept of such a one. The reasons, and the wording of the lines, are only tested.
 - **The order of writes.** A version is listed only after its copy has finished and been synced, and becomes current only after that. A prune syncs `current` before it removes anything, and syncs a move before it deletes the files.
+- **Who may read a copy.** By a model of Linux's checks, the permissions that are worked out for a copy let nobody but the publisher write it, or read it or enter it if the source's didn't. Everyone who could read the source can read the copy, except perhaps its old owner. A group that wasn't given is refused just where it matters. An older file is only accepted for sharing if it's as private, and has the same ACL. Reading permissions from the disk, setting them on every file and folder, and finding which groups can be given are only tested.
+- **An empty source.** Without `--allow-empty`, nothing is copied unless the source's listing has more than folders. That no store is created, and that a source with files is accepted, are only tested.
 - **What's left alone.** A prune deletes files only in the store's work folder, and a dry run moves and deletes nothing. Apart from filling its draft, a publish removes only drafts, and replaces only `current`.
 
 ## What's only tested
 - That these steps together give a reader one whole version. Simulations run a publish and a prune at each of a reader's file operations, a reader at each of a prune's, and a prune at each of a publish's. test/crowd.py runs real readers, publishers and pruners together, and kills some.
 - That the store survives a kill, a power cut or a failing disk during a publish or a prune, in simulation. Each file call of a prune is also failed in turn, to check that no more goes than has to, and that the report stays true.
 - What a prune and its dry run remove and report, against a simple model, and against `du` on a real disk.
+- What a publish keeps, shares and refuses on a real disk, for random owners, groups, modes and ACLs. Those scripts need root, and stand in for another user by giving up one of root's powers.
 - That a publish notices a change to its source, with each kind of edit made at each of its file operations.
 - Copying, passing on signals and descriptors, and naming readers from /proc. A pin may go unmentioned if the prune is in a container and can't see its holder, or rarely if many locks are coming and going, but it still holds. A prune inside a container, and a reader who can't write in the store, have only been simulated.
 

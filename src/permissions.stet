@@ -16,8 +16,65 @@ const acl_version: u32 = 2
 const no_id: u32 = 0xffff_ffff
 
 const owner_tag: u16 = 1
+const named_user_tag: u16 = 2
+const owning_group_tag: u16 = 4
+const named_group_tag: u16 = 8
 const mask_tag: u16 = 16
 const others_tag: u16 = 32
+
+table Right | bit: Int {
+  read      | 4
+  write     | 2
+  execute   | 1
+}
+
+// How Linux decides for a user who isn't root, and is in these groups.
+spec fn Permissions.allows(self, user: Int, groups: [Int], right: Right) -> Bool {
+  (as_owner, as_group, as_other) = match right {
+    :read => ((@mode & 0o400) != 0, (@mode & 0o040) != 0, (@mode & 0o004) != 0)
+    :write => ((@mode & 0o200) != 0, (@mode & 0o020) != 0, (@mode & 0o002) != 0)
+    :execute => ((@mode & 0o100) != 0, (@mode & 0o010) != 0, (@mode & 0o001) != 0)
+  }
+
+  if user == @user { return as_owner }
+  if @acl.is_empty() or (@mode & 0o070) == 0 {
+    return if groups.has(@group) { as_group } else { as_other }
+  }
+
+  granted = acl_answer(@acl, @group, user, groups, right) else return as_other
+  granted and as_group
+}
+
+// Returns none if no entry is about this user or these groups.
+spec fn acl_answer(
+  acl: [AclEntry],
+  owning_group: Int,
+  user: Int,
+  groups: [Int],
+  right: Right,
+) -> Bool? {
+  own = acl.filter(entry => entry.tag == named_user_tag and entry.id == user)
+  by_group = acl.filter(entry => {
+    (entry.tag == owning_group_tag and groups.has(owning_group))
+      or (entry.tag == named_group_tag and groups.has(Int(entry.id)))
+  })
+
+  entries = if own.is_empty() { by_group } else { own }
+  if entries.is_empty() { return none }
+  entries.any(entry => (Int(entry.rights) & right.bit) != 0)
+}
+
+// Says that nobody but its owner may write the copy, or read or enter it unless they could before.
+spec fn is_as_private(duplicate: Permissions, source: Permissions, is_folder: Bool) -> Bool {
+  every user: Int, groups: List<Int> {
+    user == duplicate.user
+      or (not duplicate.allows(user, groups, :write)
+        and (source.allows(user, groups, :read) or not duplicate.allows(user, groups, :read))
+        and (source.allows(user, groups, :execute)
+          or not is_folder
+          or not duplicate.allows(user, groups, :execute)))
+  }
+}
 
 // Files lose their write and set-id bits, since a version never changes.
 pub fn file_mode(source_mode: Int) -> Mode { (source_mode & 0o555) | 0o400 }
@@ -34,6 +91,25 @@ pub table Leak | message: LogLine {
 
 // Returns the permissions for a copy that belongs to this user and group.
 pub fn Permissions.for_copy(self, is_folder: Bool, user: Id, group: Id) -> Permissions {
+  claim if succeeds {
+    result.user == user and result.group == group and result.acl == @acl
+  }
+
+  claim if succeeds { is_as_private(result, self, is_folder) }
+
+  // Nobody loses the right to read it, except perhaps its old owner.
+  claim if succeeds {
+    every reader: Int, groups: List<Int> {
+      reader == @user or result.allows(reader, groups, :read) or not @allows(reader, groups, :read)
+    }
+  }
+
+  // It's refused for its group only where that matters, and otherwise only for an odd mode.
+  spec group_matters = not @acl.is_empty() or (@mode & 0o050) != (@mode & 0o005) * 8
+  claim (fails Leak.lost_group) == (group != @group and group_matters)
+  claim if fails Leak.lost_owner { (@mode & 0o400) == 0 or (is_folder and (@mode & 0o100) == 0) }
+  claim if fails Leak.lost_mask { not @acl.is_empty() and (@mode & 0o070) == 0o020 }
+
   (for_owner, for_group, for_others) = (@mode >> 6, (@mode >> 3) & 7, @mode & 7)
   has_acl = not @acl.is_empty()
   if group != @group and (has_acl or (for_group & 5) != (for_others & 5)) { fail Leak.lost_group }
@@ -48,6 +124,11 @@ pub fn Permissions.for_copy(self, is_folder: Bool, user: Id, group: Id) -> Permi
   if has_acl and for_group == 2 and (for_others & 5) != 0 { fail Leak.lost_mask }
 
   mode = if is_folder { folder_mode(@mode) } else { file_mode(@mode) }
+  prove (mode & 0o040) == (@mode & 0o040) and (mode & 0o004) == (@mode & 0o004)
+  prove ((mode & 0o070) == 0) == ((@mode & 0o070) == 0 or for_group == 2)
+  prove if for_group == 2 { (@mode & 0o040) == 0 }
+  prove if (for_others & 5) == 0 { (@mode & 0o004) == 0 }
+  prove if (for_group & 5) == (for_others & 5) { ((@mode & 0o040) == 0) == ((@mode & 0o004) == 0) }
   Permissions { user, group, mode, acl: @acl }
 }
 
@@ -68,6 +149,13 @@ pub fn find_publisher(draft: OpenFile, source_groups: Set<Int>) -> Publisher {
 
 // Says whether the previous version's file has permissions that would do for a copy of `source`.
 pub fn Publisher.can_share(self, source: Permissions, previous: Permissions) -> Bool {
+  claim if result {
+    is_as_private(previous, source, is_folder: false)
+      and previous.user == @user
+      and previous.acl == source.acl
+      and (previous.group == source.group or not @groups.has(source.group))
+  }
+
   group = if @groups.has(source.group) { source.group } else { previous.group }
   wanted = source.for_copy(is_folder: false, user: @user, group: group) catch _ { return false }
   previous == wanted
