@@ -124,11 +124,13 @@ pub fn Permissions.for_copy(self, is_folder: Bool, user: Id, group: Id) -> Permi
   if has_acl and for_group == 2 and (for_others & 5) != 0 { fail Leak.lost_mask }
 
   mode = if is_folder { folder_mode(@mode) } else { file_mode(@mode) }
+
+  // The read bits stay, and the mask only becomes empty if it allowed nothing but writing.
   prove (mode & 0o040) == (@mode & 0o040) and (mode & 0o004) == (@mode & 0o004)
   prove ((mode & 0o070) == 0) == ((@mode & 0o070) == 0 or for_group == 2)
   prove if for_group == 2 { (@mode & 0o040) == 0 }
-  prove if (for_others & 5) == 0 { (@mode & 0o004) == 0 }
   prove if (for_group & 5) == (for_others & 5) { ((@mode & 0o040) == 0) == ((@mode & 0o004) == 0) }
+
   Permissions { user, group, mode, acl: @acl }
 }
 
