@@ -40,6 +40,8 @@ for number in KEYBOARD + OTHERS:
     signal(number, SIG_DFL)
 
 os.mkdir("source")
+with open("source/rates", "w") as file:
+    print(1, file=file)
 subprocess.run([PROGRAM, "publish", "store", "source"], check=True)
 check_relaying(subprocess.DEVNULL, passed_on=KEYBOARD + OTHERS, held_back=[])
 
