@@ -1,17 +1,20 @@
 # Notes
 
 ## Open questions about the spec
-- **Should permissions that a copy can't enforce be refused?** Rule 7 is put first, so a publish fails and names a file or folder in two rare cases. One is that its owner, who isn't the publisher, may not read it though others may, as with mode 044. The other is that its ACL's mask allows only writing while everyone else may read or execute, since Linux would ignore the ACL once writing is taken away. The alternative is to publish it with a rewritten ACL.
+- **How much does earlier pruning leave unknown?** Say that an older store lists versions 3, 4 and 7. From 4's time until 7's, `read --at` says `no longer kept`. From 3's time until 4's it gives 3, which was current then. But if the clock was set back for 5 or 6 and right again for 7, one of those may have an earlier time in its name, and nothing in the store shows it. So lost versions are taken to be in order, unless the two around them aren't. The alternative is `no longer kept` for every time before 7's.
 
 ## Rules that must always hold
 1. A reader sees one complete version for its whole run, even if it starts during a prune or a publish.
-2. The current version is never removed, and nor is one that a reader has pinned.
+2. The current version is never removed, and nor is one that a reader has pinned. Once a hold has succeeded, no prune removes that version until it's released, even after a power cut.
 3. The bytes reported as freed count a file only when its last link is gone, and only once.
 4. A version is removed only if it's too old, or the versions together are too large.
 5. After a kill, a power cut or a failing disk, every version that's still listed is complete, and one of them is current.
-6. The output names every version that went or stayed, and who is keeping each one that's pinned, or that a holder can't be seen.
+6. The output names every version that went or stayed, the labels of each one that's held, and who is keeping each one that's pinned, or that a holder can't be seen.
 7. Publishing never lets anyone but the publisher read what the source's permissions kept from them.
-8. A publish that's refused leaves the versions, and which one is current, as they were.
+8. A publish or a rollback that's refused leaves the versions, and which one is current, as they were.
+9. A reader who asks for a version or a time gets exactly that version, whole, or its command doesn't run.
+10. A rollback's version has exactly the contents, owners and permissions of the one that it names.
+11. After root has held, released or rolled back in another user's store, that user can still publish, prune and release.
 
 ## Other rules
 - A reader's command inherits a copy of the lock as descriptor 20, or, if it inherits others from 3 to 19, next to the first run of those, where a script's `exec 4>` may close it. It gets none if descriptor 3, or one in an unbroken run from 3, is open on a device or a folder. Then the pin lasts only as long as `pinprune read` does.
@@ -21,8 +24,8 @@
 - Any `flock` on a version's folder pins it, so `flock --shared STORE/versions/NAME/ COMMAND` keeps an older one. Without the last slash, `flock` makes a file if the version has gone, and runs the command anyway. An exclusive one on the current version holds up new readers until it's released.
 - A prune that can't look into another user's process names it if it has the pid that took the lock, though it may have passed the lock on, or be a stranger that got the pid later. A version that was found pinned gets the line for an unseen holder whenever nobody is named.
 - Versions are ordered by number. Their age goes by the UTC second in their name, so one that's dated in the future can only go for its size. A version or a store that's exactly at its limit is kept.
-- A pinned version counts toward the size limit, so newer ones may go in its place.
-- A publish that's killed at its last step may leave a complete version that was never current. It's pruned like any other.
+- A pinned or held version counts toward the size limit, so newer ones may go in its place.
+- A publish that's killed at its last step may leave a complete version that was never current, and so may a rollback. It's listed, read, held and pruned like any other, but `--at` never gives it.
 - A prune removes nothing if `current` is missing or doesn't lead to a folder. It leaves alone, and doesn't count, anything in `versions` that isn't a folder with a version's name.
 - A version counts as removed once it has left `versions`. If that can't be synced, or its files can't all be counted and deleted, none of its bytes are reported as freed. They no longer count toward the size limit, and each later prune tries again.
 - A prune goes by the sizes that it found at its start, and measures again if a version that has to go has changed since. One that was deleted by hand meanwhile is reported as kept, with an error.
@@ -33,4 +36,10 @@
 - Only the source and what's in it decide who may read a version. The folders above it don't, so a source that relies on one of those needs a store that's as private.
 - A source is checked for files before the store is touched, and again once it's the publisher's turn. So one that's emptied in between is refused too, though a first publish then leaves a store with no versions.
 - A symbolic link is refused if it's absolute, climbs above the source, or has `..` after a name.
-- A publish notices a change to its source by names, sizes, permissions, inodes, modification times and change times. So it also fails if a backup hard links a source file meanwhile. It ignores the change time of a read-only file that has several links, so that a version can be a source.
+- A publish notices a change to its source by names, sizes, permissions, inodes, modification times and change times. So it also fails if a backup hard links a source file meanwhile. It ignores the change time of a read-only file or a symbolic link that has several links, so that a version can be a source.
+- `--version` and `--at` go before STORE, since all that follows it is the command. TIME is any RFC 3339 time, so it may have a fraction of a second.
+- A publish or a prune of an older store starts its history. A number that the history has, or that `current` leads to, isn't given out again, even if that version was deleted by hand.
+- If `history.json` is damaged, `read --at`, publishes and rollbacks fail until it's deleted, which makes the store an older one. A prune that can't read or write it goes on, so that it can make room on a full disk, and exits with 1.
+- Anyone who can enter the store may read its labels and its history, whatever the umask. Neither counts toward the size limit.
+- Anything in `holds` that isn't a label's link to a version makes the holds unreadable. A label whose version was deleted by hand gives `no such version`, and stays taken until it's released.
+- A rollback never copies a file or changes an owner. It fails if a file can't have another link, if a folder can't be given its owner, group, mode and ACLs, or if a name in the version comes or goes meanwhile.

@@ -43,6 +43,7 @@ Keep the store on a local disk, since a lock on a folder doesn't reach other mac
 - If the current and pinned versions alone are over the size limit, all the others go, and the prune exits with 3.
 - A reader's run is its command alone. A job that it leaves running keeps the version only while it has a copy of the lock.
 - A half-written source that's standing still can't be told from a finished one.
+- Permissions that a copy can't enforce are refused, and the publish names the file or folder. One kind keeps out an owner who isn't the publisher, though others may read, as mode 044 does. The other is an ACL whose mask allows only writing while everyone else may read or execute.
 - Holes are filled, and hard links within a source are copied, so a version can take far more space than its source.
 - Everyone who can read the store is trusted not to hold it up. Any of them can pin a version for good, or make new readers wait.
 - A run whose output can't be written may exit with 101, though its work was done.
