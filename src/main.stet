@@ -1,6 +1,7 @@
 // pinprune publish STORE SOURCE [--allow-empty]
 // pinprune read STORE PROGRAM [ARGUMENT...]
 // pinprune prune STORE [--max-age AGE] [--max-size SIZE] [--dry-run]
+// pinprune list STORE
 import cli
 import io
 import settings
@@ -9,12 +10,14 @@ import ./pruning
 import ./publishing
 import ./reading
 import ./report
+import ./store
 
 // Publishes versions of a data folder, pins them for readers, and prunes the rest.
 type Pinprune =
   | publish(store: cli.File, source: cli.File, Publish)  // copy a folder in as the current version
   | read(store: cli.File, command: cli.Rest)  // run a command, with $PINPRUNE_DATA pinned
   | prune(store: cli.File, Prune)  // remove old versions that nobody is reading
+  | list(store: cli.File)  // print the versions, oldest first
 
 data Publish {
   allow_empty: Bool,  // publish a source even if it holds nothing but folders
@@ -45,8 +48,8 @@ ByteCount is Shown, FromText {
   }
 }
 
-fn publish(store: Path, source: Path, options: Publish) -> u8 {
-  version = publishing.publish(store, source, options.allow_empty) catch e {
+fn publish(path: Path, source: Path, options: Publish) -> u8 {
+  version = publishing.publish(path, source, options.allow_empty) catch e {
     return io.report(1, "pinprune: {e}")
   }
 
@@ -55,12 +58,12 @@ fn publish(store: Path, source: Path, options: Publish) -> u8 {
 }
 
 // The exit code is the command's, so this program's own are the unusual ones that env(1) uses.
-fn read(store: Path, words: [Text]) -> u8 {
+fn read(path: Path, words: [Text]) -> u8 {
   command = if words is ["--", ..] { words[1..] } else { words }
   [program, ..] =
     command else return cli.report(cli.invalid("pinprune", "read needs a command to run"))
 
-  reading.run(store, program, command[1..]) catch e {
+  reading.run(path, program, command[1..]) catch e {
     exit_code: u8 = match e {
       reading.CannotRun(cause) => if cause.reason is :missing { 127 } else { 126 }
       else => 125
@@ -70,10 +73,10 @@ fn read(store: Path, words: [Text]) -> u8 {
   }
 }
 
-fn prune(store: Path, options: Prune) -> u8 {
+fn prune(path: Path, options: Prune) -> u8 {
   limits = policy.Policy { max_age: options.max_age, max_size: options.max_size?.bytes }
   mode: report.Mode = if options.dry_run { :dry_run } else { :real }
-  outcome = pruning.prune(store, limits, mode) catch e { return io.report(1, "pinprune: {e}") }
+  outcome = pruning.prune(path, limits, mode) catch e { return io.report(1, "pinprune: {e}") }
   match outcome {
     :done => 0
     :had_failures => 1
@@ -82,11 +85,23 @@ fn prune(store: Path, options: Prune) -> u8 {
   }
 }
 
+fn list(path: Path) -> u8 {
+  listing = store.list(path) catch e { return io.report(1, "pinprune: {e}") }
+  for version in listing.versions {
+    var words: List<Text> = [version.name()]
+    if version == listing.current { words.push("current") }
+    Console.print(words.join(" "))
+  }
+
+  0
+}
+
 fn main() -> u8 {
   command = cli.read<Pinprune>("pinprune") catch e { return cli.report(e) }
   match command {
-    :publish(store, source, options) => publish(store.path(), source.path(), options)
-    :read(store, words) => read(store.path(), words.texts())
-    :prune(store, options) => prune(store.path(), options)
+    :publish(folder, source, options) => publish(folder.path(), source.path(), options)
+    :read(folder, words) => read(folder.path(), words.texts())
+    :prune(folder, options) => prune(folder.path(), options)
+    :list(folder) => list(folder.path())
   }
 }

@@ -1227,3 +1227,34 @@ test "whatever is done to a version that has to go, the right ones stay and thei
     expect result.stderr.lines().all(line => line.ends_with("no such file or folder"))
   })
 }
+
+fn printed(lines: [Text]) -> CommandResult { CommandResult { stdout: lines.join("\n") + "\n" } }
+
+test "list prints the versions, oldest first, and says which is current" with scenarios {
+  with_tool(() => {
+    expect run_command("list source") == refusal(`"source" isn't a store`)
+    names = publish_hourly(["a", "b"])
+    each(Impostor.all).plant("000001-20200101T000000Z", names[1])
+    expect run_command("list store") == printed([names[0], "{names[1]} current"])
+  })
+}
+
+test "a listing has the current version, at whichever step that's replaced and pruned"
+    with scenarios {
+  with_tool(() => {
+    _ = publish_contents("old")
+    operation = each(1..=40)
+    (listing, pruned) = sim.pause_at_file_operation(
+      operation,
+      1m,
+      () => run_command("list store"),
+      _ => {
+        _ = publish_contents("new")
+        run_command("prune store --max-age 0s")
+      },
+    )
+
+    if operation == 40 { expect pruned is none }  // So no operation was left out.
+    expect listing.exit_code == 0 and listing.stdout.ends_with(" current\n")
+  })
+}

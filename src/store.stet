@@ -4,7 +4,7 @@
 //     versions/NAME   a complete version, which never changes. Its readers share a lock on it.
 //     .pinprune/      versions on their way in or out. Publishers and pruners take turns by
 //                     locking this folder.
-part store_removal
+part store_lookup, store_removal
 
 import error
 import file_details
@@ -36,6 +36,8 @@ fn current_in(top: io.Folder) -> Version? {
 fn nothing_published(top: io.Folder) -> error.Error {
   error.other("nothing has been published in {top.name}")
 }
+
+fn not_a_store(top: io.Folder) -> error.Error { error.other("{top.name} isn't a store") }
 
 // Says that `lock` was won on the folder that was opened as `name`.
 spec fn is_lock_on(top: io.Folder, name: Str, lock: io.Lock, is_shared: Bool) -> Bool {
@@ -169,23 +171,13 @@ pub fn Writer.open(path: Path) -> Writer {
   }
 
   top = io.Folder.open_to_edit(path)
-  if not top.exists(work_folder) { fail error.other("{top.name} isn't a store") }
+  if not top.exists(work_folder) { fail not_a_store(top) }
   turn = top.subfolder(work_folder).lock()
   Writer { top, turn }
 }
 
 // Returns the versions, oldest first.
-pub fn Writer.list(self) -> List<Version> {
-  named = @top.list_names(versions_folder).filter_map(name => versions.parse(name))
-  named.filter(version => @may_be_folder(version)).sorted_by(version => version.number)
-}
-
-// Only a folder is a version: `flock` leaves a file at the name of one that has gone. One that
-// can't be looked at stays listed, so that a prune reports it and goes on with the others.
-fn Writer.may_be_folder(self, version: Version) -> Bool {
-  stat = @top.stat(place_of(version)) catch _ { return true }
-  stat?.kind == :folder
-}
+pub fn Writer.list(self) -> List<Version> { versions_in(@top) }
 
 // Has `fill` write a new version where no reader looks, and then makes it the current one.
 pub fn Writer.publish<E>(self, fill: fn(Draft) fails E) -> Version {

@@ -1,0 +1,32 @@
+// Finds versions without a turn, so a publish or a prune may run between any two calls here.
+part of store
+
+// Returns the versions, oldest first.
+fn versions_in(top: io.Folder) -> List<Version> {
+  named = top.list_names(versions_folder).filter_map(name => versions.parse(name))
+
+  // One that can't be looked at stays listed, so that a prune reports it and goes on.
+  listed = named.filter(version => has_version(top, version) catch _ { true })
+  listed.sorted_by(version => version.number)
+}
+
+// Only a folder is a version: `flock` leaves a file at the name of one that has gone.
+fn has_version(top: io.Folder, version: Version) -> Bool {
+  top.stat(place_of(version))?.kind == :folder
+}
+
+pub data Listing { versions: List<Version>, current: Version? }
+
+pub fn list(path: Path) -> Listing {
+  claim never uses files except [files.read]
+
+  top = io.Folder.open_to_read(path)
+  if not top.exists(versions_folder) { fail not_a_store(top) }
+  loop {
+    current = current_in(top)
+    listed = versions_in(top)
+
+    // If another has become current meanwhile, the listing may have neither of them.
+    if current_in(top) == current { return Listing { versions: listed, current } }
+  }
+}
