@@ -1,5 +1,5 @@
 // pinprune publish STORE SOURCE [--allow-empty]
-// pinprune read STORE PROGRAM [ARGUMENT...]
+// pinprune read [--version VERSION] STORE PROGRAM [ARGUMENT...]
 // pinprune prune STORE [--max-age AGE] [--max-size SIZE] [--dry-run]
 // pinprune list STORE
 import cli
@@ -15,12 +15,16 @@ import ./store
 // Publishes versions of a data folder, pins them for readers, and prunes the rest.
 type Pinprune =
   | publish(store: cli.File, source: cli.File, Publish)  // copy a folder in as the current version
-  | read(store: cli.File, command: cli.Rest)  // run a command, with $PINPRUNE_DATA pinned
+  | read(store: cli.File, command: cli.Rest, Read)  // run a command, with $PINPRUNE_DATA pinned
   | prune(store: cli.File, Prune)  // remove old versions that nobody is reading
   | list(store: cli.File)  // print the versions, oldest first
 
 data Publish {
   allow_empty: Bool,  // publish a source even if it holds nothing but folders
+}
+
+data Read {
+  version: Text?,  // read this version, given as its name, its number or current
 }
 
 data Prune {
@@ -31,6 +35,7 @@ data Prune {
 
 Pinprune is cli.Cli
 Publish is cli.Cli
+Read is cli.Cli { version as "--version VERSION" }
 
 Prune is cli.Cli {
   max_age as "--max-age AGE", max_size as "--max-size SIZE", dry_run as "-n --dry-run"
@@ -58,12 +63,13 @@ fn publish(path: Path, source: Path, options: Publish) -> u8 {
 }
 
 // The exit code is the command's, so this program's own are the unusual ones that env(1) uses.
-fn read(path: Path, words: [Text]) -> u8 {
+fn read(path: Path, words: [Text], options: Read) -> u8 {
   command = if words is ["--", ..] { words[1..] } else { words }
   [program, ..] =
     command else return cli.report(cli.invalid("pinprune", "read needs a command to run"))
 
-  reading.run(path, program, command[1..]) catch e {
+  wanted = options.version.map(word => store.Wanted.named(word))
+  reading.run(path, wanted, program, command[1..]) catch e {
     exit_code: u8 = match e {
       reading.CannotRun(cause) => if cause.reason is :missing { 127 } else { 126 }
       else => 125
@@ -100,7 +106,7 @@ fn main() -> u8 {
   command = cli.read<Pinprune>("pinprune") catch e { return cli.report(e) }
   match command {
     :publish(folder, source, options) => publish(folder.path(), source.path(), options)
-    :read(folder, words) => read(folder.path(), words.texts())
+    :read(folder, words, options) => read(folder.path(), words.texts(), options)
     :prune(folder, options) => prune(folder.path(), options)
     :list(folder) => list(folder.path())
   }

@@ -1258,3 +1258,89 @@ test "a listing has the current version, at whichever step that's replaced and p
     expect listing.exit_code == 0 and listing.stdout.ends_with(" current\n")
   })
 }
+
+// Returns what a reader sees, or else why its command didn't run.
+fn read_with(options: Str) -> Text {
+  result = run_command("read {options} store report --quick")
+  if result.exit_code == 0 { return result.stdout.trim() }
+  expect result.exit_code == 125 and result.stdout == ""
+  ["no such version", "no longer kept"].first_where(reason => result.stderr.contains(reason))
+    else result.stderr
+}
+
+test "a version can be read by its name, by its number or as current" with scenarios {
+  with_tool(() => {
+    names = publish_hourly(["a", "b", "c"])
+    for word in [names[1], "2", "000002", "0".repeat(30) + "2"] {
+      expect read_with("--version {word}") == "b b"
+    }
+
+    expect read_with("--version current") == "c c"
+  })
+}
+
+test "a version that the store doesn't have isn't read" with scenarios {
+  with_tool(() => {
+    expect run_command("read --version current source report")
+      == refusal("no such version in source: current", 125)
+
+    names = publish_hourly(["a", "b"])
+    expect run_command("prune store --max-age 0s").exit_code == 0
+    each(Impostor.all).plant(names[0], names[1])
+    for word in [names[0], "1", "0", "3", "+2", "''", "9".repeat(30), "000002-20200101T000000Z"] {
+      expect read_with("--version {word}") == "no such version"
+    }
+
+    expect read_with("--version ../versions/{names[1]}") == "no such version"
+  })
+}
+
+test "a reader that asks for a version at any step of a prune fails only if that version goes"
+    with scenarios {
+  with_tool(() => {
+    names = publish_hourly(["old", "new"])
+    limits = each("--max-age 0s", "--max-age 0s --dry-run", "--max-age 9h")
+    operation = each(1..=180)
+    (pruned, reader) = sim.pause_at_file_operation(
+      operation,
+      1m,
+      () => run_command("prune store {limits}"),
+      _ => {
+        started = start_command("read --version 1 store report")
+        _ = tasks.sleep(1s)
+        started
+      },
+    )
+
+    expect pruned.exit_code == 0
+    if operation == 180 { expect reader is none }  // So no operation was left out.
+    late = reader else return
+    if names_in("store/versions").has(names[0]) {
+      expect late.wait_for_exit(2h) == 0 and late.stdout() == "old old\n"
+    } else {
+      expect late.wait_for_exit(2h) == 125 and late.stderr().contains("no such version")
+    }
+  })
+}
+
+test "a reader gets the version that it asked for or none, at whichever step that's pruned"
+    with scenarios {
+  with_tool(() => {
+    name = publish_contents("old")
+    (word, otherwise) =
+      each((copy name, "no such version"), ("1", "no such version"), ("current", "new new"))
+    operation = each(1..=60)
+    (seen, pruned) = sim.pause_at_file_operation(
+      operation,
+      1m,
+      () => read_with("--version {word}"),
+      _ => {
+        _ = publish_contents("new")
+        run_command("prune store --max-age 0s")
+      },
+    )
+
+    if operation == 60 { expect pruned is none }  // So no operation was left out.
+    expect seen == if names_in("store/versions").has(name) { "old old" } else { otherwise }
+  })
+}

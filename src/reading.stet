@@ -24,18 +24,21 @@ pub CannotRun is Shown {
 const relayed_signals: List<unix.SignalKind> = [:term, :hup, :int, :quit, :usr1, :usr2, :alrm]
 
 // Returns the command's exit code, as a shell would report it.
-pub fn run(store_path: Path, program: Str, arguments: [Text]) -> u8 {
+pub fn run(store_path: Path, wanted: store.Wanted?, program: Str, arguments: [Text]) -> u8 {
   claim before run_pinned(pin, _, _) {
-    any store.pin_current(path) returned won {
-      path == store_path and won.path == pin.path and won.lock.file == pin.lock.file
+    any store.pin(path, asked) returned won {
+      path == store_path
+        and asked == wanted
+        and won.path == pin.path
+        and won.lock.file == pin.lock.file
     }
   }
 
   // No command runs without the pin, and nothing unlocks it.
   claim never uses programs except [run_pinned]
-  claim never uses files except [store.pin_current, exec.start]
+  claim never uses files except [store.pin, exec.start]
 
-  pin = store.pin_current(store_path)
+  pin = store.pin(store_path, wanted)
   run_pinned(pin, program, arguments)
 }
 

@@ -67,11 +67,17 @@ spec fn is_seen_in_place(top: io.Folder, version: Version, folder: io.Folder) ->
 // A version that can't be removed while this lock, or a child's copy of it, is open.
 pub type Pin { pub readonly version: Version, pub readonly path: Text, pub readonly lock: io.Lock }
 
-// Pins the current version. It writes nothing, and never waits for a publisher's or pruner's turn.
-pub fn pin_current(path: Path) -> Pin {
-  // The lock is on a version that was current in this store, and the path is that version's.
+// Pins the wanted version, or else the current one. It writes nothing, and never waits for a
+// publisher's or pruner's turn.
+pub fn pin(path: Path, wanted: Wanted?) -> Pin {
+  claim if succeeds and wanted is none { current_in returned some(result.version) }
+  claim if succeeds and wanted is some(asked) {
+    any Wanted.look_up(sought, _) returned found { sought == asked and found == result.version }
+  }
+
+  // The lock is on that version in this store, and the path is that version's.
   claim if succeeds {
-    current_in returned some(result.version) and any io.Folder.open_to_read(opened) returned store {
+    any io.Folder.open_to_read(opened) returned store {
       opened == path and any try_pin(top, version) returned some(lock) {
         top.handle == store.handle and version == result.version and lock.file == result.lock.file
       }
@@ -94,7 +100,7 @@ pub fn pin_current(path: Path) -> Pin {
   top = io.Folder.open_to_read(path)
   real_path = real_path_of(top, path)
   loop {
-    version = current_in(top) else fail nothing_published(top)
+    version = wanted?.find(top) else current_in(top) else fail nothing_published(top)
     if try_pin(top, version) is some(lock) {
       return Pin { version, path: folder_path(real_path, version), lock }
     }

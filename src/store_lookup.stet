@@ -30,3 +30,33 @@ pub fn list(path: Path) -> Listing {
     if current_in(top) == current { return Listing { versions: listed, current } }
   }
 }
+
+// What someone may ask for. The word is a version's name, its number or `current`.
+pub type Wanted = named(Text)
+
+// Returns a version that was there just now. Unless it's this process's turn, it may go at once.
+fn Wanted.find(self, top: io.Folder) -> Version {
+  loop {
+    version = @look_up(top)
+    if has_version(top, version) { return version }
+
+    // If it has just been replaced and pruned, there's another to try.
+    if @look_up(top) == version { fail no_such_version(top, version.name()) }
+  }
+}
+
+fn Wanted.look_up(self, top: io.Folder) -> Version {
+  match self {
+    :named(word) => meaning_of(top, word) else fail no_such_version(top, word)
+  }
+}
+
+fn meaning_of(top: io.Folder, word: Str) -> Version? {
+  if word == "current" { return current_in(top) }
+  number = word.parse_digits(10) else return versions.parse(word)
+  versions_in(top).first_where(version => version.number == number)
+}
+
+fn no_such_version(top: io.Folder, asked: Str) -> error.Error {
+  error.other("no such version in {top.name}: {asked}")
+}
