@@ -2,9 +2,12 @@
 // pinprune read [--version VERSION] STORE PROGRAM [ARGUMENT...]
 // pinprune prune STORE [--max-age AGE] [--max-size SIZE] [--dry-run]
 // pinprune list STORE
+// pinprune hold STORE VERSION LABEL
+// pinprune release STORE LABEL
 import cli
 import io
 import settings
+import ./holds { Label }
 import ./policy
 import ./pruning
 import ./publishing
@@ -18,13 +21,15 @@ type Pinprune =
   | read(store: cli.File, command: cli.Rest, Read)  // run a command, with $PINPRUNE_DATA pinned
   | prune(store: cli.File, Prune)  // remove old versions that nobody is reading
   | list(store: cli.File)  // print the versions, oldest first
+  | hold(store: cli.File, version: Text, label: Label)  // keep a version until it's released
+  | release(store: cli.File, label: Label)  // end a hold
 
 data Publish {
   allow_empty: Bool,  // publish a source even if it holds nothing but folders
 }
 
 data Read {
-  version: Text?,  // read this version, given as its name, its number or current
+  version: Text?,  // read this version, given as its name, its number, current or a label
 }
 
 data Prune {
@@ -96,9 +101,25 @@ fn list(path: Path) -> u8 {
   for version in listing.versions {
     var words: List<Text> = [version.name()]
     if version == listing.current { words.push("current") }
+    for label in holds.labels_of(version, listing.holds) { words.push(label) }
     Console.print(words.join(" "))
   }
 
+  0
+}
+
+fn hold(path: Path, word: Str, label: Label) -> u8 {
+  version = store.Writer.open(path).hold(word, label) catch e {
+    return io.report(1, "pinprune: {e}")
+  }
+
+  Console.print("held {version.name()} as {label}")
+  0
+}
+
+fn release(path: Path, label: Label) -> u8 {
+  store.Writer.open(path).release(label) catch e { return io.report(1, "pinprune: {e}") }
+  Console.print("released {label}")
   0
 }
 
@@ -109,5 +130,7 @@ fn main() -> u8 {
     :read(folder, words, options) => read(folder.path(), words.texts(), options)
     :prune(folder, options) => prune(folder.path(), options)
     :list(folder) => list(folder.path())
+    :hold(folder, version, label) => hold(folder.path(), version, label)
+    :release(folder, label) => release(folder.path(), label)
   }
 }

@@ -954,12 +954,22 @@ test "whatever fails during a prune, no version is left incomplete" with scenari
 
 // What may happen in the hour before a prune. Files come in two sizes, and are often unchanged.
 type Content = short | long
-type Event = publish(rates: Content, north: Content) | pin | back_up_rates
+type Event = publish(rates: Content, north: Content) | pin | back_up_rates | hold | release
 
 // A version as the spec sees it: two folders and two files, each with a number for its identity.
 data ModelFile { id: Int, bytes: Int }
-data ModelVersion { name: Text, hour: Int, files: List<ModelFile>, is_pinned: Bool = false }
+
+data ModelVersion {
+  name: Text,
+  hour: Int,
+  files: List<ModelFile>,
+  is_pinned: Bool = false,
+  labels: List<Text> = [],
+}
+
 data Model { versions: List<ModelVersion> = [], backed_up: List<ModelFile> = [], hour: Int = 0 }
+
+fn ModelVersion.is_wanted(self) -> Bool { @is_pinned or not @labels.is_empty() }
 
 fn Content.bytes(self) -> Int {
   if self is :short { 512 } else { 20480 }
@@ -991,6 +1001,15 @@ fn Model.play(edit self, event: Event) {
         .run_function(() => file_details.make_hard_link("store/current/rates", "backup{@hour}"))
       @backed_up.push(@versions[newest].files[0])
     }
+    :hold => {
+      add_hold("current hour{@hour}")
+      @versions[newest].labels.push("hour{@hour}")
+    }
+    :release => for edit version in @versions {
+      label = version.labels.pop() else continue
+      expect run_command("release store {label}").exit_code == 0
+      break
+    }
   }
 
   _ = tasks.sleep(1h)
@@ -1006,11 +1025,11 @@ fn space_of(versions: [ModelVersion], also: [ModelFile] = []) -> Int {
 fn Model.pruned(self, max_hours: Int, max_size: Int) -> List<ModelVersion> {
   current = @versions[@versions.size - 1].name
   var left = @versions.filter(version => {
-    version.is_pinned or version.name == current or @hour - version.hour <= max_hours
+    version.is_wanted() or version.name == current or @hour - version.hour <= max_hours
   })
 
   for oldest in @versions {
-    if space_of(left) > max_size and not oldest.is_pinned and oldest.name != current {
+    if space_of(left) > max_size and not oldest.is_wanted() and oldest.name != current {
       left.retain(version => version.name != oldest.name)
     }
   }
@@ -1025,8 +1044,10 @@ fn Model.line_start(self, version: ModelVersion, left: [ModelVersion], max_hours
     return "removed {version.name}: {reason},"
   }
 
-  if version == @versions.last() { return "kept {version.name}: current\n" }
-  "kept {version.name}: {if version.is_pinned { "pinned" } else { "within the limits" }}\n"
+  held = version.labels.sorted().map(label => "  held as {label}\n").join("")
+  if version == @versions.last() { return "kept {version.name}: current\n{held}" }
+  if version.is_pinned { return "kept {version.name}: pinned\n{held}" }
+  "kept {version.name}: {if held == "" { "within the limits" } else { "held" }}\n{held}"
 }
 
 type Events = List<Event> where it.size <= 12
@@ -1055,6 +1076,7 @@ test "a prune and its dry run match a simple model" (events: Events, hours: Hour
       expect result.stdout.contains(model.line_start(version, left, hours))
     }
 
+    expect result.stdout.count("held as") == left.sum(version => version.labels.size)
     freed = space_of(model.versions, model.backed_up) - space_of(left, model.backed_up)
     expect result.stdout.contains("\nfreed {freed} bytes")
     expect result.stdout.contains("take up {space_of(left)} bytes")
@@ -1342,5 +1364,130 @@ test "a reader gets the version that it asked for or none, at whichever step tha
 
     if operation == 60 { expect pruned is none }  // So no operation was left out.
     expect seen == if names_in("store/versions").has(name) { "old old" } else { otherwise }
+  })
+}
+
+fn add_hold(version_and_label: Str) {
+  expect run_command("hold store {version_and_label}").exit_code == 0
+}
+
+test "a version may have several labels, but a label only one version" with scenarios {
+  with_tool(() => {
+    names = publish_hourly(["a", "b", "c"])
+    for (word, label) in [("1", "year-end"), ("000001", "audit"), ("year-end", "audit")] {
+      expect run_command("hold store {word} {label}") == printed(["held {names[0]} as {label}"])
+    }
+
+    expect run_command("hold store 2 audit") == refusal("the label audit already holds {names[0]}")
+    expect run_command("hold store 9 late") == refusal("no such version in store: 9")
+    for command in ["hold store 2 2026", "hold store 2 current", "release store ../current"] {
+      expect run_command(command).exit_code == 2
+    }
+
+    for label in ["apple", "Zebra"] { add_hold("current {label}") }
+    expect run_command("list store")
+      == printed(["{names[0]} audit year-end", names[1], "{names[2]} current Zebra apple"])
+    expect read_with("--version audit") == "a a"
+      and read_with("--version late") == "no such version"
+  })
+}
+
+test "a held version stays until its last label is released" with scenarios {
+  with_tool(() => {
+    names = publish_hourly(["a", "b", "c"])
+    for label in ["year-end", "audit"] { add_hold("1 {label}") }
+    result = run_command("prune store --max-size 9K")
+    expect result.exit_code == 3
+      and result.stdout.lines()[..5] == [
+        "removed {names[1]}: over the size limit, freeing 9216 bytes (9.0 KiB)",
+        "kept {names[0]}: held",
+        "  held as audit",
+        "  held as year-end",
+        "kept {names[2]}: current",
+      ]
+
+    for label in ["audit", "year-end"] {
+      expect names_in("store/versions").has(names[0])
+      expect run_command("release store {label}") == printed(["released {label}"])
+      expect run_command("release store {label}") == refusal("no such hold in store: {label}")
+      expect run_command("prune store --max-age 0s").exit_code == 0
+    }
+
+    expect names_in("store/versions") == names[2..]
+  })
+}
+
+type Damage = closed_folder | file_for_folder | file_for_link | stray_link | stray_name
+
+test "a prune that can't read the holds removes nothing" with scenarios {
+  with_tool(() => {
+    names = publish_hourly(["a", "b", "c"])
+    add_hold("1 audit")
+    write_file("store/.pinprune/draft/rates", "x")
+    match each(Damage.all) {
+      :closed_folder => main_host().run_function(() => file_details.chmod("store/holds", 0))
+      :file_for_folder => main_host().run_function(() => {
+        io.remove_tree("store/holds")
+        io.save("store/holds", "")
+      })
+      :file_for_link => write_file("store/holds/other", "")
+      :stray_link => make_link("store/holds", "other", "../versions/notes")
+      :stray_name => make_link("store/holds", "other~", "../versions/{names[1]}")
+    }
+
+    result = run_command("prune store --max-age 0s")
+    expect result.exit_code == 1 and result.stdout == "" and result.stderr.contains("store/holds")
+    expect names_in("store/versions") == names and names_in("store/.pinprune") == ["draft"]
+  })
+}
+
+test "whatever fails during a hold, one that has succeeded outlasts a power cut" with scenarios {
+  with_tool(() => {
+    names = publish_hourly(["a", "b"])
+    if each(false, true) { add_hold("2 earlier") }
+    result = simulate(() => run_command("hold store 1 audit"))
+    if result.exit_code != 0 { add_hold("1 audit") }
+    lose_unsynced_changes()
+    expect run_command("prune store --max-age 0s").exit_code == 0
+    expect names_in("store/versions") == names and read_with("--version audit") == "a a"
+  })
+}
+
+test "whatever fails during a release, a power cut can't bring back a hold on a pruned version"
+    with scenarios {
+  with_tool(() => {
+    names = publish_hourly(["a", "b"])
+    add_hold("1 audit")
+    result = simulate(() => run_command("release store audit"))
+    expect run_command("prune store --max-age 0s").exit_code == 0
+    lose_unsynced_changes()
+    is_held = names_in("store/holds") == ["audit"]
+    expect names_in("store/versions").has(names[0]) == is_held
+    expect result.exit_code != 0 or not is_held
+  })
+}
+
+test "however a hold and a prune overlap, the hold keeps its version or fails" with scenarios {
+  with_tool(() => {
+    names = publish_hourly(["a", "b"])
+    (holding, pruning) = ("hold store 1 audit", "prune store --max-age 0s")
+    (first, second) = each((holding, pruning), (pruning, holding))
+    operation = each(1..=180)
+    (result, other) = sim.pause_at_file_operation(
+      operation,
+      1m,
+      () => run_command(first),
+      _ => {
+        started = start_command(second)
+        _ = tasks.sleep(100ms)
+        started
+      },
+    )
+
+    if operation == 180 { expect other is none }  // So no operation was left out.
+    started = other else return
+    codes = (result.exit_code, started.wait_for_exit(1m) else panic("it gets its turn"))
+    (held, pruned) = if first == holding { codes } else { (codes.1, codes.0) }
+    expect pruned == 0 and held == if names_in("store/versions").has(names[0]) { 0 } else { 1 }
   })
 }

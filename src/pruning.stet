@@ -1,5 +1,6 @@
 // Applies a policy to a store, and reports on each version.
 import io
+import ./holds { Hold }
 import ./policy { Policy, Removal }
 import ./report { KeptFor, Mode, Report }
 import ./space
@@ -11,6 +12,7 @@ pub type Outcome = done | had_failures | still_too_large
 type Pruner {
   writer: store.Writer,
   report: Report,
+  holds: List<Hold>,
   // The versions that haven't been removed, oldest first, and the space that they take up.
   remaining: List<Version>,
   usage: space.Usage = space.Usage.new(),
@@ -66,7 +68,7 @@ pub fn prune(store_path: Path, policy: Policy, mode: Mode) -> Outcome {
 
   // A version goes only under the lock with which it was found to be unused.
   claim before store.Writer.retire(_, unused) {
-    any store.Writer.use_of(_, _) returned :unused(found) { found.is_same_as(unused) }
+    any store.Writer.use_of(_, _, _) returned :unused(found) { found.is_same_as(unused) }
   }
 
   // A power cut mustn't make a version current again after it has been removed.
@@ -94,7 +96,7 @@ pub fn prune(store_path: Path, policy: Policy, mode: Mode) -> Outcome {
     }
   }
 
-  claim before Report.kept(_, version, _) { not is_retired(version) }
+  claim before Report.kept(_, version, _, _) { not is_retired(version) }
 
   // The policy is the user's, goes by the real time, and is asked until it picks nothing.
   claim if succeeds { last Policy.next_removal returned none }
@@ -109,7 +111,8 @@ pub fn prune(store_path: Path, policy: Policy, mode: Mode) -> Outcome {
   writer = store.Writer.open(store_path)
   writer.settle()
   remaining = writer.list()
-  var pruner = Pruner { writer, report: Report(mode), remaining }
+  held = writer.holds()
+  var pruner = Pruner { writer, report: Report(mode), holds: held, remaining }
 
   for trash in pruner.writer.leftovers() { pruner.clear(trash) }
   pruner.measure()
@@ -183,11 +186,11 @@ fn Pruner.apply(edit self, policy: Policy, now: Moment) {
 
 fn Pruner.try_to_remove(edit self, removal: Removal) {
   version = removal.version
-  match @writer.use_of(version) {
+  match @writer.use_of(version, @holds) {
     :unused(_) if @report.mode is :dry_run => @pretend_to_remove(removal)
     :unused(unused) => @finish_removing(removal, @writer.retire(unused))
     :pinned => @kept[version] = :pinned(@writer.holders_of(version, is_pinned: true))
-    :current => {}
+    :current | :held => {}
   }
 }
 
@@ -231,7 +234,7 @@ fn Pruner.pretend_to_delete(edit self, links: [space.Link]) -> Int {
 
 fn Pruner.report_remaining(edit self) {
   claim every version in old @remaining { Report.kept(version: version) called }
-  claim before Report.kept(_, version, _) { (old @remaining).has(version) }
+  claim before Report.kept(_, version, _, _) { (old @remaining).has(version) }
 
   for version in copy @remaining {
     reason = @reason_to_keep(version) catch e {
@@ -239,7 +242,7 @@ fn Pruner.report_remaining(edit self) {
       :failure
     }
 
-    @report.kept(version, reason)
+    @report.kept(version, reason, holds.labels_of(version, @holds))
   }
 
   @report.totals(@usage.total)
@@ -247,9 +250,10 @@ fn Pruner.report_remaining(edit self) {
 
 fn Pruner.reason_to_keep(self, version: Version) -> KeptFor {
   if @kept.get(version) is some(reason) { return reason }
-  match @writer.use_of(version) {
+  match @writer.use_of(version, @holds) {
     :current => :current(@writer.holders_of(version, is_pinned: false))
     :pinned => :pinned(@writer.holders_of(version, is_pinned: true))
+    :held => :held
     :unused(_) => :within_limits
   }
 }

@@ -1,8 +1,9 @@
 // What a prune prints. Each line starts by saying what was done, and those that name
-// a version's readers are indented below it.
+// a version's holds and readers are indented below it.
 import printf
 import shlex
 import ./holders { Holder, Holders }
+import ./holds { Label }
 import ./policy
 import ./versions { Version }
 
@@ -12,7 +13,7 @@ pub table Mode | cleared: Str  | removed: Str   | kept: Str    | freed: Str {
   dry_run      | "would clear" | "would remove" | "would keep" | "would free"
 }
 
-pub type KeptFor = current(Holders) | pinned(Holders) | within_limits | failure
+pub type KeptFor = current(Holders) | pinned(Holders) | held | within_limits | failure
 
 // `amounts` has the bytes that each line so far has said were freed.
 pub unique type Report {
@@ -56,15 +57,17 @@ fn Report.print_freeing(edit self, start: Str, freed: Int) {
   @amounts = proof_only(@amounts + [freed])
 }
 
-pub fn Report.kept(self, version: Version, kept_for: KeptFor) {
+pub fn Report.kept(self, version: Version, kept_for: KeptFor, labels: [Label]) {
   reason = match kept_for {
     :current(_) => "current"
     :pinned(_) => "pinned"
+    :held => "held"
     :within_limits => "within the limits"
     :failure => "an error got in the way"
   }
 
   Console.print("{@mode.kept} {version.name()}: {reason}")
+  for label in labels { Console.print("  held as {label}") }
   match kept_for {
     :current(holders) | :pinned(holders) => {
       for holder in holders.named { pinned_by(holder) }
@@ -72,7 +75,7 @@ pub fn Report.kept(self, version: Version, kept_for: KeptFor) {
         Console.print("  pinned by a process that can't be seen from here")
       }
     }
-    :within_limits | :failure => {}
+    :held | :within_limits | :failure => {}
   }
 }
 

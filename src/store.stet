@@ -2,9 +2,10 @@
 //
 //     current         a symbolic link to the current version
 //     versions/NAME   a complete version, which never changes. Its readers share a lock on it.
-//     .pinprune/      versions on their way in or out. Publishers and pruners take turns by
-//                     locking this folder.
-part store_lookup, store_removal
+//     holds/LABEL     a symbolic link to a version that's held
+//     .pinprune/      what's on its way in or out. All who change the store take turns by locking
+//                     this folder.
+part store_holds, store_lookup, store_removal
 
 import error
 import file_details
@@ -14,6 +15,7 @@ import ./versions { Version }
 
 const current_link = "current"
 const versions_folder = "versions"
+const holds_folder = "holds"
 const work_folder = ".pinprune"
 const draft_folder = ".pinprune/draft"
 const draft_link = ".pinprune/current"
@@ -24,13 +26,18 @@ fn folder_path(store_path: Str, version: Version) -> Text { "{store_path}/{place
 
 // Returns none if nothing has been published yet.
 fn current_in(top: io.Folder) -> Version? {
-  target = file_details.link_target_in(top, current_link) catch io.Error { reason: :missing, .. } {
+  linked_version(top, current_link, "{versions_folder}/")
+}
+
+// Returns none if there's no such link. Its target has to be `prefix` and a version's name.
+fn linked_version(top: io.Folder, link: Str, prefix: Str) -> Version? {
+  target = file_details.link_target_in(top, link) catch io.Error { reason: :missing, .. } {
     return none
   }
 
-  name = target.utf8()?.strip_prefix("{versions_folder}/")
+  name = target.utf8()?.strip_prefix(prefix)
   versions.parse(name else "")
-    else fail error.other("{top.name_of(current_link)} doesn't lead to a version")
+    else fail error.other("{top.name_of(link)} doesn't lead to a version")
 }
 
 fn nothing_published(top: io.Folder) -> error.Error {

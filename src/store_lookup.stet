@@ -15,7 +15,7 @@ fn has_version(top: io.Folder, version: Version) -> Bool {
   top.stat(place_of(version))?.kind == :folder
 }
 
-pub data Listing { versions: List<Version>, current: Version? }
+pub data Listing { versions: List<Version>, current: Version?, holds: List<Hold> }
 
 pub fn list(path: Path) -> Listing {
   claim never uses files except [files.read]
@@ -27,11 +27,13 @@ pub fn list(path: Path) -> Listing {
     listed = versions_in(top)
 
     // If another has become current meanwhile, the listing may have neither of them.
-    if current_in(top) == current { return Listing { versions: listed, current } }
+    if current_in(top) == current {
+      return Listing { versions: listed, current, holds: holds_in(top) }
+    }
   }
 }
 
-// What someone may ask for. The word is a version's name, its number or `current`.
+// What someone may ask for. The word is a version's name, its number, `current` or a label.
 pub type Wanted = named(Text)
 
 // Returns a version that was there just now. Unless it's this process's turn, it may go at once.
@@ -53,6 +55,7 @@ fn Wanted.look_up(self, top: io.Folder) -> Version {
 
 fn meaning_of(top: io.Folder, word: Str) -> Version? {
   if word == "current" { return current_in(top) }
+  if holds.is_label(word) { return held_as(top, word) }
   number = word.parse_digits(10) else return versions.parse(word)
   versions_in(top).first_where(version => version.number == number)
 }

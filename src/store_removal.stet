@@ -11,35 +11,39 @@ spec fn is_synced(place: Str) -> Bool { io.Folder.sync(path: place) returned _ }
 
 // Fails unless there's a current version, and makes sure that a power cut can't undo what this turn
 // sees. A run that was killed may have renamed something without syncing it. If that came undone
-// later, an older version would be current again, or listed again, with its files gone.
+// later, an older version would be current, listed or held again, with its files gone.
 pub fn Writer.settle(self) {
   claim if succeeds { current_in returned some(_) and is_synced("") }
 
   current = current_in(@top) else fail nothing_published(@top)
   place = place_of(current)
   if @details_of(place).kind is not :folder { fail @top.error(place, :not_folder) }
-  for folder in [work_folder, versions_folder, ""] { @top.sync(folder) }
+  for folder in [work_folder, versions_folder, holds_folder, ""] { @top.sync(folder) }
 }
 
-// A version that isn't current or pinned. Nobody can pin it until this is dropped.
+// A version that isn't current, pinned or held. Nobody can pin it until this is dropped.
 pub type Unused { pub readonly version: Version, lock: io.Lock }
 
 pub spec fn Unused.is_same_as(self, other: Unused) -> Bool {
   @version == other.version and @lock.file == other.lock.file
 }
 
-pub type Use = current | pinned | unused(Unused)
+pub type Use = current | pinned | held | unused(Unused)
 
-pub fn Writer.use_of(self, version: Version) -> Use {
+pub fn Writer.use_of(self, version: Version, held: [Hold]) -> Use {
   claim if succeeds and result is :unused(unused) {
     unused.version == version
       and (last current_in returned some(current) and current != version)
       and is_lock_on(@top, place_of(version), unused.lock, is_shared: false)
+      and every hold in held { hold.version != version }
   }
 
   // Nothing else keeps a version from going.
   claim if succeeds and result is :current { current_in returned some(version) }
   claim if succeeds and result is :pinned { io.Folder.lock failed io.Error { reason: :busy, .. } }
+  claim if succeeds and result is :held {
+    any hold in held { hold.version == version }
+  }
 
   // The current version is never locked, since that would hold up its new readers.
   current = current_in(@top) else fail nothing_published(@top)
@@ -47,7 +51,7 @@ pub fn Writer.use_of(self, version: Version) -> Use {
 
   folder = @top.subfolder(place_of(version))
   lock = folder.lock(wait: 0s) catch io.Error { reason: :busy, .. } { return :pinned }
-  :unused(Unused { version, lock })
+  if held.any(hold => hold.version == version) { :held } else { :unused(Unused { version, lock }) }
 }
 
 pub fn Writer.holders_of(self, version: Version, is_pinned: Bool) -> holders.Holders {
