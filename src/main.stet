@@ -1,5 +1,5 @@
 // pinprune publish STORE SOURCE [--allow-empty]
-// pinprune read [--version VERSION] STORE PROGRAM [ARGUMENT...]
+// pinprune read [--version VERSION | --at TIME] STORE PROGRAM [ARGUMENT...]
 // pinprune prune STORE [--max-age AGE] [--max-size SIZE] [--dry-run]
 // pinprune list STORE
 // pinprune hold STORE VERSION LABEL
@@ -30,7 +30,8 @@ data Publish {
 
 data Read {
   version: Text?,  // read this version, given as its name, its number, current or a label
-}
+  at: Moment?,     // read the version that was current then, such as 2027-01-06T06:05:00Z
+} where version is none or at is none, "--version and --at can't be used together"
 
 data Prune {
   max_age: policy.Age?,  // remove versions published longer ago than this, such as 36h or 7d
@@ -40,7 +41,7 @@ data Prune {
 
 Pinprune is cli.Cli
 Publish is cli.Cli
-Read is cli.Cli { version as "--version VERSION" }
+Read is cli.Cli { version as "--version VERSION", at as "--at TIME" }
 
 Prune is cli.Cli {
   max_age as "--max-age AGE", max_size as "--max-size SIZE", dry_run as "-n --dry-run"
@@ -74,6 +75,7 @@ fn read(path: Path, words: [Text], options: Read) -> u8 {
     command else return cli.report(cli.invalid("pinprune", "read needs a command to run"))
 
   wanted = options.version.map(word => store.Wanted.named(word))
+    else options.at.map(time => store.Wanted.at(time))
   reading.run(path, wanted, program, command[1..]) catch e {
     exit_code: u8 = match e {
       reading.CannotRun(cause) => if cause.reason is :missing { 127 } else { 126 }

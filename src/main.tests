@@ -4,6 +4,7 @@ import file_details
 import sim
 import system
 import tasks
+import ./versions
 import server/scenarios {
   CommandResult, main_host, read_file, run_command, start_command, write_file,
 }
@@ -179,7 +180,7 @@ test "a source that's emptied at any step of a publish never gives an empty vers
     with scenarios {
   with_tool(() => {
     _ = publish_contents("old")
-    operation = each(1..=200)
+    operation = each(1..=250)
     (_, emptied) = sim.pause_at_file_operation(
       operation,
       1m,
@@ -190,7 +191,7 @@ test "a source that's emptied at any step of a publish never gives an empty vers
       }),
     )
 
-    if operation == 200 { expect emptied is none }  // So no operation was left out.
+    if operation == 250 { expect emptied is none }  // So no operation was left out.
     expect check_store() == "old old\n"
   })
 }
@@ -207,7 +208,7 @@ test "a link that may lead out of the folder is refused" with scenarios {
 test "a source that's rewritten during a publish never gives a mixed version" with scenarios {
   with_tool(() => {
     _ = publish_source()
-    operation = each(1..=200)
+    operation = each(1..=250)
     (result, rewrite) = sim.pause_at_file_operation(
       operation,
       1m,
@@ -215,7 +216,7 @@ test "a source that's rewritten during a publish never gives a mixed version" wi
       _ => for path in ["source/rates", "source/maps/north"] { write_file(path, "rewritten") },
     )
 
-    if operation == 200 { expect rewrite is none }  // So no operation was left out.
+    if operation == 250 { expect rewrite is none }  // So no operation was left out.
     if result.exit_code != 0 {
       expect result == refusal(`"source" changed while it was being copied`)
     }
@@ -251,7 +252,7 @@ test "a source that's rewritten with the same sizes and times never gives a mixe
       }
     })
 
-    operation = each(1..=200)
+    operation = each(1..=250)
     (_, rewrite) = sim.pause_at_file_operation(
       operation,
       1m,
@@ -262,7 +263,7 @@ test "a source that's rewritten with the same sizes and times never gives a mixe
       }),
     )
 
-    if operation == 200 { expect rewrite is none }  // So no operation was left out.
+    if operation == 250 { expect rewrite is none }  // So no operation was left out.
     expect check_store() is "old old\n" | "new new\n"
   })
 }
@@ -310,7 +311,7 @@ test "however a source is edited during a publish, a version has its files from 
     write_file("source/untouched", "")  // So that no edit leaves the source empty.
     _ = publish_contents("old")
     before = files_in("source")
-    (change, operation) = (each(Edit.all), each(1..=200))
+    (change, operation) = (each(Edit.all), each(1..=250))
     (result, edited) = sim.pause_at_file_operation(
       operation,
       1m,
@@ -318,7 +319,7 @@ test "however a source is edited during a publish, a version has its files from 
       _ => main_host().run_function(() => edit_source_unseen(change)),
     )
 
-    if operation == 200 { expect edited is none }  // So no operation was left out.
+    if operation == 250 { expect edited is none }  // So no operation was left out.
     if operation == 1 or edited is none { expect result.exit_code == 0 }
     published = files_in("store/current")
     expect published == before or (result.exit_code == 0 and published == files_in("source"))
@@ -329,7 +330,7 @@ test "a source that's moved aside and emptied during a publish never gives part 
     with scenarios {
   with_tool(() => {
     _ = publish_contents("old")
-    operation = each(1..=200)
+    operation = each(1..=250)
     (_, swap) = sim.pause_at_file_operation(
       operation,
       1m,
@@ -344,7 +345,7 @@ test "a source that's moved aside and emptied during a publish never gives part 
       },
     )
 
-    if operation == 200 { expect swap is none }  // So no operation was left out.
+    if operation == 250 { expect swap is none }  // So no operation was left out.
     expect check_store() is "old old\n" | "new new\n"
   })
 }
@@ -363,7 +364,7 @@ test "a version can be published to another store while its own gains or loses o
   with_tool(() => {
     is_pruned = each(false, true)
     names = publish_hourly(if is_pruned { ["a", "a"] } else { ["a"] })
-    operation = each(1..=200)
+    operation = each(1..=250)
     (result, meanwhile) = sim.pause_at_file_operation(
       operation,
       1m,
@@ -371,7 +372,7 @@ test "a version can be published to another store while its own gains or loses o
       _ => run_command(if is_pruned { "prune store --max-age 0s" } else { "publish store source" }),
     )
 
-    if operation == 200 { expect meanwhile is none }  // So no operation was left out.
+    if operation == 250 { expect meanwhile is none }  // So no operation was left out.
     expect result.exit_code == 0 and files_in("mirror/current") == files_in("source")
   })
 }
@@ -865,7 +866,7 @@ test "a prune that starts at any step of a publish waits for its turn" with scen
   with_tool(() => {
     _ = publish_contents("old")
     for path in ["source/rates", "source/maps/north"] { write_file(path, "new") }
-    operation = each(1..=200)
+    operation = each(1..=250)
     (published, pruner) = sim.pause_at_file_operation(
       operation,
       1m,
@@ -877,7 +878,7 @@ test "a prune that starts at any step of a publish waits for its turn" with scen
       },
     )
 
-    if operation == 200 { expect pruner is none }  // So no operation was left out.
+    if operation == 250 { expect pruner is none }  // So no operation was left out.
     if pruner is some(started) { expect started.wait_for_exit(1m) == 0 }
     expect published.exit_code == 0 and check_store() == "new new\n"
   })
@@ -1489,5 +1490,166 @@ test "however a hold and a prune overlap, the hold keeps its version or fails" w
     codes = (result.exit_code, started.wait_for_exit(1m) else panic("it gets its turn"))
     (held, pruned) = if first == holding { codes } else { (codes.1, codes.0) }
     expect pruned == 0 and held == if names_in("store/versions").has(names[0]) { 0 } else { 1 }
+  })
+}
+
+fn time_of(name: Str) -> Moment { versions.parse(name)?.published else panic("it's a version") }
+
+fn read_at(moment: Moment) -> Text { read_with("--at {moment}") }
+
+test "a time gives the version that was current then, if that's still kept" with scenarios {
+  with_tool(() => {
+    times = publish_hourly(["a", "b", "c", "d"]).map(name => time_of(name))
+    expect read_at(times[1] - 1s) == "a a" and read_at(times[1]) == "b b"
+    expect read_with("--at 2027-03-01T12:30:00+01:00") == "b b"  // That's half an hour later.
+
+    add_hold("2 audit")
+    expect run_command("prune store --max-age 0s").exit_code == 0
+    expect read_at(times[0] - 1s) == "no such version"
+    expect read_at(times[0]) == "no longer kept" and read_at(times[2]) == "no longer kept"
+    expect read_at(times[1]) == "b b" and read_at(times[2] - 1s) == "b b"
+    expect read_at(times[3]) == "d d" and read_at(times[3] + 1h) == "no such version"
+  })
+}
+
+test "a time that's malformed, or comes with a version, is refused" with scenarios {
+  with_tool(() => {
+    options = each(
+      "--at yesterday",
+      "--at 2027-01-06",
+      "--at 2027-01-06T06:05:00",
+      "--at 2027-02-30T06:05:00Z",
+      "--at 2027-01-06T06:05:00Z --version 1",
+    )
+
+    expect run_command("read {options} store report").exit_code == 2
+  })
+}
+
+// Returns the times of a store's four versions. The program that wrote it kept no history.
+fn make_older_store() -> List<Moment> {
+  names = publish_hourly(["a", "b", "c", "d"])
+  main_host().run_function(() => {
+    io.remove("store/history.json")
+    io.remove_tree("store/versions/{names[0]}")
+  })
+
+  names.map(name => time_of(name))
+}
+
+test "an older store's listed versions are found by time, and later pruning loses none"
+    with scenarios {
+  with_tool(() => {
+    times = make_older_store()
+    expect run_command("prune store --max-age 0s --dry-run").exit_code == 0
+    expect not names_in("store").has("history.json")
+    expect read_at(times[1]) == "b b" and read_at(times[2]) == "c c"
+
+    add_hold("2 audit")
+    if each(false, true) {
+      // There's no room for the history until the third version has gone.
+      write_file("store/versions/{names_in("store/versions")[1]}/bulk", "x".repeat(4096))
+      main_host().edit_disk(disk => { disk.free_bytes = 0 })
+    }
+
+    expect run_command("prune store --max-age 0s").exit_code == 0
+    expect read_at(times[1]) == "b b" and read_at(times[2]) == "no longer kept"
+    expect read_at(times[0] - 1h) == "no longer kept"
+  })
+}
+
+test "a damaged history is never guessed at, and doesn't stop a prune" with scenarios {
+  with_tool(() => {
+    names = publish_hourly(["a", "b"])
+    write_file("store/history.json", each("", "\{}"))
+    damaged = `"store/history.json" is damaged`
+    expect run_command("read --at {time_of(names[1])} store report") == refusal(damaged, 125)
+    expect run_command("publish store source") == refusal(damaged)
+    expect names_in("store/.pinprune").is_empty() and check_store() == "b b\n"
+    expect run_command("prune store --max-age 0s").exit_code == 1
+    expect names_in("store/versions") == names[1..]
+  })
+}
+
+test "whatever fails during a publish, a time only gives its version if that became current"
+    with scenarios {
+  with_tool(() => {
+    _ = publish_contents("old")
+    if each(false, true) {
+      main_host().run_function(() => io.remove("store/history.json"))
+    }
+
+    for path in ["source/rates", "source/maps/north"] { write_file(path, "new") }
+    _ = tasks.sleep(1h)
+    _ = simulate(() => run_command("publish store source"))
+
+    (seen, then) = (check_store().trim(), Clock.now())
+    expect read_at(then) == seen
+    _ = publish_contents("next")
+    expect read_at(then) == seen
+  })
+}
+
+test "a reader who asks for a time gets its version, at whichever step the later ones are pruned"
+    with scenarios {
+  with_tool(() => {
+    times = make_older_store()
+    add_hold("2 audit")
+    _ = tasks.sleep(1m)
+    (asked, operation) = (each(1, 2, 3), each(1..=90))
+    (seen, pruned) = sim.pause_at_file_operation(
+      operation,
+      1m,
+      () => read_at(times[asked]),
+      _ => {
+        _ = publish_contents("new")
+        run_command("prune store --max-age 0s")
+      },
+    )
+
+    if operation == 90 { expect pruned is none }  // So no operation was left out.
+    is_kept = names_in("store/versions").any(name => time_of(name) == times[asked])
+    expect seen == if is_kept { ["b b", "c c", "d d"][asked - 1] } else { "no longer kept" }
+  })
+}
+
+type Step = publish | publish_killed | hold_newest | prune | wait | set_clock_back
+type Steps = List<Step> where it.size <= 10
+
+test "a time gives what a list of all that have ever been current would" (steps: Steps)
+    with scenarios {
+  with_tool(() => {
+    var ever_current: List<(Text, Text)> = [(publish_contents("first"), "first")]
+    for at, step in steps {
+      match step {
+        :publish => ever_current.push((publish_contents("step{at}"), "step{at}"))
+        :publish_killed => {
+          // Its last step is the only one that changes the link.
+          _ = publish_contents("never")
+          main_host().run_function(() => io.remove("store/current"))
+          make_link("store", "current", "versions/{ever_current[ever_current.size - 1].0}")
+        }
+        :hold_newest => {
+          listed = names_in("store/versions")
+          add_hold("{listed[listed.size - 1]} step{at}")
+        }
+        :prune => {
+          expect run_command("prune store --max-size 0").exit_code == 3
+        }
+        :wait => _ = tasks.sleep(1h)
+        :set_clock_back => main_host().move_clock(-90m)
+      }
+    }
+
+    _ = tasks.sleep(24h)
+    for moment in ever_current.flat_map(((name, _)) => [time_of(name) - 1s, time_of(name)]) {
+      expected = match ever_current.last_where(((name, _)) => time_of(name) <= moment) {
+        none => "no such version"
+        some((name, text)) if names_in("store/versions").has(name) => "{text} {text}"
+        some(_) => "no longer kept"
+      }
+
+      expect read_at(moment) == expected
+    }
   })
 }

@@ -1,5 +1,6 @@
 // Applies a policy to a store, and reports on each version.
 import io
+import ./history { History }
 import ./holds { Hold }
 import ./policy { Policy, Removal }
 import ./report { KeptFor, Mode, Report }
@@ -51,14 +52,17 @@ spec fn is_reported_removed(version: Version) -> Bool {
 // that can't be removed would let the disk fill up.
 pub fn prune(store_path: Path, policy: Policy, mode: Mode) -> Outcome {
   claim if mode is :dry_run {
-    store.Writer.retire never called and store.Writer.delete never called
+    store.Writer.retire never called
+      and store.Writer.delete never called
+      and store.Writer.save_history never called
   }
 
-  // Those two are its only ways to change a file. The others take locks and sync.
+  // Those three are its only ways to change a file. The others take locks and sync.
   claim never uses files except [
     files.read,
     store.Writer.retire,
     store.Writer.delete,
+    store.Writer.save_history,
     io.Folder.open_to_edit,
     io.Folder.lock,
     io.Folder.sync,
@@ -115,8 +119,13 @@ pub fn prune(store_path: Path, policy: Policy, mode: Mode) -> Outcome {
   var pruner = Pruner { writer, report: Report(mode), holds: held, remaining }
 
   for trash in pruner.writer.leftovers() { pruner.clear(trash) }
+  unsaved = if mode is :real { pruner.record_history() } else { none }
   pruner.measure()
   pruner.apply(policy, Clock.now())
+  if unsaved is some(history) {
+    pruner.writer.save_history(history) catch e { pruner.note_failure("{e}") }
+  }
+
   pruner.report_remaining()
 
   if pruner.had_failures { return :had_failures }
@@ -127,6 +136,18 @@ fn Pruner.clear(edit self, trash: store.Trash) {
   links = @writer.links_in_trash(trash) catch e { return @note_failure("{e}") }
   freed = if @report.mode is :dry_run { @pretend_to_delete(links) } else { @delete(trash, links) }
   @report.cleared(trash.place, freed)
+}
+
+// Returns the history if it couldn't be saved. The disk may be full, so that's tried again once
+// there's room. Until then, a reader who asks for a time around a removed version is refused.
+fn Pruner.record_history(edit self) -> History? {
+  unsaved = @writer.unsaved_history(@remaining) catch e {
+    @note_failure("{e}")
+    return none
+  }
+
+  @writer.save_history(try unsaved) catch _ { return unsaved }
+  none
 }
 
 // A version that can't be read is left out, which never makes another one go.

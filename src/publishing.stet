@@ -21,12 +21,13 @@ pub fn publish(store_path: Path, source_path: Path, allows_empty: Bool) -> Versi
   }
 
   // It becomes current only when it's listed.
-  claim before io.Folder.rename(_, link, _, is_durable, _) {
-    is_durable and any io.Folder.rename_new(_, _, place, _, _) returned _ {
-      any file_details.make_symlink_below(_, name, target) returned _ {
-        name == link and target == place
-      }
-    }
+  claim before io.Folder.rename(_, link, replaced, is_durable, _) {
+    is_durable
+      and (replaced == "history.json" or any io.Folder.rename_new(_, _, place, _, _) returned _ {
+        any file_details.make_symlink_below(_, name, target) returned _ {
+          name == link and target == place
+        }
+      })
   }
 
   // Unless that's allowed, what's copied is more than folders.

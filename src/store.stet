@@ -3,9 +3,10 @@
 //     current         a symbolic link to the current version
 //     versions/NAME   a complete version, which never changes. Its readers share a lock on it.
 //     holds/LABEL     a symbolic link to a version that's held
+//     history.json    the versions that have been current, for readers who ask for a time
 //     .pinprune/      what's on its way in or out. All who change the store take turns by locking
 //                     this folder.
-part store_holds, store_lookup, store_removal
+part store_history, store_holds, store_lookup, store_removal
 
 import error
 import file_details
@@ -16,9 +17,11 @@ import ./versions { Version }
 const current_link = "current"
 const versions_folder = "versions"
 const holds_folder = "holds"
+const history_file = "history.json"
 const work_folder = ".pinprune"
 const draft_folder = ".pinprune/draft"
 const draft_link = ".pinprune/current"
+const draft_history = ".pinprune/history.json"
 
 fn place_of(version: Version) -> Text { "{versions_folder}/{version.name()}" }
 
@@ -194,13 +197,18 @@ pub fn Writer.list(self) -> List<Version> { versions_in(@top) }
 
 // Has `fill` write a new version where no reader looks, and then makes it the current one.
 pub fn Writer.publish<E>(self, fill: fn(Draft) fails E) -> Version {
-  // It removes only its own drafts, and replaces only the link to the current version.
+  // It removes only its own drafts, and replaces only the history and the link to the current
+  // version.
   claim before io.Folder.remove_tree(_, place, _) { place == draft_folder }
-  claim before io.Folder.remove(_, place, _) { place == draft_link }
+  claim before io.Folder.remove(_, place, _) { place == draft_link or place == draft_history }
   claim before io.Folder.rename_new(_, from, _, _, _) { from == draft_folder }
-  claim before io.Folder.rename(_, from, to, _, _) { from == draft_link and to == current_link }
+  claim before io.Folder.rename(_, from, to, _, _) {
+    (from == draft_link and to == current_link) or (from == draft_history and to == history_file)
+  }
+
   claim never uses files except [
     fill,
+    Writer.save_history,
     files.read,
     io.Folder.make_folders,
     io.Folder.sync_tree,
@@ -216,15 +224,15 @@ pub fn Writer.publish<E>(self, fill: fn(Draft) fails E) -> Version {
   previous = current_in(@top)
   @clear_draft()
   @top.make_folders(draft_folder, durable: false)
-  {
+  version = {
     fill(Draft { folder: @top.subfolder(draft_folder), top: @top, previous })
     @top.sync_tree(draft_folder)
+    @name_next(previous)
   } catch e {
     @clear_draft() catch _ {}  // The first failure is the one to report. The next run tries again.
     fail e
   }
 
-  version = versions.next(@list(), Clock.now())
   file_details.make_symlink_below(@top, draft_link, place_of(version))
   @top.rename_new(draft_folder, place_of(version))
   @top.rename(draft_link, current_link)

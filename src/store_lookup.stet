@@ -34,7 +34,7 @@ pub fn list(path: Path) -> Listing {
 }
 
 // What someone may ask for. The word is a version's name, its number, `current` or a label.
-pub type Wanted = named(Text)
+pub type Wanted = named(Text) | at(Moment)
 
 // Returns a version that was there just now. Unless it's this process's turn, it may go at once.
 fn Wanted.find(self, top: io.Folder) -> Version {
@@ -43,13 +43,25 @@ fn Wanted.find(self, top: io.Folder) -> Version {
     if has_version(top, version) { return version }
 
     // If it has just been replaced and pruned, there's another to try.
-    if @look_up(top) == version { fail no_such_version(top, version.name()) }
+    if @look_up(top) == version {
+      fail if self is :at(_) {
+        no_longer_kept(top, version.name())
+      } else {
+        no_such_version(top, version.name())
+      }
+    }
   }
 }
 
 fn Wanted.look_up(self, top: io.Folder) -> Version {
   match self {
     :named(word) => meaning_of(top, word) else fail no_such_version(top, word)
+    :at(time) if time > Clock.now() => fail no_such_version(top, "{time}")
+    :at(time) => match history_in(top).current_at(time) {
+      :version(version) => version
+      :unknown => fail no_longer_kept(top, "{time}")
+      :too_early => fail no_such_version(top, "{time}")
+    }
   }
 }
 
@@ -62,4 +74,8 @@ fn meaning_of(top: io.Folder, word: Str) -> Version? {
 
 fn no_such_version(top: io.Folder, asked: Str) -> error.Error {
   error.other("no such version in {top.name}: {asked}")
+}
+
+fn no_longer_kept(top: io.Folder, asked: Str) -> error.Error {
+  error.other("no longer kept in {top.name}: {asked}")
 }

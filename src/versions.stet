@@ -12,6 +12,11 @@ pub fn Version.name(self) -> Text {
   "{@number.zero_pad(6)}-{stamp.replace("-", "").replace(":", "")}"
 }
 
+pub Version is Shown, FromText {
+  fn text(self) -> Text { @name() }
+  fn read(text: Str) -> Version? { parse(text) }
+}
+
 // Returns none unless `name` is exactly what `Version.name` would write.
 pub fn parse(name: Str) -> Version? {
   claim if result is some(version) { version.name() == name }
