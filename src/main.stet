@@ -4,6 +4,7 @@
 // pinprune list STORE
 // pinprune hold STORE VERSION LABEL
 // pinprune release STORE LABEL
+// pinprune rollback STORE VERSION
 import cli
 import io
 import settings
@@ -13,6 +14,7 @@ import ./pruning
 import ./publishing
 import ./reading
 import ./report
+import ./rollback
 import ./store
 
 // Publishes versions of a data folder, pins them for readers, and prunes the rest.
@@ -23,6 +25,7 @@ type Pinprune =
   | list(store: cli.File)  // print the versions, oldest first
   | hold(store: cli.File, version: Text, label: Label)  // keep a version until it's released
   | release(store: cli.File, label: Label)  // end a hold
+  | rollback(store: cli.File, version: Text)  // add a current version that has an older one's files
 
 data Publish {
   allow_empty: Bool,  // publish a source even if it holds nothing but folders
@@ -125,6 +128,12 @@ fn release(path: Path, label: Label) -> u8 {
   0
 }
 
+fn roll_back(path: Path, word: Str) -> u8 {
+  version = rollback.roll_back(path, word) catch e { return io.report(1, "pinprune: {e}") }
+  Console.print("published {version.name()}")
+  0
+}
+
 fn main() -> u8 {
   command = cli.read<Pinprune>("pinprune") catch e { return cli.report(e) }
   match command {
@@ -134,5 +143,6 @@ fn main() -> u8 {
     :list(folder) => list(folder.path())
     :hold(folder, version, label) => hold(folder.path(), version, label)
     :release(folder, label) => release(folder.path(), label)
+    :rollback(folder, version) => roll_back(folder.path(), version)
   }
 }

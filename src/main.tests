@@ -1613,7 +1613,7 @@ test "a reader who asks for a time gets its version, at whichever step the later
   })
 }
 
-type Step = publish | publish_killed | hold_newest | prune | wait | set_clock_back
+type Step = publish | publish_killed | roll_back | hold_newest | prune | wait | set_clock_back
 type Steps = List<Step> where it.size <= 10
 
 test "a time gives what a list of all that have ever been current would" (steps: Steps)
@@ -1628,6 +1628,12 @@ test "a time gives what a list of all that have ever been current would" (steps:
           _ = publish_contents("never")
           main_host().run_function(() => io.remove("store/current"))
           make_link("store", "current", "versions/{ever_current[ever_current.size - 1].0}")
+        }
+        :roll_back => {
+          listed = names_in("store/versions")
+          (name, text) = ever_current.first_where(((name, _)) => listed.has(name))
+            else panic("the current one is listed")
+          ever_current.push((roll_back_to(name), copy text))
         }
         :hold_newest => {
           listed = names_in("store/versions")
@@ -1651,5 +1657,110 @@ test "a time gives what a list of all that have ever been current would" (steps:
 
       expect read_at(moment) == expected
     }
+  })
+}
+
+// Returns the new version's name.
+fn roll_back_to(word: Str) -> Text {
+  result = run_command("rollback store {word}")
+  expect result.exit_code == 0 and result.stderr == "" and result.stdout.starts_with("published ")
+  copy result.stdout.words().get(1) else panic("the output names the version")
+}
+
+test "a rollback adds a current version that shares an older one's files, but not its labels"
+    with scenarios {
+  with_tool(() => {
+    make_link("source", "link", "rates")
+    names = publish_hourly(["a", "b"])
+    add_hold("1 audit")
+    reader = start_command("read store report")
+    _ = tasks.sleep(10m)
+    expect run_command("rollback store 3") == refusal("no such version in store: 3")
+
+    name = roll_back_to(each("1", "audit"))
+    expect name.starts_with("000003-") and Clock.now() - time_of(name) < 2s
+    expect run_command("list store") == printed(["{names[0]} audit", names[1], "{name} current"])
+    expect link_count("store/current/rates") == 2 and link_count("store/current/link") == 2
+    expect check_store() == "a a\n"
+    expect reader.wait_for_exit(2h) == 0 and reader.stdout() == "b b\n"
+  })
+}
+
+test "a rollback that can't share a file, or give a folder its group, changes nothing"
+    with scenarios {
+  with_tool(() => {
+    stop_being_root()
+    names = publish_hourly(["a", "b"])
+    if each(false, true) {
+      FileControl.link_in.answer_next(:failed(:invalid))
+    } else {
+      main_host().edit_disk(disk => { disk.user = 0 })
+      set_group("store/versions/{names[0]}/maps", 4, 0o750)
+      main_host().edit_disk(disk => { disk.user = 1000 })
+    }
+
+    result = run_command("rollback store 1")
+    expect result.exit_code == 1 and result.stderr.contains("/maps")
+    expect names_in("store/versions") == names and names_in("store/.pinprune").is_empty()
+    expect check_store() == "b b\n"
+  })
+}
+
+test "whatever fails during a rollback, the old version or the new one is current" with scenarios {
+  with_tool(() => {
+    _ = publish_hourly(["good", "bad"])
+    result = simulate(() => run_command("rollback store 1"))
+    expect run_command("prune store --max-age 0s").exit_code == 0
+    lose_unsynced_changes()
+
+    seen = check_store()
+    expect seen == "good good\n" or (seen == "bad bad\n" and result.exit_code != 0)
+    expect read_at(Clock.now()) == seen.trim()
+    _ = publish_contents("next")
+    expect check_store() == "next next\n"
+  })
+}
+
+test "a version that's pruned or deleted at any step of a rollback never gives part of one"
+    with scenarios {
+  with_tool(() => {
+    names = publish_hourly(["good", "bad"])
+    before = files_in("store/versions/{names[0]}")
+    (is_by_hand, operation) = (each(false, true), each(1..=200))
+    (result, meddled) = sim.pause_at_file_operation(
+      operation,
+      1m,
+      () => run_command("rollback store 1"),
+      _ => {
+        if is_by_hand { return Meddling.remove_all.apply(names[0]) }
+        _ = start_command("prune store --max-age 0s")
+        _ = tasks.sleep(1s)
+      },
+    )
+
+    if operation == 200 { expect meddled is none }  // So no operation was left out.
+    if result.exit_code == 0 { expect files_in("store/current") == before }
+    if result.exit_code != 0 and not is_by_hand {
+      expect result == refusal("no such version in store: 1")
+    }
+
+    expect read_with("") == if result.exit_code == 0 { "good good" } else { "bad bad" }
+  })
+}
+
+test "a version can be published to another store during a rollback to it" with scenarios {
+  with_tool(() => {
+    make_link("source", "link", "rates")
+    name = publish_source()
+    operation = each(1..=250)
+    (result, meanwhile) = sim.pause_at_file_operation(
+      operation,
+      1m,
+      () => run_command("publish mirror store/versions/{name}"),
+      _ => roll_back_to("1"),
+    )
+
+    if operation == 250 { expect meanwhile is none }  // So no operation was left out.
+    expect result.exit_code == 0
   })
 }

@@ -12,6 +12,7 @@ pub type Mode = Int where 0 <= it <= 0o7777
 
 // Linux keeps an ACL in this attribute, as a version number and then entries of eight bytes.
 const acl_attribute = "system.posix_acl_access"
+const default_acl_attribute = "system.posix_acl_default"
 const acl_version: u32 = 2
 const no_id: u32 = 0xffff_ffff
 
@@ -185,6 +186,29 @@ pub fn carry_over(original: OpenFile, duplicate: OpenFile) {
   if FileControl.chmod_in(duplicate, "", wanted.mode) is :failed(reason) { fail reason }
 }
 
+// Gives a new folder the owner and all the permissions of `original`, or else fails.
+pub fn copy_exactly(original: OpenFile, duplicate: OpenFile) {
+  // The owner comes first, so that what root makes is never left where its owner can't clear it.
+  (wanted, made) = (of(original), details_of(duplicate))
+  if (made.user, made.group) != (wanted.user, wanted.group) {
+    if FileControl.chown_in(duplicate, "", wanted.user, wanted.group) is :failed(reason) {
+      fail reason
+    }
+  }
+
+  for name in [acl_attribute, default_acl_attribute] {
+    encoded = encoded_acl(original, name)
+    if encoded_acl(duplicate, name) != encoded {
+      if FileControl.set_attribute(duplicate, name, encoded) is :failed(reason) { fail reason }
+    }
+  }
+
+  if FileControl.chmod_in(duplicate, "", wanted.mode) is :failed(reason) { fail reason }
+
+  // Linux drops a set-group-ID bit without an error, if this user isn't in the group.
+  if of(duplicate) != wanted { fail FsError.denied }
+}
+
 // Returns the file as it is afterwards, with its old group if the system wouldn't allow this one.
 fn give_group(file: OpenFile, group: Id) -> unix.Metadata {
   before = details_of(file)
@@ -204,9 +228,14 @@ fn details_of(file: OpenFile) -> unix.Metadata {
 }
 
 pub fn acl_of(file: OpenFile) -> List<AclEntry> {
-  match FileInfo.get_attribute(file, acl_attribute) {
-    :ok(encoded) => decode_acl(encoded) else fail FsError.invalid
-    :failed(:missing | :unsupported) => []
+  decode_acl(encoded_acl(file, acl_attribute)) else fail FsError.invalid
+}
+
+// If there's none, returns one that has no entries.
+fn encoded_acl(file: OpenFile, attribute: Str) -> List<u8> {
+  match FileInfo.get_attribute(file, attribute) {
+    :ok(encoded) => encoded
+    :failed(:missing | :unsupported) => copy acl_version.le_bytes()[..]
     :failed(reason) => fail reason
   }
 }

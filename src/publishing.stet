@@ -129,8 +129,10 @@ fn was_edited(before: unix.Metadata, after: unix.Metadata) -> Bool {
       and not looks_published(after))
 }
 
+// A rollback shares symbolic links too, and those can't be edited in place.
 fn looks_published(details: unix.Metadata) -> Bool {
-  details.kind is :file and details.links > 1 and details.mode == file_mode(details.mode)
+  is_read_only = details.kind is :file and details.mode == file_mode(details.mode)
+  details.links > 1 and (is_read_only or details.kind is :link)
 }
 
 fn copy_tree(source: io.Folder, entries: [Entry], draft: store.Draft) {
@@ -139,7 +141,7 @@ fn copy_tree(source: io.Folder, entries: [Entry], draft: store.Draft) {
   naming(source, "", () => permissions.carry_over(source.handle, draft.folder.handle))
   for entry in entries {
     naming(source, entry.name, () => match entry.details.kind {
-      :folder => add_folder(source.subfolder(entry.name), draft.folder, entry.name)
+      :folder => add_folder(source.subfolder(entry.name), draft, entry.name)
       :file => add_file(source.open(entry.name), draft, entry.name, publisher)
       :link => copy_link(source, draft.folder, entry.name)
       :pipe | :socket | :char_device | :block_device | :unknown => {
@@ -166,14 +168,8 @@ fn naming<T: Owned>(
   }
 }
 
-// Given a whole path, `make_folders` would visit every folder above it, which is slow in a deep
-// tree.
-fn add_folder(original: io.Folder, draft: io.Folder, name: Str) {
-  duplicate = draft.with_parent(name, (parent, last_name) => {
-    parent.make_folders(last_name, durable: false)
-    parent.subfolder(last_name)
-  })
-
+fn add_folder(original: io.Folder, draft: store.Draft, name: Str) {
+  duplicate = draft.add_folder(name)
   permissions.carry_over(original.handle, duplicate.handle)
 }
 

@@ -195,6 +195,8 @@ pub fn Writer.open(path: Path) -> Writer {
 // Returns the versions, oldest first.
 pub fn Writer.list(self) -> List<Version> { versions_in(@top) }
 
+pub fn Writer.find(self, word: Str) -> Version { Wanted.named(word).find(@top) }
+
 // Has `fill` write a new version where no reader looks, and then makes it the current one.
 pub fn Writer.publish<E>(self, fill: fn(Draft) fails E) -> Version {
   // It removes only its own drafts, and replaces only the history and the link to the current
@@ -244,8 +246,25 @@ fn Writer.clear_draft(self) {
   @top.remove(draft_link, durable: false)
 }
 
-// A version that's being written, which may share files with the one that it will replace.
+// A version that's being written, which may share files with the one that it will replace, or an
+// older one.
 pub type Draft { pub readonly folder: io.Folder, top: read io.Folder, previous: Version? }
+
+// Given a whole path, `make_folders` would visit every folder above it, which is slow in a deep
+// tree.
+pub fn Draft.add_folder(self, name: Str) -> io.Folder {
+  @folder.with_parent(name, (parent, last_name) => {
+    parent.make_folders(last_name, durable: false)
+    parent.subfolder(last_name)
+  })
+}
+
+pub fn Draft.open_version(self, version: Version) -> io.Folder { @top.subfolder(place_of(version)) }
+
+// Gives the draft a hard link to this version's file or symbolic link.
+pub fn Draft.link_from(self, version: Version, name: Str) {
+  file_details.make_hard_link_in(@top, "{place_of(version)}/{name}", "{draft_folder}/{name}")
+}
 
 // Opens the previous version's file of this name. Returns none if it has no such regular file.
 pub fn Draft.open_previous(self, name: Str) -> io.File? {
@@ -259,11 +278,7 @@ pub fn Draft.open_previous(self, name: Str) -> io.File? {
 // make one, as when the file has as many links as it can, or belongs to another user.
 pub fn Draft.link_previous(self, name: Str) -> Bool {
   previous = @previous else return false
-  file_details.make_hard_link_in(
-    @top,
-    "{place_of(previous)}/{name}",
-    "{draft_folder}/{name}",
-  ) catch e {
+  @link_from(previous, name) catch e {
     if e.reason is :invalid | :denied | :unsupported { return false }
     fail e
   }

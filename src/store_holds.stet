@@ -29,7 +29,7 @@ pub fn Writer.holds(self) -> List<Hold> { holds_in(@top) }
 
 // Returns the version that `word` names, once its hold would survive a power cut.
 pub fn Writer.hold(self, word: Str, label: Label) -> Version {
-  version = Wanted.named(word).find(@top)
+  version = @find(word)
   earlier = held_as(@top, label)
   if earlier is some(other) and other != version {
     fail error.other("the label {label} already holds {other.name()}")

@@ -1,5 +1,5 @@
 #!/bin/sh
-# Publishes and prunes a wide tree, a deep one, odd names, and a year of hourly versions.
+# Publishes, rolls back and prunes a wide tree, a deep one, odd names, and a year of hourly versions.
 set -eu
 . "$(dirname "$0")/helpers.sh"
 
@@ -12,10 +12,18 @@ ln -s "$odd" source/link
 
 for _ in 1 2 3; do expect_exit 0 timeout 60 "$PROGRAM" publish store source; done
 expect_same "$(find store/current/ -type f ! -links 3)" ""
+expect_exit 0 timeout 60 "$PROGRAM" rollback store 1
+expect_same "$(find store/current/ -type f ! -links 4)" ""
+diff -r --no-dereference source store/current/
 
-seq -f 'store/versions/%06g-20200101T000000Z' 4 8760 | xargs mkdir
+# With no history, these all count as having been current.
+seq -f 'store/versions/%06g-20200101T000000Z' 5 8760 | xargs mkdir
+rm store/history.json
 expect_exit 0 "$PROGRAM" publish store source
 expect_match out '^published 008761-'
+expect_same "$("$PROGRAM" list store | wc -l)" 8761
+expect_same "$("$PROGRAM" read --at 2021-01-01T00:00:00Z store printenv PINPRUNE_VERSION)" \
+  008760-20200101T000000Z
 expect_exit 0 "$PROGRAM" prune store --dry-run --max-age 0s
 expect_same "$(grep -c '^would remove' out)" 8760
 

@@ -180,6 +180,30 @@ def test_random_permissions(seed):
         assert {name: look_at(f"{store}/versions/{name}") for name in listed} == versions, context
         assert not versions or os.readlink(f"{store}/current") == f"versions/{max(versions)}"
 
+    for name in rng.sample(sorted(versions), min(len(versions), 2)):
+        check_rollback(rng, store, name)
+
+
+def everything_about(top):
+    """Only a folder's inode is left out."""
+    items = look_at(top)
+    for name in FOLDERS:
+        path = f"{top}/{name}"
+        attributes = {key: os.getxattr(path, key) for key in os.listxattr(path)}
+        items[name] = (items[name]._replace(inode=None), attributes)
+    return items
+
+
+def check_rollback(rng, store, name):
+    """Neither the umask nor what the store passes on by now may show in the new version."""
+    set_acl(f"{store}/.pinprune", 0o777, rng.choice([[], draw_acl(rng)]), DEFAULT_ACL)
+    os.chown(f"{store}/versions/{name}/{rng.choice(FOLDERS + FILES)}", rng.choice([0, 1]), -1)
+    before = everything_about(f"{store}/versions/{name}")
+    command = [PROGRAM, "rollback", store, name]
+    subprocess.run(command, check=True, stdout=subprocess.DEVNULL, umask=rng.choice([0, 0o77]))
+    assert everything_about(f"{store}/current") == before, command
+    assert everything_about(f"{store}/versions/{name}") == before, command
+
 
 def test_a_file_for_one_more_user():
     os.mkdir("payroll")

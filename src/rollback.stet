@@ -1,0 +1,47 @@
+// Makes an older version current again, as a new one that has folders of its own and shares the
+// rest.
+import error
+import io
+import ./permissions
+import ./store
+import ./versions { Version }
+
+pub fn roll_back(store_path: Path, word: Str) -> Version {
+  // It's found during the turn, so no prune can remove it meanwhile.
+  writer = store.Writer.open(store_path)
+  older = writer.find(word)
+  writer.publish(draft => share_version(older, draft))
+}
+
+fn share_version(older: Version, draft: store.Draft) {
+  original = draft.open_version(older)
+  entries = list_tree(original)
+  copy_permissions(original, draft.folder)
+  for entry in entries {
+    if entry.is_folder {
+      copy_permissions(original.subfolder(entry.name), draft.add_folder(entry.name))
+    } else {
+      draft.link_from(older, entry.name)
+    }
+  }
+
+  // Someone may be deleting it by hand.
+  if list_tree(draft.open_version(older)) != entries {
+    fail error.other("{original.name} changed during the rollback")
+  }
+}
+
+data Entry { name: Text, is_folder: Bool, inode: Int }
+
+// Each folder comes before what's in it.
+fn list_tree(top: io.Folder) -> List<Entry> {
+  top.walk(enter: _ => true).map(found => {
+    Entry { name: found.name, is_folder: found.stat.kind is :folder, inode: found.stat.inode }
+  })
+}
+
+fn copy_permissions(original: io.Folder, duplicate: io.Folder) {
+  permissions.copy_exactly(original.handle, duplicate.handle) catch reason {
+    fail error.other("{original.name} can't keep its owner and permissions: {reason}")
+  }
+}
