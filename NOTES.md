@@ -25,7 +25,7 @@
 - A prune that can't look into another user's process names it if it has the pid that took the lock, though it may have passed the lock on, or be a stranger that got the pid later. A version that was found pinned gets the line for an unseen holder whenever nobody is named.
 - Versions are ordered by number. Their age goes by the UTC second in their name, so one that's dated in the future can only go for its size. A version or a store that's exactly at its limit is kept.
 - A pinned or held version counts toward the size limit, so newer ones may go in its place.
-- A publish that's killed at its last step may leave a complete version that was never current, and so may a rollback. It's listed, read, held and pruned like any other, but `--at` never gives it.
+- A publish that's killed at its last step may leave a complete version that was never current, and so may a rollback. It's listed, read, held and pruned like any other, but `--at` never gives it. That goes for an unfinished publish that a power cut undoes, too.
 - A prune removes nothing if `current` is missing or doesn't lead to a folder. It leaves alone, and doesn't count, anything in `versions` that isn't a folder with a version's name.
 - A version counts as removed once it has left `versions`. If that can't be synced, or its files can't all be counted and deleted, none of its bytes are reported as freed. They no longer count toward the size limit, and each later prune tries again.
 - A prune goes by the sizes that it found at its start, and measures again if a version that has to go has changed since. One that was deleted by hand meanwhile is reported as kept, with an error.

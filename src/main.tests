@@ -1583,6 +1583,10 @@ test "whatever fails during a publish, a time only gives its version if that bec
     _ = tasks.sleep(1h)
     _ = simulate(() => run_command("publish store source"))
 
+    // Until the link is synced, a power cut may yet undo a publish that didn't finish.
+    if each(false, true) { lose_unsynced_changes() }
+    main_host().run_function(() => io.sync("store"))
+
     (seen, then) = (check_store().trim(), Clock.now())
     expect read_at(then) == seen
     _ = publish_contents("next")
@@ -1762,5 +1766,37 @@ test "a version can be published to another store during a rollback to it" with 
 
     if operation == 250 { expect meanwhile is none }  // So no operation was left out.
     expect result.exit_code == 0
+  })
+}
+
+// Returns the folders whose contents the store's owner can't remove, since they're another user's.
+fn foreign_folders() -> List<Text> {
+  main_host().run_function(() => {
+    top = io.Folder.open_to_read("store")
+    top.walk(enter: _ => true).map(entry => copy entry.name).filter(name => {
+      file_details.metadata_in(top, name) is some(details)
+        and details.kind is :folder
+        and details.user != 1000
+        and not (name.starts_with(".pinprune/") and top.list_names(name).is_empty())
+    })
+  })
+}
+
+test "whatever fails while root works in another user's store, that user can carry on"
+    with scenarios {
+  with_tool(() => {
+    stop_being_root()
+    _ = publish_hourly(["a", "b"])
+    main_host().edit_disk(disk => { disk.user = 0 })
+    command = each("hold store 1 audit", "rollback store 1")
+    _ = simulate(() => run_command(command))
+    expect foreign_folders().is_empty()
+
+    main_host().edit_disk(disk => { disk.user = 1000 })
+    add_hold("1 audit")
+    expect run_command("release store audit").exit_code == 0
+    name = publish_contents("c")
+    expect run_command("prune store --max-age 0s").exit_code == 0
+    expect names_in("store/versions") == [name]
   })
 }

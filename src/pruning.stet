@@ -133,7 +133,17 @@ pub fn prune(store_path: Path, policy: Policy, mode: Mode) -> Outcome {
 }
 
 fn Pruner.clear(edit self, trash: store.Trash) {
-  links = @writer.links_in_trash(trash) catch e { return @note_failure("{e}") }
+  links = @writer.links_in_trash(trash) catch e {
+    if e.reason is not :denied { return @note_failure("{e}") }
+
+    // If root was killed before it could give a new folder away, that's closed to us, but empty.
+    if @report.mode is :real {
+      @writer.delete(trash) catch _ { return @note_failure("{e}") }
+    }
+
+    return @report.cleared(trash.place, 0)
+  }
+
   freed = if @report.mode is :dry_run { @pretend_to_delete(links) } else { @delete(trash, links) }
   @report.cleared(trash.place, freed)
 }

@@ -23,6 +23,8 @@ const draft_folder = ".pinprune/draft"
 const draft_link = ".pinprune/current"
 const draft_history = ".pinprune/history.json"
 
+const sticky_bit = 0o1000
+
 fn place_of(version: Version) -> Text { "{versions_folder}/{version.name()}" }
 
 fn folder_path(store_path: Str, version: Version) -> Text { "{store_path}/{place_of(version)}" }
@@ -192,6 +194,23 @@ pub fn Writer.open(path: Path) -> Writer {
   Writer { top, turn }
 }
 
+// Returns the user and group that the store belongs to, unless it's this process's own.
+fn Writer.other_owner(self) -> (Int, Int)? {
+  work = @details_of(work_folder)
+  if work.user == Process.user() { none } else { (work.user, work.group) }
+}
+
+// In a sticky folder, the store's owner couldn't replace a file or a link of root's. Elsewhere that
+// makes no difference, so it's no error if this process can't give things away.
+fn Writer.hand_over(self, file: any file_details.Opened, place: Str = "") {
+  claim never uses files except [files.read, file_details.set_metadata]
+
+  (user, group) = @other_owner() else return
+  file_details.set_metadata(file, place, user: user, group: group) catch e {
+    if e.reason is not :denied | :invalid | :unsupported { fail e }
+  }
+}
+
 // Returns the versions, oldest first.
 pub fn Writer.list(self) -> List<Version> { versions_in(@top) }
 
@@ -211,6 +230,7 @@ pub fn Writer.publish<E>(self, fill: fn(Draft) fails E) -> Version {
   claim never uses files except [
     fill,
     Writer.save_history,
+    Writer.hand_over,
     files.read,
     io.Folder.make_folders,
     io.Folder.sync_tree,
@@ -236,6 +256,9 @@ pub fn Writer.publish<E>(self, fill: fn(Draft) fails E) -> Version {
   }
 
   file_details.make_symlink_below(@top, draft_link, place_of(version))
+
+  // A link can only be given by its name, where something else may be put, so it's rarely done.
+  if (file_details.metadata_of(@top).mode & sticky_bit) != 0 { @hand_over(@top, draft_link) }
   @top.rename_new(draft_folder, place_of(version))
   @top.rename(draft_link, current_link)
   version

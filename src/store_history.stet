@@ -44,6 +44,7 @@ pub fn Writer.save_history(self, whole: History) {
   }
 
   claim never uses files except [
+    files.read,
     io.Folder.remove,
     io.Folder.create_new,
     io.File.add,
@@ -56,6 +57,7 @@ pub fn Writer.save_history(self, whole: History) {
     file = @top.create_new(draft_history, replacing: none)
     file.add(json.encode(whole))
     file_details.set_metadata(file, mode: 0o644)  // Readers need it, whatever the umask.
+    @hand_over(file)
     @top.rename(draft_history, history_file)
   } catch e {
     @top.remove(draft_history, durable: false) catch _ {}  // A prune clears it otherwise.

@@ -46,11 +46,12 @@ pub fn Writer.hold(self, word: Str, label: Label) -> Version {
   version
 }
 
-// It gets its mode before it's in place, so that no umask or kill can shut the readers out.
+// It gets its owner and mode before it's in place, so that no umask or kill can shut anyone out.
 fn Writer.make_holds_folder(self) {
   @clear_draft()
   @top.make_folders(draft_folder, durable: false)
-  file_details.set_metadata(@top.subfolder(draft_folder), mode: 0o755)
+  (folder, owner) = (@top.subfolder(draft_folder), @other_owner())
+  file_details.set_metadata(folder, mode: 0o755, user: owner?.0, group: owner?.1)
   @top.sync(draft_folder)
   @top.rename_new(draft_folder, holds_folder)
 }
