@@ -1,5 +1,5 @@
 #!/usr/bin/env python3
-"""Runs real publishers, pruners and readers against one store, and kills some of the writers."""
+"""Runs every command at once against one store, and kills some of the writers."""
 import os
 import random
 import subprocess
@@ -9,6 +9,7 @@ from concurrent.futures import ThreadPoolExecutor
 PROGRAM = os.environ["PROGRAM"]
 FILE_COUNT = 20
 READ_TWICE = 'cat "$PINPRUNE_DATA"/*/*; sleep "$1"; cat "$PINPRUNE_DATA"/*/*'
+SHOW_ONE = 'cat "$PINPRUNE_DATA"/changing/0'
 
 
 def write_source(folder, edition):
@@ -45,6 +46,27 @@ def read(seconds):
     assert lines == ([lines[0]] * FILE_COUNT + ["same"] * FILE_COUNT) * 2, lines
 
 
+def output_of(*arguments):
+    return subprocess.check_output([PROGRAM, *arguments], text=True)
+
+
+def hold_and_go_back():
+    """A held version stays as it was, by any name, while the others come and go."""
+    name = output_of("hold", "store", "current", "audit").split()[1]
+    show = ["store", "sh", "-ec", READ_TWICE, "sh", "0"]
+    contents = output_of("read", "--version", "audit", *show)
+    run_writer("rollback", "store", "audit")
+    assert output_of("read", "--version", name, *show) == contents
+    listing = output_of("list", "store")
+    assert listing.count(" current") == 1 and listing.count(" audit") == 1, listing
+    run_writer("release", "store", "audit", may_kill=False)
+
+
+def read_at_first():
+    """The first version is held, and no other has its second."""
+    assert output_of("read", "--at", first_time, "store", "sh", "-c", SHOW_ONE) == "first\n"
+
+
 def repeat(job):
     rounds = 0
     while time.monotonic() < deadline or rounds < 5:
@@ -55,13 +77,17 @@ def repeat(job):
 
 write_source("first", "first")
 run_writer("publish", "store", "first", may_kill=False)
+run_writer("hold", "store", "1", "first", may_kill=False)
+first_time = time.strftime("%Y-%m-%dT%H:%M:%SZ", time.gmtime(time.time()))
+time.sleep(1.1)
 
-jobs = [lambda: publish("a"), lambda: publish("b"), prune, prune]
+jobs = [lambda: publish("a"), lambda: publish("b"), prune, prune, hold_and_go_back, read_at_first]
 jobs += [lambda: read("0"), lambda: read("0"), lambda: read("0.1"), lambda: read("0.5")]
 deadline = time.monotonic() + 8
 with ThreadPoolExecutor(len(jobs)) as pool:
     print("rounds of each job:", list(pool.map(repeat, jobs)))
 
+run_writer("release", "store", "first", may_kill=False)
 run_writer("prune", "store", "--max-age", "0s", may_kill=False)
 assert os.listdir("store/versions") == [os.path.basename(os.readlink("store/current"))]
 assert os.listdir("store/.pinprune") == []
