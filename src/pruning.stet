@@ -75,6 +75,15 @@ pub fn prune(store_path: Path, policy: Policy, mode: Mode) -> Outcome {
     any store.Writer.use_of(_, _, _) returned :unused(found) { found.is_same_as(unused) }
   }
 
+  // A held version never goes, and nothing does unless the holds were read during this turn.
+  claim before store.Writer.holds(_) { store.Writer.open returned _ }
+  claim before store.Writer.delete(_, _) { store.Writer.holds returned _ }
+  claim before store.Writer.retire(_, unused) {
+    any store.Writer.holds(_) returned found {
+      every hold in found { hold.version != unused.version }
+    }
+  }
+
   // A power cut mustn't make a version current again after it has been removed.
   claim before store.Writer.retire(_, _) { store.Writer.settle returned _ }
   claim before store.Writer.delete(_, _) { store.Writer.settle returned _ }

@@ -1,12 +1,31 @@
 // Makes an older version current again, as a new one that has folders of its own and shares the
 // rest.
 import error
+import file_details
 import io
 import ./permissions
 import ./store
 import ./versions { Version }
 
 pub fn roll_back(store_path: Path, word: Str) -> Version {
+  claim before share_version(older, _) { store.Writer.find(word: word) returned older }
+
+  // As in a publish, the version is listed once it's whole and synced, and only then is current.
+  claim before io.Folder.rename_new(_, draft, _, is_durable, _) {
+    is_durable
+      and share_version returned _
+      and after share_version(_, _) returned _ { io.Folder.sync_tree(path: draft) returned _ }
+  }
+
+  claim before io.Folder.rename(_, link, replaced, is_durable, _) {
+    is_durable
+      and (replaced == "history.json" or any io.Folder.rename_new(_, _, place, _, _) returned _ {
+        any file_details.make_symlink_below(_, name, target) returned _ {
+          name == link and target == place
+        }
+      })
+  }
+
   // It's found during the turn, so no prune can remove it meanwhile.
   writer = store.Writer.open(store_path)
   older = writer.find(word)

@@ -243,6 +243,9 @@ pub fn Writer.publish<E>(self, fill: fn(Draft) fails E) -> Version {
 
   claim if succeeds { io.Folder.rename(to: current_link) returned _ }
 
+  // Otherwise a kill could leave a version that would be taken to have been current.
+  claim before io.Folder.rename_new(_, _, _, _, _) { Writer.save_history returned _ }
+
   previous = current_in(@top)
   @clear_draft()
   @top.make_folders(draft_folder, durable: false)

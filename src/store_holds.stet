@@ -29,6 +29,20 @@ pub fn Writer.holds(self) -> List<Hold> { holds_in(@top) }
 
 // Returns the version that `word` names, once its hold would survive a power cut.
 pub fn Writer.hold(self, word: Str, label: Label) -> Version {
+  // The label was found on that version or given to it, and was then synced.
+  claim if succeeds {
+    Writer.find(word: word) returned result
+      and (held_as(label: label) returned some(result)
+        or any file_details.make_symlink_below(_, place, target) returned _ {
+          place == place_of_hold(label) and target == hold_target(result)
+        })
+  }
+
+  claim if succeeds { is_synced("") and is_synced(holds_folder) }
+  claim if succeeds {
+    after file_details.make_symlink_below(_, _, _) returned _ { is_synced(holds_folder) }
+  }
+
   version = @find(word)
   earlier = held_as(@top, label)
   if earlier is some(other) and other != version {
@@ -57,6 +71,9 @@ fn Writer.make_holds_folder(self) {
 }
 
 pub fn Writer.release(self, label: Label) {
+  claim before io.Folder.remove(_, place, _) { place == place_of_hold(label) }
+  claim never uses files except [files.read, io.Folder.remove]
+
   if @top.stat(place_of_hold(label)) is none {
     fail error.other("no such hold in {@top.name}: {label}")
   }

@@ -54,6 +54,11 @@ fn Wanted.find(self, top: io.Folder) -> Version {
 }
 
 fn Wanted.look_up(self, top: io.Folder) -> Version {
+  claim if succeeds and self is :named(word) { meaning_of(word: word) returned some(result) }
+  claim if succeeds and self is :at(time) {
+    history.History.current_at(time: time) returned :version(result)
+  }
+
   match self {
     :named(word) => meaning_of(top, word) else fail no_such_version(top, word)
     :at(time) if time > Clock.now() => fail no_such_version(top, "{time}")
@@ -66,6 +71,13 @@ fn Wanted.look_up(self, top: io.Folder) -> Version {
 }
 
 fn meaning_of(top: io.Folder, word: Str) -> Version? {
+  claim if succeeds and result is some(version) {
+    version.name() == word
+      or word.parse_digits(10) == version.number
+      or (word == "current" and current_in returned some(version))
+      or held_as(label: word) returned some(version)
+  }
+
   if word == "current" { return current_in(top) }
   if holds.is_label(word) { return held_as(top, word) }
   number = word.parse_digits(10) else return versions.parse(word)
