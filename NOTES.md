@@ -28,6 +28,7 @@
 - A publish that's killed at its last step may leave a complete version that was never current, and so may a rollback. It's listed, read, held and pruned like any other, but `--at` never gives it. That goes for an unfinished publish that a power cut undoes, too.
 - A prune removes nothing if `current` is missing or doesn't lead to a folder. It leaves alone, and doesn't count, anything in `versions` that isn't a folder with a version's name.
 - A version counts as removed once it has left `versions`. If that can't be synced, or its files can't all be counted and deleted, none of its bytes are reported as freed. They no longer count toward the size limit, and each later prune tries again.
+- A leftover that a prune may not look into is cleared if it can be, as freeing 0 bytes. A dry run takes it that it can.
 - A prune goes by the sizes that it found at its start, and measures again if a version that has to go has changed since. One that was deleted by hand meanwhile is reported as kept, with an error.
 - A version that can't be read doesn't count toward the size limit. So after an error, the space that's reported as kept may be too low, but never too high.
 - A published file keeps its read and execute bits and its modification time. A shared file has the time of the version that first had it. Files are read-only, but root can still write one, which would change every version that shares it.
@@ -37,9 +38,10 @@
 - A source is checked for files before the store is touched, and again once it's the publisher's turn. So one that's emptied in between is refused too, though a first publish then leaves a store with no versions.
 - A symbolic link is refused if it's absolute, climbs above the source, or has `..` after a name.
 - A publish notices a change to its source by names, sizes, permissions, inodes, modification times and change times. So it also fails if a backup hard links a source file meanwhile. It ignores the change time of a read-only file or a symbolic link that has several links, so that a version can be a source.
-- `--version` and `--at` go before STORE, since all that follows it is the command. TIME is any RFC 3339 time, so it may have a fraction of a second.
+- `--version` and `--at` go before STORE, since all that follows it is the command. TIME may also have a fraction of a second, a space for its T, or an offset without a colon.
 - A publish or a prune of an older store starts its history. A number that the history has, or that `current` leads to, isn't given out again, even if that version was deleted by hand.
 - If `history.json` is damaged, `read --at`, publishes and rollbacks fail until it's deleted, which makes the store an older one. A prune that can't read or write it goes on, so that it can make room on a full disk, and exits with 1.
 - Anyone who can enter the store may read its labels and its history, whatever the umask. Neither counts toward the size limit.
 - Anything in `holds` that isn't a label's link to a version makes the holds unreadable. A label whose version was deleted by hand gives `no such version`, and stays taken until it's released.
+- A store belongs to whoever owns its `.pinprune`. Root gives that user the `holds` folder and the history, and `current` too if the store's folder is sticky.
 - A rollback never copies a file or changes an owner. It fails if a file can't have another link, if a folder can't be given its owner, group, mode and ACLs, or if a name in the version comes or goes meanwhile.

@@ -1,6 +1,6 @@
 # pinprune
 
-Publishes successive versions of a data folder on Linux, lets long-running readers pin the one that they use, and prunes the rest by age and total space.
+Publishes successive versions of a data folder on Linux, lets long-running readers pin the one that they use, and prunes the rest by age and total space. An older version can be read, held or made current again.
 
 Build it with `stet release -o out/pinprune`, and put `out` on your PATH. Then:
 
@@ -14,11 +14,21 @@ Build it with `stet release -o out/pinprune`, and put `out` on your PATH. Then:
 
 Every published file and folder keeps its source's group and access ACL. It belongs to the publisher, and nobody else may write it. If the publisher can't give it that group, the publish fails and names it, but only if it has an ACL, or the group's read and execute rights differ from everyone else's. So one with mode 664 or 775 is published anyway, and is still shared.
 
-**`read STORE PROGRAM [ARGUMENT...]`** runs a command with the current version pinned by a shared `flock`. `$PINPRUNE_DATA` is that version's folder, and `$PINPRUNE_VERSION` its name. Read from there, since `STORE/current` moves on. The pin lasts until the command ends, however it ends, or longer if something that it left running has inherited the lock and kept it open. A reader needs no right to write in the store, and doesn't wait for a publish or a prune.
+**`read [--version VERSION | --at TIME] STORE PROGRAM [ARGUMENT...]`** runs a command with the current version pinned by a shared `flock`. `$PINPRUNE_DATA` is that version's folder, and `$PINPRUNE_VERSION` its name. Read from there, since `STORE/current` moves on. The pin lasts until the command ends, however it ends, or longer if something that it left running has inherited the lock and kept it open. A reader needs no right to write in the store, and doesn't wait for a publish or a prune.
 
-**`prune STORE [--max-age AGE] [--max-size SIZE] [--dry-run]`** removes the versions that are too old, and then the oldest until the rest fit. It never removes the current version or a pinned one. With no limits, it lists them all.
+With `--version`, it pins that version instead. A VERSION, here and below, is a full name, its number, `current` or a hold's label, and one that the store doesn't have fails with `no such version`. With `--at 2027-01-06T06:05:00Z` or `--at 2027-01-06T07:05:00+01:00`, it pins the version that was current then. Of all that have ever been current, that's the highest-numbered one whose name's time is at or before TIME. If that one has been pruned, it fails with `no longer kept`. A TIME in the future, or before the first version, gives `no such version`.
+
+**`list STORE`** prints each version's name, oldest first, then `current` if it is, and then its labels. Like a reader, it doesn't write or wait.
+
+**`hold STORE VERSION LABEL`** keeps a version, with no process running, until **`release STORE LABEL`**. A label has 1 to 64 ASCII letters, digits, dots, hyphens or underscores, starts with a letter, and isn't `current`. A version may have several labels, and repeating a hold succeeds, but a label that's on another version fails with `already holds`.
+
+**`rollback STORE VERSION`** adds a new current version, with the next number and the present time. It has that version's contents, owners and permissions, but not its labels. The files are shared, so only folders take more space.
+
+**`prune STORE [--max-age AGE] [--max-size SIZE] [--dry-run]`** removes the versions that are too old, and then the oldest until the rest fit. It never removes the current version, a pinned one or a held one, and removes nothing if it can't read the holds. With no limits, it lists them all.
 
     removed 000039-20270106T030000Z: too old, freeing 1056768 bytes (1.0 MiB)
+    kept 000007-20261231T230000Z: held
+      held as year-end
     kept 000040-20270106T040000Z: pinned
       pinned by pid 4121 (ann): pinprune read store ./monthly-report
     kept 000041-20270106T050000Z: within the limits
@@ -31,16 +41,19 @@ Sizes are disk space as `du` counts it, with each file counted once, and `K`, `M
 
 | Exit code | Meaning |
 |-|-|
-| 1 | A publish or a prune failed. A prune still does what it can with the other versions |
+| 1 | A command other than `read` failed. A prune still does what it can with the other versions |
 | 2 | The command line is wrong |
-| 3 | The current and pinned versions alone are over `--max-size` |
+| 3 | The current, pinned and held versions alone are over `--max-size` |
 | 125, 126, 127 | `read` couldn't pin a version, run the program or find it. Otherwise it exits as its command did |
 
-Keep the store on a local disk, since a lock on a folder doesn't reach other machines. Run publishes and prunes as one user, though root may prune too. They take turns, and a prune clears whatever an interrupted one left.
+Keep the store on a local disk, since a lock on a folder doesn't reach other machines. Run the commands that change it as one user, though root may prune, hold, release and roll back too. They take turns, and a prune clears whatever an interrupted one left.
 
 ## Limits
 - `--max-age` is a cutoff, counted from when a version was published. Bytes are disk blocks, and not the lengths of files.
-- If the current and pinned versions alone are over the size limit, all the others go, and the prune exits with 3.
+- If the current, pinned and held versions alone are over the size limit, all the others go, and the prune exits with 3.
+- A store from before `--at` has no history. Its listed versions count as having been current, and a time at which one that was already pruned may have been current gives `no longer kept`.
+- A release of pinprune from before `hold` doesn't know about holds, so don't prune with one.
+- The history grows by 26 bytes a version for good, and each publish rewrites it. Ten years of hourly versions add about 60 ms.
 - A reader's run is its command alone. A job that it leaves running keeps the version only while it has a copy of the lock.
 - A half-written source that's standing still can't be told from a finished one.
 - Permissions that a copy can't enforce are refused, and the publish names the file or folder. One kind keeps out an owner who isn't the publisher, though others may read, as mode 044 does. The other is an ACL whose mask allows only writing while everyone else may read or execute.
@@ -51,23 +64,27 @@ Keep the store on a local disk, since a lock on a folder doesn't reach other mac
 ## What's proved
 The proofs are about the calls that one run makes, and their order. They take for granted what Linux does with those calls, and that nobody moves the store while it's in use.
 
-- **A reader's pin.** A command starts only under a shared lock on a version that was read as current, and `$PINPRUNE_DATA` is that version's path in the store that was opened. The locked folder was seen at that version's name after the lock was won. `read` holds the lock until it has seen the command end. The command's own copy of the lock, and what happens if `read` is killed, are only tested.
+- **A reader's pin.** A command starts only under a shared lock on a version that was read as current, or that was looked up for `--version` or `--at`, and `$PINPRUNE_DATA` is that version's path in the store that was opened. The locked folder was seen at that version's name after the lock was won. `read` holds the lock until it has seen the command end. The command's own copy of the lock, and what happens if `read` is killed, are only tested.
+- **Which version is asked for.** A word only gives a version that has that name or number, or that was read from the link for `current` or that label. Given a history that's in order, a time only gives its highest-numbered version at or before that time, and never one whose successor is marked as lost. A time is unknown only if some were lost. Bringing the history up to date keeps it in order and forgets nothing, and if there's a saved one and a current version, it adds none above that. A history is saved before a version is listed. That it has every version that has been current, and that a version which is there is found, are only tested.
+- **Holds.** A prune reads the holds during its turn, before it deletes anything, and never moves out a version that's among them. A hold succeeds only once its link has been made or found, and its folder synced. A release removes only its own label's link. That reading the holds finds every link is only tested.
 - **What may be removed.** A version is moved out only after the current one was read and found to be another, and an exclusive lock was won on its folder. That lock is held until the move is over. Publishers and pruners hold an exclusive lock on the work folder, so they take turns.
 - **The policy.** It picks a version only if it's past the age limit, or if none is, the size that it's given is over the limit, and that version is the oldest candidate. It doesn't stop while a candidate breaks a limit. A prune moves out only the version that the policy has just picked, and asks until it picks none. That the policy is given the right size and candidates, and that an unused version which it picks does go, are only tested.
 - **The bytes freed.** A line reports bytes only after the deletion of what it names has succeeded. They're worked out from the links that were found there, and a file counts once, if all of its links are among them. That holds if no file changes while its links are found. A link that's made or removed elsewhere just then can put a line out by that file's size. A line falls back to 0 only in a prune where a walk or a deletion has failed. The total is the sum of the lines. Finding the links, and the amounts on a dry run's lines, are only tested.
 - **The space in use.** Given a list of links, each file counts once. Keeping that list in step with the versions that are left, even if one changes during the prune, is only tested.
 - **The report.** A prune that runs to its end reports each version that it listed as removed or kept. Outside a dry run, it says removed only of one that it has moved out, and never says kept of such a one. The reasons, and the wording of the lines, are only tested.
-- **The order of writes.** A version is listed only after its copy has finished and been synced, and becomes current only after that. A prune syncs `current` before it removes anything, and syncs a move before it deletes the files.
+- **The order of writes.** In a publish or a rollback, a version is listed only after its copy has finished and been synced, and becomes current only after that. A prune syncs `current` before it removes anything, and syncs a move before it deletes the files.
 - **Who may read a copy.** By a model of Linux's checks, the permissions that are worked out for a copy let nobody but the publisher write it, or read it or enter it if the source's didn't. Everyone who could read the source can read the copy, except perhaps its old owner. A group that wasn't given is refused just where it matters. An older file is only accepted for sharing if it's as private, and has the same ACL. Reading permissions from the disk, setting them on every file and folder, and finding which groups can be given are only tested.
 - **An empty source.** Without `--allow-empty`, nothing is copied unless the source's listing has more than folders. That no store is created, and that a source with files is accepted, are only tested.
-- **What's left alone.** A prune deletes files only in the store's work folder, and a dry run moves and deletes nothing. Apart from filling its draft, a publish removes only drafts, and replaces only `current`.
+- **What's left alone.** A prune deletes files only in the store's work folder, and replaces only the history. A dry run moves, deletes and saves nothing. Apart from filling its draft, a publish or a rollback removes only drafts, and replaces only `current` and the history.
 
 ## What's only tested
-- That these steps together give a reader one whole version. Simulations run a publish and a prune at each of a reader's file operations, a reader at each of a prune's, and a prune at each of a publish's. test/crowd.py runs real readers, publishers and pruners together, and kills some.
-- That the store survives a kill, a power cut or a failing disk during a publish or a prune, in simulation. Each file call of a prune is also failed in turn, to check that no more goes than has to, and that the report stays true.
+- That these steps together give a reader one whole version. Simulations run a publish and a prune at each of a reader's file operations, a reader at each of a prune's, and a prune at each of a publish's. A reader who asks for a version or a time, a listing, a hold and a rollback are each run against a prune in the same way. test/crowd.py runs all the real commands together, and kills some.
+- That the store survives a kill, a power cut or a failing disk during a publish, a prune, a hold, a release or a rollback, in simulation. Each file call of a prune is also failed in turn, to check that no more goes than has to, and that the report stays true.
 - What a prune and its dry run remove and report, against a simple model, and against `du` on a real disk.
+- Which version a time gives, against a list of all that have been current, with unfinished publishes, rollbacks, prunes and a clock that's set back.
+- That a rollback has its version's files, owners and permissions, and that what root leaves in another user's store doesn't get in that user's way.
 - What a publish keeps, shares and refuses on a real disk, for random owners, groups, modes and ACLs. Those scripts need root, and stand in for another user by giving up one of root's powers.
 - That a publish notices a change to its source, with each kind of edit made at each of its file operations.
-- Copying, passing on signals and descriptors, and naming readers from /proc. A pin may go unmentioned if the prune is in a container and can't see its holder, or rarely if many locks are coming and going, but it still holds. A prune inside a container, and a reader who can't write in the store, have only been simulated.
+- Copying, passing on signals and descriptors, and naming readers from /proc. A pin may go unmentioned if the prune is in a container and can't see its holder, or rarely if many locks are coming and going, but it still holds. A prune inside a container has only been simulated.
 
 The store's layout is described in src/store.stet, and NOTES.md has the finer rules.
