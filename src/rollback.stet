@@ -3,6 +3,7 @@
 import error
 import file_details
 import io
+import unix
 import ./permissions
 import ./store
 import ./versions { Version }
@@ -63,4 +64,7 @@ fn copy_permissions(original: io.Folder, duplicate: io.Folder) {
   permissions.copy_exactly(original.handle, duplicate.handle) catch reason {
     fail error.other("{original.name} can't keep its owner and permissions: {reason}")
   }
+
+  // If a power cut undid the new owner but kept what's put in it, only root could clear it.
+  if file_details.metadata_of(duplicate).user != Process.user() { duplicate.sync() }
 }
