@@ -65,7 +65,7 @@ Keep the store on a local disk, since a lock on a folder doesn't reach other mac
 The proofs are about the calls that one run makes, and their order. They take for granted what Linux does with those calls, and that nobody moves the store while it's in use.
 
 - **A reader's pin.** A command starts only under a shared lock on a version that was read as current, or that was looked up for `--version` or `--at`, and `$PINPRUNE_DATA` is that version's path in the store that was opened. The locked folder was seen at that version's name after the lock was won. `read` holds the lock until it has seen the command end. The command's own copy of the lock, and what happens if `read` is killed, are only tested.
-- **Which version is asked for.** A word only gives a version that has that name or number, or that was read from the link for `current` or that label. Given a history that's in order, a time only gives its highest-numbered version at or before that time, and never one whose successor is marked as lost. A time is unknown only if some were lost. Bringing the history up to date keeps it in order and forgets nothing, and if there's a saved one and a current version, it adds none above that. A history is saved before a version is listed. That it has every version that has been current, and that a version which is there is found, are only tested.
+- **Which version is asked for.** A word only gives a version that has that name or number, or that was read from the link for `current` or that label. A history is checked for order when it's read, and a time only gives its highest-numbered version at or before that time, and never one whose successor is marked as lost. A time is unknown only if some were lost. Bringing the history up to date keeps it in order and forgets nothing, and if there's a saved one and a current version, it adds none above that. A history is saved before a version is listed. That it has every version that has been current, and that a version which is there is found, are only tested.
 - **Holds.** A prune reads the holds during its turn, before it deletes anything, and never moves out a version that's among them. A hold succeeds only once its link has been made or found, and its folder synced. A release removes only its own label's link. That reading the holds finds every link is only tested.
 - **What may be removed.** A version is moved out only after the current one was read and found to be another, and an exclusive lock was won on its folder. That lock is held until the move is over. Publishers and pruners hold an exclusive lock on the work folder, so they take turns.
 - **The policy.** It picks a version only if it's past the age limit, or if none is, the size that it's given is over the limit, and that version is the oldest candidate. It doesn't stop while a candidate breaks a limit. A prune moves out only the version that the policy has just picked, and asks until it picks none. That the policy is given the right size and candidates, and that an unused version which it picks does go, are only tested.

@@ -1,11 +1,12 @@
 // Which versions have ever been current, including those that have been pruned. The numbers alone
 // can't tell, since a publish that's killed at its last step leaves a version that never was.
 import json { Json }
-import ./versions { Number, Version }
+import ./versions { Version }
 
-// `versions` is in order of number. Any other number below `next` was never current, unless it was
-// lost, by being pruned before it was recorded. `after_losses` has the versions that follow those.
-pub data History { versions: List<Version>, after_losses: List<Version>, next: Number }
+// `versions` is in order of number. Any other number up to `last_number` was never current, unless
+// it was lost, by being pruned before it was saved. `after_losses` has the versions that follow
+// those.
+pub data History { versions: List<Version>, after_losses: List<Version>, last_number: Int }
 
 pub History is Json { is_saved = true }
 
@@ -20,7 +21,7 @@ pub fn up_to_date(take saved: History?, listed: [Version], current: Version?) ->
 
   claim if saved is some(before) and current is some(newest) {
     every version in result.versions {
-      before.versions.has(version) or before.next <= version.number <= newest.number
+      before.versions.has(version) or before.last_number < version.number <= newest.number
     }
   }
 
@@ -28,11 +29,11 @@ pub fn up_to_date(take saved: History?, listed: [Version], current: Version?) ->
   counts_all = saved is none or (current is none and saved?.versions.is_empty() == false)
 
   spec at_start = saved
-  var history = saved else History { versions: [], after_losses: [], next: 1 }
+  var history = saved else History { versions: [], after_losses: [], last_number: 0 }
   for version in listed {
     invariant if at_start is some(before) and current is some(newest) {
-      history.next >= before.next and every added in history.versions {
-        before.versions.has(added) or before.next <= added.number <= newest.number
+      history.last_number >= before.last_number and every added in history.versions {
+        before.versions.has(added) or before.last_number < added.number <= newest.number
       }
     }
 
@@ -46,10 +47,10 @@ pub fn up_to_date(take saved: History?, listed: [Version], current: Version?) ->
 
 // Does nothing if the version's number is already accounted for.
 fn History.add(edit self, version: Version) {
-  if version.number < @next { return }
-  if version.number > @next { @after_losses.push(version) }
+  if version.number <= @last_number { return }
+  if version.number - 1 > @last_number { @after_losses.push(version) }
   @versions.push(version)
-  @next = version.number + 1
+  @last_number = version.number
 }
 
 spec fn is_in_order(listed: [Version]) -> Bool {
@@ -59,7 +60,23 @@ spec fn is_in_order(listed: [Version]) -> Bool {
 }
 
 spec fn History.is_sound(self) -> Bool {
-  is_in_order(@versions) and every version in @versions { version.number < @next }
+  is_in_order(@versions) and every version in @versions { version.number <= @last_number }
+}
+
+// Checks one that has been read from a file.
+pub fn History.is_intact(self) -> Bool {
+  claim if result { @is_sound() }
+
+  var highest = 0
+  for at, version in @versions {
+    invariant is_in_order(@versions[..at])
+    invariant every earlier in @versions[..at] { earlier.number <= highest }
+
+    if version.number <= highest { return false }
+    highest = version.number
+  }
+
+  highest <= @last_number
 }
 
 pub type Answer = version(Version) | unknown | too_early

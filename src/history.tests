@@ -1,6 +1,8 @@
 fn at_hour(hour: Int) -> Moment { Moment.from_seconds(1_800_000_000 + hour * 3600) }
 
-fn version(number: Number, hour: Int) -> Version { Version { number, published: at_hour(hour) } }
+fn version(number: versions.Number, hour: Int) -> Version {
+  Version { number, published: at_hour(hour) }
+}
 
 fn older_store(listed: [Version]) -> History { up_to_date(none, listed, listed.last()) }
 
@@ -36,4 +38,11 @@ test "a version above the current one only counts if there's no telling" {
 test "the current version counts, even if it has been deleted" {
   all = [version(1, 1), version(2, 2), version(3, 3)]
   expect up_to_date(none, each(all[..1], all[2..]), all[1]).versions.has(all[1])
+}
+
+test "a history that's out of order, or beyond its last number, isn't intact" {
+  history = older_store([version(1, 1), version(Int.max_value(), 2)])
+  expect history.is_intact()
+  expect not History { ..history, last_number: 2 }.is_intact()
+  expect not History { ..history, versions: history.versions.reversed() }.is_intact()
 }

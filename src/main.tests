@@ -1561,7 +1561,9 @@ test "an older store's listed versions are found by time, and later pruning lose
 test "a damaged history is never guessed at, and doesn't stop a prune" with scenarios {
   with_tool(() => {
     names = publish_hourly(["a", "b"])
-    write_file("store/history.json", each("", "\{}"))
+    too_high =
+      `{"versions":["9223372036854775807-20270301T110000Z"],"after_losses":[],"last_number":2}`
+    write_file("store/history.json", each("", "\{}", too_high))
     damaged = `"store/history.json" is damaged`
     expect run_command("read --at {time_of(names[1])} store report") == refusal(damaged, 125)
     expect run_command("publish store source") == refusal(damaged)

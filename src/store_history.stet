@@ -7,7 +7,11 @@ import ./history { History }
 
 fn saved_history(top: io.Folder) -> History? {
   saved = top.read(history_file) catch io.Error { reason: :missing, .. } { return none }
-  json.decode<History>(saved) catch _ { fail error.other("{top.name_of(history_file)} is damaged") }
+  if json.try_decode<History>(saved.utf8_lossy()) is some(whole) and whole.is_intact() {
+    return whole
+  }
+
+  fail error.other("{top.name_of(history_file)} is damaged")
 }
 
 // With no turn, the order matters. Any version that went before the listing, or that was passed
@@ -23,7 +27,8 @@ fn Writer.name_next(self, current: Version?) -> Version {
   listed = @list()
   so_far = history.up_to_date(saved_history(@top), listed, current)
   version = versions.next(listed + so_far.versions, Clock.now())
-  @save_history(History { ..so_far, next: version.number })
+    else fail error.other("{@top.name} has a version with the highest possible number")
+  @save_history(History { ..so_far, last_number: version.number - 1 })
   version
 }
 

@@ -31,9 +31,15 @@ pub fn parse(name: Str) -> Version? {
 
 // Returns the version to publish after `existing`. The numbers give the order, since the clock can
 // be set back.
-pub fn next(existing: [Version], now: Moment) -> Version {
-  claim every version in existing { version.number < result.number }
+pub fn next(existing: [Version], now: Moment) -> Version? {
+  claim if result is some(new) {
+    every version in existing { version.number < new.number }
+  }
+
+  claim if result is none {
+    any version in existing { version.number == Int.max_value() }
+  }
 
   newest = existing.map(version => Int(version.number)).max() else 0
-  Version { number: newest + 1, published: Moment.from_seconds(now.seconds()) }
+  Version { number: try newest.checked_add(1), published: Moment.from_seconds(now.seconds()) }
 }

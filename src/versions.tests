@@ -28,5 +28,9 @@ test "other names aren't versions" {
 
 test "the next number follows the highest, even if the clock was set back" {
   existing = [7, 3].map(number => Version { number, published: at("2030-01-01T00:00:00Z") })
-  expect next(existing, at("2027-01-06T06:05:00Z")).number == 8
+  expect next(existing, at("2027-01-06T06:05:00Z"))?.number == 8
 }
+
+const noon = Moment.from_seconds(1_800_000_000)
+
+expect next([Version { number: Int.max_value(), published: noon }], noon) is none
