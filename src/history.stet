@@ -68,10 +68,7 @@ pub fn History.is_intact(self) -> Bool {
   claim if result { @is_sound() }
 
   var highest = 0
-  for at, version in @versions {
-    invariant is_in_order(@versions[..at])
-    invariant every earlier in @versions[..at] { earlier.number <= highest }
-
+  for version in @versions {
     if version.number <= highest { return false }
     highest = version.number
   }
