@@ -1573,26 +1573,34 @@ test "a damaged history is never guessed at, and doesn't stop a prune" with scen
   })
 }
 
+fn check_time_after_failing_publish() {
+  for path in ["source/rates", "source/maps/north"] { write_file(path, "new") }
+  _ = tasks.sleep(1h)
+  _ = simulate(() => run_command("publish store source"))
+
+  // Until the link is synced, a power cut may yet undo a publish that didn't finish.
+  if each(false, true) { lose_unsynced_changes() }
+  main_host().run_function(() => io.sync("store"))
+
+  (seen, then) = (check_store().trim(), Clock.now())
+  expect read_at(then) == seen
+  _ = publish_contents("next")
+  expect read_at(then) == seen
+}
+
 test "whatever fails during a publish, a time only gives its version if that became current"
     with scenarios {
   with_tool(() => {
     _ = publish_contents("old")
-    if each(false, true) {
-      main_host().run_function(() => io.remove("store/history.json"))
-    }
+    check_time_after_failing_publish()
+  })
+}
 
-    for path in ["source/rates", "source/maps/north"] { write_file(path, "new") }
-    _ = tasks.sleep(1h)
-    _ = simulate(() => run_command("publish store source"))
-
-    // Until the link is synced, a power cut may yet undo a publish that didn't finish.
-    if each(false, true) { lose_unsynced_changes() }
-    main_host().run_function(() => io.sync("store"))
-
-    (seen, then) = (check_store().trim(), Clock.now())
-    expect read_at(then) == seen
-    _ = publish_contents("next")
-    expect read_at(then) == seen
+test "that also holds for the publish that starts an older store's history" with scenarios {
+  with_tool(() => {
+    _ = publish_contents("old")
+    main_host().run_function(() => io.remove("store/history.json"))
+    check_time_after_failing_publish()
   })
 }
 
