@@ -1,20 +1,22 @@
 # Notes
 
 ## Open questions about the spec
-- **How much does earlier pruning leave unknown?** Say that an older store lists versions 3, 4 and 7. From 4's time until 7's, `read --at` says `no longer kept`. From 3's time until 4's it gives 3, which was current then. But if the clock was set back for 5 or 6 and right again for 7, one of those may have an earlier time in its name, and nothing in the store shows it. So lost versions are taken to be in order, unless the two around them aren't. The alternative is `no longer kept` for every time before 7's.
+None.
 
 ## Rules that must always hold
-1. A reader sees one complete version for its whole run, even if it starts during a prune or a publish.
-2. The current version is never removed, and nor is one that a reader has pinned. Once a hold has succeeded, no prune removes that version until it's released, even after a power cut.
+1. A reader sees one complete version for its whole run, even if it starts during a prune, a removal or a publish.
+2. The current version is never removed, and nor is one that a reader has pinned. Once a hold has succeeded, no prune or `remove` takes that version until it's released, even after a power cut.
 3. The bytes reported as freed count a file only when its last link is gone, and only once.
-4. A version is removed only if it's too old, or the versions together are too large.
+4. A version is removed only if it's too old, the versions together are too large, or `remove` names it.
 5. After a kill, a power cut or a failing disk, every version that's still listed is complete, and one of them is current.
 6. The output names every version that went or stayed, the labels of each one that's held, and who is keeping each one that's pinned, or that a holder can't be seen.
 7. Publishing never lets anyone but the publisher read what the source's permissions kept from them.
-8. A publish or a rollback that's refused leaves the versions, and which one is current, as they were.
+8. A publish, a rollback or a removal that's refused leaves the versions, and which one is current, as they were.
 9. A reader who asks for a version or a time gets exactly that version, whole, or its command doesn't run.
 10. A rollback's version has exactly the contents, owners and permissions of the one that it names.
-11. After root has held, released or rolled back in another user's store, that user can still publish, prune and release.
+11. After root has held, released, rolled back or removed in another user's store, that user can still publish, prune and release.
+12. A removal leaves every other version whole, even one that shares its files.
+13. `remove` exits with 0 only once its version has left the store, with nothing of it left for a prune to clear, even after a power cut.
 
 ## Other rules
 - A reader's command inherits a copy of the lock as descriptor 20, or, if it inherits others from 3 to 19, next to the first run of those, where a script's `exec 4>` may close it. It gets none if descriptor 3, or one in an unbroken run from 3, is open on a device or a folder. Then the pin lasts only as long as `pinprune read` does.
@@ -26,8 +28,9 @@
 - Versions are ordered by number. Their age goes by the UTC second in their name, so one that's dated in the future can only go for its size. A version or a store that's exactly at its limit is kept.
 - A pinned or held version counts toward the size limit, so newer ones may go in its place.
 - A publish that's killed at its last step may leave a complete version that was never current, and so may a rollback. It's listed, read, held and pruned like any other, but `--at` never gives it. That goes for an unfinished publish that a power cut undoes, too.
-- A prune removes nothing if `current` is missing or doesn't lead to a folder. It leaves alone, and doesn't count, anything in `versions` that isn't a folder with a version's name.
+- Nothing is removed if `current` is missing or doesn't lead to a folder. A prune leaves alone, and doesn't count, anything in `versions` that isn't a folder with a version's name.
 - A version counts as removed once it has left `versions`. If that can't be synced, or its files can't all be counted and deleted, none of its bytes are reported as freed. They no longer count toward the size limit, and each later prune tries again.
+- `remove` doesn't wait for a pin to end, and doesn't clear what earlier runs left. So a file that's also in a killed publish's draft isn't freed until that's cleared. Once an interrupted removal's version has left `versions`, repeating it gives `no such version`, and a prune clears the rest.
 - A leftover that a prune may not look into is cleared if it can be, as freeing 0 bytes. A dry run takes it that it can.
 - A prune goes by the sizes that it found at its start, and measures again if a version that has to go has changed since. One that was deleted by hand meanwhile is reported as kept, with an error.
 - A version that can't be read doesn't count toward the size limit. So after an error, the space that's reported as kept may be too low, but never too high.
@@ -39,8 +42,8 @@
 - A symbolic link is refused if it's absolute, climbs above the source, or has `..` after a name.
 - A publish notices a change to its source by names, sizes, permissions, inodes, modification times and change times. So it also fails if a backup hard links a source file meanwhile. It ignores the change time of a read-only file or a symbolic link that has several links, so that a version can be a source.
 - `--version` and `--at` go before STORE, since all that follows it is the command. TIME may also have a fraction of a second, a space for its T, or an offset without a colon.
-- A publish or a prune of an older store starts its history. A number that the history has, or that `current` leads to, isn't given out again, even if that version was deleted by hand.
-- If `history.json` is damaged, `read --at`, publishes and rollbacks fail until it's deleted, which makes the store an older one. A prune that can't read or write it goes on, so that it can make room on a full disk, and exits with 1.
+- A publish, a prune or a removal in an older store starts its history. A number that the history has, or that `current` leads to, isn't given out again, even if that version was deleted by hand.
+- If `history.json` is damaged, `read --at`, publishes, rollbacks and removals fail until it's deleted, which makes the store an older one. A prune that can't read or write it goes on, so that it can make room on a full disk, and exits with 1. A removal that can't write it goes on only if the disk is full, and exits with 1 if it still can't afterwards.
 - Anyone who can enter the store may read its labels and its history, whatever the umask. Neither counts toward the size limit.
 - Anything in `holds` that isn't a label's link to a version makes the holds unreadable. A label whose version was deleted by hand gives `no such version`, and stays taken until it's released.
 - A store belongs to whoever owns its `.pinprune`. Root gives that user the `holds` folder and the history, and `current` too if the store's folder is sticky.

@@ -52,6 +52,7 @@ Keep the store on a local disk, since a lock on a folder doesn't reach other mac
 - `--max-age` is a cutoff, counted from when a version was published. Bytes are disk blocks, and not the lengths of files.
 - If the current, pinned and held versions alone are over the size limit, all the others go, and the prune exits with 3.
 - A store from before `--at` has no history. Its listed versions count as having been current, and a time at which one that was already pruned may have been current gives `no longer kept`.
+- The versions that such a store has lost are taken to be in order, unless the two around them aren't. If it lists 3, 4 and 7, a time from 3's until 4's gives 3, even if the clock was set back that far for 5 or 6.
 - A release of pinprune from before `hold` doesn't know about holds, so don't prune with one.
 - The history grows by 26 bytes a version for good, and each publish rewrites it. Ten years of hourly versions add about 60 ms.
 - A reader's run is its command alone. A job that it leaves running keeps the version only while it has a copy of the lock.
