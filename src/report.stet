@@ -58,6 +58,11 @@ fn Report.print_freeing(edit self, start: Str, freed: Int) {
 }
 
 pub fn Report.kept(self, version: Version, kept_for: KeptFor, labels: [Label]) {
+  for line in kept_lines(@mode.kept, version, kept_for, labels) { Console.print(line) }
+}
+
+// Gives the version's name and the reason, and then a line for each hold and reader.
+fn kept_lines(start: Str, version: Version, kept_for: KeptFor, labels: [Label]) -> List<Text> {
   reason = match kept_for {
     :current(_) => "current"
     :pinned(_) => "pinned"
@@ -66,24 +71,25 @@ pub fn Report.kept(self, version: Version, kept_for: KeptFor, labels: [Label]) {
     :failure => "an error got in the way"
   }
 
-  Console.print("{@mode.kept} {version.name()}: {reason}")
-  for label in labels { Console.print("  held as {label}") }
+  var lines: List<Text> = ["{start} {version.name()}: {reason}"]
+  for label in labels { lines.push("  held as {label}") }
   match kept_for {
     :current(holders) | :pinned(holders) => {
-      for holder in holders.named { pinned_by(holder) }
+      for holder in holders.named { lines.push(pinned_by(holder)) }
       if holders.has_unseen {
-        Console.print("  pinned by a process that can't be seen from here")
+        lines.push("  pinned by a process that can't be seen from here")
       }
     }
     :held | :within_limits | :failure => {}
   }
+
+  lines
 }
 
 // Anyone can choose a command line, so it mustn't be able to forge a line of the report.
-fn pinned_by(holder: Holder) {
+fn pinned_by(holder: Holder) -> Text {
   command = shlex.join(holder.command.map(word => word[..]))
-  line = "  pinned by pid {holder.pid} ({holder.user}): {command}"
-  Console.print(printf.replace_control_chars(line))
+  printf.replace_control_chars("  pinned by pid {holder.pid} ({holder.user}): {command}")
 }
 
 pub fn Report.totals(self, used: Int) {
