@@ -5,6 +5,7 @@
 // pinprune hold STORE VERSION LABEL
 // pinprune release STORE LABEL
 // pinprune rollback STORE VERSION
+// pinprune remove STORE VERSION
 import cli
 import io
 import settings
@@ -13,6 +14,7 @@ import ./policy
 import ./pruning
 import ./publishing
 import ./reading
+import ./removing
 import ./report
 import ./rollback
 import ./store
@@ -26,6 +28,7 @@ type Pinprune =
   | hold(store: cli.File, version: Text, label: Label)  // keep a version until it's released
   | release(store: cli.File, label: Label)  // end a hold
   | rollback(store: cli.File, version: Text)  // add a current version that has an older one's files
+  | remove(store: cli.File, version: Text)  // remove one version that isn't current, pinned or held
 
 data Publish {
   allow_empty: Bool,  // publish a source even if it holds nothing but folders
@@ -134,6 +137,22 @@ fn roll_back(path: Path, word: Str) -> u8 {
   0
 }
 
+fn remove(path: Path, word: Str) -> u8 {
+  removed = removing.remove(path, word) catch e {
+    report.Refusal(refusal) = e else return io.report(1, "pinprune: {e}")
+    io.print_error("pinprune: {refusal.message()}")
+    return 1
+  }
+
+  for failure in removed.failures { Log.line("pinprune: {failure}") }
+  line = report.removed_by_request(removed.version, removed.freed)
+  io.write_stdout("{line}\n") catch e {
+    return io.report(1, "pinprune: removed {removed.version.name()}, but can't say so: {e}")
+  }
+
+  if removed.failures.is_empty() { 0 } else { 1 }
+}
+
 fn main() -> u8 {
   command = cli.read<Pinprune>("pinprune") catch e { return cli.report(e) }
   match command {
@@ -144,5 +163,6 @@ fn main() -> u8 {
     :hold(folder, version, label) => hold(folder.path(), version, label)
     :release(folder, label) => release(folder.path(), label)
     :rollback(folder, version) => roll_back(folder.path(), version)
+    :remove(folder, version) => remove(folder.path(), version)
   }
 }

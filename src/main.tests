@@ -1420,7 +1420,7 @@ test "a held version stays until its last label is released" with scenarios {
 
 type Damage = closed_folder | file_for_folder | file_for_link | stray_link | stray_name
 
-test "a prune that can't read the holds removes nothing" with scenarios {
+test "a prune or a removal that can't read the holds removes nothing" with scenarios {
   with_tool(() => {
     names = publish_hourly(["a", "b", "c"])
     add_hold("1 audit")
@@ -1436,7 +1436,7 @@ test "a prune that can't read the holds removes nothing" with scenarios {
       :stray_name => make_link("store/holds", "other~", "../versions/{names[1]}")
     }
 
-    result = run_command("prune store --max-age 0s")
+    result = run_command(each("prune store --max-age 0s", "remove store 1", "remove store 2"))
     expect result.exit_code == 1 and result.stdout == "" and result.stderr.contains("store/holds")
     expect names_in("store/versions") == names and names_in("store/.pinprune") == ["draft"]
   })
@@ -1567,6 +1567,7 @@ test "a damaged history is never guessed at, and doesn't stop a prune" with scen
     damaged = `"store/history.json" is damaged`
     expect run_command("read --at {time_of(names[1])} store report") == refusal(damaged, 125)
     expect run_command("publish store source") == refusal(damaged)
+    expect run_command("remove store 1") == refusal(damaged) and names_in("store/versions") == names
     expect names_in("store/.pinprune").is_empty() and check_store() == "b b\n"
     expect run_command("prune store --max-age 0s").exit_code == 1
     expect names_in("store/versions") == names[1..]
@@ -1808,5 +1809,108 @@ test "whatever fails while root works in another user's store, that user can car
     name = publish_contents("c")
     expect run_command("prune store --max-age 0s").exit_code == 0
     expect names_in("store/versions") == [name]
+  })
+}
+
+test "a removal takes just its version, and frees only the files that no other has" with scenarios {
+  with_tool(() => {
+    (second, freed) = each(("a", "8192 bytes (8.0 KiB)"), ("b", "9216 bytes (9.0 KiB)"))
+    names = publish_hourly(["a", second, "c"])
+    write_file("store/.pinprune/draft/rates", "x")
+    expect run_command("remove store {each(copy names[1], "2", "000002")}")
+      == printed(["removed {names[1]}: by request, freeing {freed}"])
+
+    expect run_command("list store") == printed([names[0], "{names[2]} current"])
+    expect names_in("store/.pinprune") == ["draft"]
+    expect read_with("--version 1") == "a a" and read_with("--version 2") == "no such version"
+    expect check_store() == "c c\n"
+  })
+}
+
+test "a removal needs a store, and exactly one version that it has" with scenarios {
+  with_tool(() => {
+    names = publish_hourly(["a", "b", "c"])
+    for words in ["", "1 2", "1 --max-age 1d", "1 --dry-run"] {
+      expect run_command("remove store {words}").exit_code == 2
+    }
+
+    impostor = "000009-20200101T000000Z"
+    each(Impostor.all).plant(impostor, names[0])
+    before = names_in("store/versions")
+    for word in ["9", impostor, "unheard-of", "''", "..", "../versions/{names[0]}"] {
+      result = run_command("remove store {word}")
+      expect result.exit_code == 1 and result.stdout == ""
+      expect result.stderr.contains("no such version")
+    }
+
+    expect names_in("store/versions") == before
+    expect run_command("remove source 1") == refusal(`"source" isn't a store`)
+    expect run_command("remove nowhere 1") == refusal(`"nowhere": no such file or folder`)
+    expect not names_in(".").has("nowhere") and names_in("source") == ["maps", "rates"]
+  })
+}
+
+test "a version that's current, pinned or held isn't removed, and the refusal says why"
+    with scenarios {
+  with_tool(() => {
+    names = publish_hourly(["a", "b"])
+    for word in ["current", "2"] {
+      expect run_command("remove store {word}") == refusal("can't remove {names[1]}: current")
+    }
+
+    reader = start_command("read --version 1 store report")
+    _ = tasks.sleep(1m)
+    unseen = "  pinned by a process that can't be seen from here"  // This machine has no /proc.
+    expect run_command("remove store 1") == refusal("can't remove {names[0]}: pinned\n{unseen}")
+
+    for label in ["year-end", "audit"] { add_hold("1 {label}") }
+    labels = "  held as audit\n  held as year-end"
+    expect run_command("remove store 1")
+      == refusal("can't remove {names[0]}: pinned\n{labels}\n{unseen}")
+
+    expect reader.wait_for_exit(2h) == 0 and reader.stdout() == "a a\n"
+    for word in ["audit", "1"] {
+      expect run_command("remove store {word}")
+        == refusal("can't remove {names[0]}: held\n{labels}")
+    }
+
+    for label in ["year-end", "audit"] {
+      expect run_command("release store {label}").exit_code == 0
+    }
+
+    expect run_command("remove store 1").exit_code == 0 and names_in("store/versions") == names[1..]
+  })
+}
+
+test "a removal is refused unless there's a current version to stay" with scenarios {
+  with_tool(() => {
+    names = publish_hourly(["a", "b"])
+    lost = system.any_path(each("store/versions/{names[1]}", "store/current"))
+    main_host().run_function(() => io.remove_tree(lost))
+    expect run_command("remove store 1").exit_code == 1 and read_with("--version 1") == "a a"
+  })
+}
+
+test "a removal starts an older store's history, even on a full disk" with scenarios {
+  with_tool(() => {
+    times = make_older_store()
+    if each(false, true) {
+      write_file("store/versions/{names_in("store/versions")[1]}/bulk", "x".repeat(4096))
+      main_host().edit_disk(disk => { disk.free_bytes = 0 })
+    }
+
+    expect run_command("remove store 3").exit_code == 0
+    expect read_at(times[2] - 1s) == "b b" and read_at(times[2]) == "no longer kept"
+    expect read_at(times[3]) == "d d" and names_in("store/.pinprune").is_empty()
+  })
+}
+
+test "a removal that can't delete its version's files frees nothing, and fails" with scenarios {
+  with_tool(() => {
+    names = publish_hourly(["a", "b"])
+    main_host().edit_disk(disk => disk.mount("store/versions/{names[0]}/maps"))
+    result = run_command("remove store 1")
+    expect result.exit_code == 1 and result.stderr.contains(names[0])
+    expect result.stdout == "removed {names[0]}: by request, freeing 0 bytes\n"
   })
 }

@@ -1,4 +1,4 @@
-// What a prune prints. Each line starts by saying what was done, and those that name
+// What a prune or a removal prints. Each line starts by saying what was done, and those that name
 // a version's holds and readers are indented below it.
 import printf
 import shlex
@@ -99,6 +99,17 @@ pub fn Report.totals(self, used: Int) {
   Console.print(
     "{@mode.freed} {size_text(@freed)}, and the kept versions take up {size_text(used)}"
   )
+}
+
+pub fn removed_by_request(version: Version, freed: Int) -> Text {
+  "removed {version.name()}: by request, freeing {size_text(freed)}"
+}
+
+// Why a version can't be removed by request.
+pub data Refusal { version: Version, kept_for: KeptFor, labels: List<Label> }
+
+pub fn Refusal.message(self) -> Text {
+  kept_lines("can't remove", @version, @kept_for, @labels).join("\n")
 }
 
 fn size_text(bytes: Int) -> Text {
