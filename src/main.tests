@@ -1628,13 +1628,23 @@ test "a reader who asks for a time gets its version, at whichever step the later
   })
 }
 
-type Step = publish | publish_killed | roll_back | hold_newest | prune | wait | set_clock_back
+type Step =
+  | publish
+  | publish_killed
+  | roll_back
+  | hold_newest
+  | prune
+  | remove(u8)
+  | wait
+  | set_clock_back
+
 type Steps = List<Step> where it.size <= 10
 
 test "a time gives what a list of all that have ever been current would" (steps: Steps)
     with scenarios {
   with_tool(() => {
     var ever_current: List<(Text, Text)> = [(publish_contents("first"), "first")]
+    var held = List<Text>()
     for at, step in steps {
       match step {
         :publish => ever_current.push((publish_contents("step{at}"), "step{at}"))
@@ -1653,9 +1663,18 @@ test "a time gives what a list of all that have ever been current would" (steps:
         :hold_newest => {
           listed = names_in("store/versions")
           add_hold("{listed[listed.size - 1]} step{at}")
+          held.push(listed[listed.size - 1])
         }
         :prune => {
           expect run_command("prune store --max-size 0").exit_code == 3
+        }
+        :remove(choice) => {
+          listed = names_in("store/versions")
+          name = listed[Int(choice) % listed.size]
+          is_removed = run_command("remove store {name}").exit_code == 0
+          expect names_in("store/versions")
+            == listed.filter(other => other != name or not is_removed)
+          expect is_removed == (name != ever_current.last()?.0 and not held.has(name))
         }
         :wait => _ = tasks.sleep(1h)
         :set_clock_back => main_host().move_clock(-90m)
@@ -1798,8 +1817,13 @@ test "whatever fails while root works in another user's store, that user can car
   with_tool(() => {
     stop_being_root()
     _ = publish_hourly(["a", "b"])
+    command = each("hold store 1 audit", "rollback store 1", "remove store 2")
+    if command.starts_with("remove") {
+      _ = publish_source()
+      main_host().run_function(() => io.remove("store/history.json"))  // So that root writes it.
+    }
+
     main_host().edit_disk(disk => { disk.user = 0 })
-    command = each("hold store 1 audit", "rollback store 1")
     _ = simulate(() => run_command(command))
     expect foreign_folders().is_empty()
 
@@ -1912,5 +1936,118 @@ test "a removal that can't delete its version's files frees nothing, and fails" 
     result = run_command("remove store 1")
     expect result.exit_code == 1 and result.stderr.contains(names[0])
     expect result.stdout == "removed {names[0]}: by request, freeing 0 bytes\n"
+  })
+}
+
+test "whatever fails during a removal, the others stay whole, and a success outlasts a power cut"
+    with scenarios {
+  with_tool(() => {
+    names = publish_hourly(["a", "a", "a"])
+    result = simulate(() => run_command("remove store 2"))
+    lose_unsynced_changes()
+
+    left = names_in("store/versions")
+    expect left == [names[0], names[2]] or (left == names and result.exit_code != 0)
+    expect result.exit_code != 0 or names_in("store/.pinprune").is_empty()
+    expect run_command("prune store").exit_code == 0 and names_in("store/.pinprune").is_empty()
+    expect check_store() == "a a\n"
+  })
+}
+
+test "whichever call fails in a removal, what it says is true, and no time is forgotten"
+    with scenarios {
+  with_tool(() => {
+    times = make_older_store()
+    names = names_in("store/versions")
+    call = each(0..=150)
+    main_host().edit_disk(disk => { disk.failing_calls = [call] })
+    result = run_command("remove store 3")
+    main_host().edit_disk(disk => {
+      if call == 150 { expect disk.failing_calls != [] }  // So no call was left out.
+      disk.failing_calls = []
+    })
+
+    expect result.exit_code == if result.stderr == "" { 0 } else { 1 }
+    expect read_at(times[1]) == "b b" and read_at(times[3]) == "d d"
+    if names_in("store/versions") == names {
+      expect result.exit_code == 1 and result.stdout == "" and read_at(times[2]) == "c c"
+      return
+    }
+
+    freed = if result.exit_code == 0 { "9216 bytes (9.0 KiB)" } else { "0 bytes" }
+    expect result.stdout == "removed {names[1]}: by request, freeing {freed}\n"
+    expect result.exit_code == 1 or names_in("store/.pinprune").is_empty()
+    expect read_at(times[2]) == "no longer kept"
+  })
+}
+
+// Starts each command at each step of the other, and returns their exit codes.
+fn overlap(one: Str, other: Str) -> (Int, Int)? {
+  (first, second) = each((one, other), (other, one))
+  operation = each(1..=200)
+  (result, meanwhile) = sim.pause_at_file_operation(
+    operation,
+    1m,
+    () => run_command(first),
+    _ => {
+      started = start_command(second)
+      _ = tasks.sleep(100ms)
+      started
+    },
+  )
+
+  if operation == 200 { expect meanwhile is none }  // So no operation was left out.
+  late = try meanwhile
+  late_code = late.wait_for_exit(2h) else panic("it gets its turn")
+  if first == one { (result.exit_code, late_code) } else { (late_code, result.exit_code) }
+}
+
+test "however a removal overlaps a hold, or another removal, just one of them succeeds"
+    with scenarios {
+  with_tool(() => {
+    names = publish_hourly(["a", "b"])
+    other = each("hold store 1 audit", "remove store 01")
+    codes = overlap("remove store 1", other) else return
+    expect codes is (0, 1) | (1, 0)
+
+    is_held = other.starts_with("hold") and codes.1 == 0
+    expect names_in("store/versions").has(names[0]) == is_held and check_store() == "b b\n"
+  })
+}
+
+test "however a removal overlaps a rollback to its version, that's whole or doesn't happen"
+    with scenarios {
+  with_tool(() => {
+    _ = publish_hourly(["a", "b"])
+    codes = overlap("remove store 1", "rollback store 1") else return
+    expect (codes, check_store()) is ((0, 0), "a a\n") | ((0, 1), "b b\n")
+  })
+}
+
+test "a reader that starts at any step of its version's removal keeps it, or doesn't run"
+    with scenarios {
+  with_tool(() => {
+    names = publish_hourly(["a", "b"])
+    operation = each(1..=150)
+    (result, reader) = sim.pause_at_file_operation(
+      operation,
+      1m,
+      () => run_command("remove store 1"),
+      _ => {
+        started = start_command("read --version 1 store report")
+        _ = tasks.sleep(1s)
+        started
+      },
+    )
+
+    if operation == 150 { expect reader is none }  // So no operation was left out.
+    late = reader else return
+    if names_in("store/versions") == names {
+      expect result.exit_code == 1 and result.stderr.contains(": pinned")
+      expect late.wait_for_exit(2h) == 0 and late.stdout() == "a a\n"
+    } else {
+      expect result.exit_code == 0
+      expect late.wait_for_exit(2h) == 125 and late.stderr().contains("no such version")
+    }
   })
 }
