@@ -62,6 +62,17 @@ def hold_and_go_back():
     run_writer("release", "store", "audit", may_kill=False)
 
 
+def remove_any():
+    """A prune may get there first, and a version that's in use is refused."""
+    name = random.choice(output_of("list", "store").splitlines()).split()[0]
+    result = subprocess.run([PROGRAM, "remove", "store", name], capture_output=True, text=True)
+    if result.returncode == 0:
+        assert result.stdout.startswith(f"removed {name}: by request"), result
+    else:
+        assert result.returncode == 1, result
+        assert "no such version" in result.stderr or "can't remove" in result.stderr, result
+
+
 def read_at_first():
     """The first version is held, and no other has its second."""
     assert output_of("read", "--at", first_time, "store", "sh", "-c", SHOW_ONE) == "first\n"
@@ -83,6 +94,7 @@ time.sleep(1.1)
 
 jobs = [lambda: publish("a"), lambda: publish("b"), prune, prune, hold_and_go_back, read_at_first]
 jobs += [lambda: read("0"), lambda: read("0"), lambda: read("0.1"), lambda: read("0.5")]
+jobs += [remove_any]
 deadline = time.monotonic() + 8
 with ThreadPoolExecutor(len(jobs)) as pool:
     print("rounds of each job:", list(pool.map(repeat, jobs)))

@@ -1,5 +1,6 @@
 #!/bin/sh
-# Publishes, rolls back and prunes a wide tree, a deep one, odd names, and a year of hourly versions.
+# Publishes, rolls back, prunes and removes a wide tree, a deep one, odd names, and a year of hourly
+# versions.
 set -eu
 . "$(dirname "$0")/helpers.sh"
 
@@ -31,4 +32,9 @@ expect_same "$(grep -c '^would remove' out)" 8760
 seq -f 'store/versions/%06g-20200101T000000Z' 101 8760 | xargs rmdir
 expect_exit 0 "$PROGRAM" prune store --max-age 0s
 expect_same "$(grep -c '^removed' out)" 100
+diff -r source store/current/
+
+expect_exit 0 timeout 60 "$PROGRAM" rollback store current
+expect_exit 0 timeout 60 "$PROGRAM" remove store 8761
+expect_same "$(find store/current/ -type f ! -links 1)" ""
 diff -r source store/current/

@@ -22,6 +22,12 @@ expect_exit 0 "$PROGRAM" rollback store audit
 expect_same "$(find store -mindepth 1 ! \( -user 1 -group 4 \))" store/holds/audit
 expect_same "$(stat -c %a store/holds store/history.json | xargs)" "755 644"
 
+# A removal starts an older store's history, which has to be the owner's too.
+rm store/history.json
+expect_exit 0 "$PROGRAM" remove store 2
+expect_same "$(find store -mindepth 1 ! \( -user 1 -group 4 \))" store/holds/audit
+expect_same "$(stat -c %a store/history.json)" 644
+
 # Without root's powers over files, this process is a stranger to the store, or owns just its own.
 as_user() { without_capability dac_override,-dac_read_search,-fowner,-chown "$PROGRAM" "$@"; }
 
