@@ -26,15 +26,6 @@ type Pruner {
   had_failures: Bool = false,
 }
 
-// Says that the latest deletion was of `place` and succeeded, and that `freed` is for its links.
-spec fn is_freed_at(place: Str, freed: Int) -> Bool {
-  last store.Writer.delete(_, deleted) returned _
-    and deleted.place == place
-    and last store.Writer.links_in_trash(_, counted) returned links
-    and counted.place == place
-    and any space.freed_by(given) returned bytes { given == links and bytes == freed }
-}
-
 // Says that a line has no bytes because counting or deleting has failed.
 spec fn is_written_off(freed: Int) -> Bool {
   freed == 0 and (store.Writer.links_in_trash failed _ or store.Writer.delete failed _)
@@ -90,13 +81,13 @@ pub fn prune(store_path: Path, policy: Policy, mode: Mode) -> Outcome {
 
   // A line has the bytes of what it names, once that has been deleted.
   claim before Report.cleared(_, place, freed) {
-    mode is :dry_run or is_freed_at(place, freed) or is_written_off(freed)
+    mode is :dry_run or store.is_freed_at(place, freed) or is_written_off(freed)
   }
 
   claim before Report.removed(_, removal, freed) {
     mode is :dry_run or any store.Writer.retire(_, unused) returned trash {
       unused.version == removal.version
-        and (is_freed_at(trash.place, freed) or is_written_off(freed))
+        and (store.is_freed_at(trash.place, freed) or is_written_off(freed))
     }
   }
 

@@ -97,6 +97,15 @@ pub fn Writer.delete(self, trash: Trash) {
   @top.remove_tree(trash.place)
 }
 
+// Says that the latest deletion was of `place` and succeeded, and that `freed` is for its links.
+pub spec fn is_freed_at(place: Str, freed: Int) -> Bool {
+  last Writer.delete(_, deleted) returned _
+    and deleted.place == place
+    and last Writer.links_in_trash(_, counted) returned links
+    and counted.place == place
+    and any space.freed_by(given) returned bytes { given == links and bytes == freed }
+}
+
 pub fn Writer.links_in_version(self, version: Version) -> List<space.Link> {
   @links_at(place_of(version))
 }
