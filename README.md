@@ -1,6 +1,6 @@
 # pinprune
 
-Publishes successive versions of a data folder on Linux, lets long-running readers pin the one that they use, and prunes the rest by age and total space. An older version can be read, held or made current again.
+Publishes successive versions of a data folder on Linux, lets long-running readers pin the one that they use, and prunes the rest by age and total space. An older version can be read, held, made current again or removed.
 
 Build it with `stet release -o out/pinprune`, and put `out` on your PATH. Then:
 
@@ -24,6 +24,12 @@ With `--version`, it pins that version instead. A VERSION, here and below, is a 
 
 **`rollback STORE VERSION`** adds a new current version, with the next number and the present time. It has that version's contents, owners and permissions, but not its labels. The files are shared, so only folders take more space.
 
+**`remove STORE VERSION`** removes just that version, whatever its age or size, and the other commands then treat it as a pruned one. Exit 0 means that nothing of it is left.
+
+    removed 000039-20270106T030000Z: by request, freeing 1056768 bytes (1.0 MiB)
+
+It refuses the current version, a pinned one or a held one, and names the labels and readers on standard error. So roll back, release it or let its readers finish first. It also refuses if it can't read the holds or the history. If the version has left the list but its files can't all be deleted, it reports 0 bytes and exits with 1, and each later prune tries to clear them.
+
 **`prune STORE [--max-age AGE] [--max-size SIZE] [--dry-run]`** removes the versions that are too old, and then the oldest until the rest fit. It never removes the current version, a pinned one or a held one, and removes nothing if it can't read the holds. With no limits, it lists them all.
 
     removed 000039-20270106T030000Z: too old, freeing 1056768 bytes (1.0 MiB)
@@ -46,7 +52,7 @@ Sizes are disk space as `du` counts it, with each file counted once, and `K`, `M
 | 3 | The current, pinned and held versions alone are over `--max-size` |
 | 125, 126, 127 | `read` couldn't pin a version, run the program or find it. Otherwise it exits as its command did |
 
-Keep the store on a local disk, since a lock on a folder doesn't reach other machines. Run the commands that change it as one user, though root may prune, hold, release and roll back too. They take turns, and a prune clears whatever an interrupted one left.
+Keep the store on a local disk, since a lock on a folder doesn't reach other machines. Run the commands that change it as one user, though root may prune, remove, hold, release and roll back too. They take turns, and a prune clears whatever an interrupted one left.
 
 ## Limits
 - `--max-age` is a cutoff, counted from when a version was published. Bytes are disk blocks, and not the lengths of files.
@@ -69,6 +75,7 @@ The proofs are about the calls that one run makes, and their order. They take fo
 - **Which version is asked for.** A word only gives a version that has that name or number, or that was read from the link for `current` or that label. A history is checked for order when it's read, and a time only gives its highest-numbered version at or before that time, and never one whose successor is marked as lost. A time is unknown only if some were lost. Bringing the history up to date keeps it in order and forgets nothing, and if there's a saved one and a current version, it adds none above that. A history is saved before a version is listed. That it has every version that has been current, and that a version which is there is found, are only tested.
 - **Holds.** A prune reads the holds during its turn, before it deletes anything, and never moves out a version that's among them. A hold succeeds only once its link has been made or found, and its folder synced. A release removes only its own label's link. That reading the holds finds every link is only tested.
 - **What may be removed.** A version is moved out only after the current one was read and found to be another, and an exclusive lock was won on its folder. That lock is held until the move is over. Publishers and pruners hold an exclusive lock on the work folder, so they take turns.
+- **Removing by request.** `remove` moves out at most one version: the one that was found for its word, and only if that's neither current nor pinned, as above, nor among the holds that it read during its turn. It syncs `current` first, deletes only what it moved out, and writes nothing but the history. A refusal moves nothing out. After a move, either the deletion has succeeded, and the bytes are worked out as a prune's are, or it has 0 bytes and a failure to report. That an unused version does go, the printed line and the exit code are only tested.
 - **The policy.** It picks a version only if it's past the age limit, or if none is, the size that it's given is over the limit, and that version is the oldest candidate. It doesn't stop while a candidate breaks a limit. A prune moves out only the version that the policy has just picked, and asks until it picks none. That the policy is given the right size and candidates, and that an unused version which it picks does go, are only tested.
 - **The bytes freed.** A line reports bytes only after the deletion of what it names has succeeded. They're worked out from the links that were found there, and a file counts once, if all of its links are among them. That holds if no file changes while its links are found. A link that's made or removed elsewhere just then can put a line out by that file's size. A line falls back to 0 only in a prune where a walk or a deletion has failed. The total is the sum of the lines. Finding the links, and the amounts on a dry run's lines, are only tested.
 - **The space in use.** Given a list of links, each file counts once. Keeping that list in step with the versions that are left, even if one changes during the prune, is only tested.
@@ -80,9 +87,10 @@ The proofs are about the calls that one run makes, and their order. They take fo
 
 ## What's only tested
 - That these steps together give a reader one whole version. Simulations run a publish and a prune at each of a reader's file operations, a reader at each of a prune's, and a prune at each of a publish's. A reader who asks for a version or a time, a listing, a hold and a rollback are each run against a prune in the same way. test/crowd.py runs all the real commands together, and kills some.
-- That the store survives a kill, a power cut or a failing disk during a publish, a prune, a hold, a release or a rollback, in simulation. Each file call of a prune is also failed in turn, to check that no more goes than has to, and that the report stays true.
+- That the store survives a kill, a power cut or a failing disk during a publish, a prune, a removal, a hold, a release or a rollback, in simulation. Each file call of a prune is also failed in turn, to check that no more goes than has to, and that the report stays true.
+- That a removal leaves the other versions whole and the history right, with each of its file calls failed in turn, and with a reader, a hold, a rollback or another removal started at each one. Its bytes are compared with `du` on a real disk.
 - What a prune and its dry run remove and report, against a simple model, and against `du` on a real disk.
-- Which version a time gives, against a list of all that have been current, with unfinished publishes, rollbacks, prunes and a clock that's set back.
+- Which version a time gives, against a list of all that have been current, with unfinished publishes, rollbacks, prunes, removals and a clock that's set back.
 - That a rollback has its version's files, owners and permissions, and that what root leaves in another user's store doesn't get in that user's way.
 - What a publish keeps, shares and refuses on a real disk, for random owners, groups, modes and ACLs. Those scripts need root, and stand in for another user by giving up one of root's powers.
 - That a publish notices a change to its source, with each kind of edit made at each of its file operations.
