@@ -71,17 +71,20 @@ Keep the store on a local disk, since a lock on a folder doesn't reach other mac
 ## What's proved
 The proofs are about the calls that one run makes, and their order. They take for granted what Linux does with those calls, and that nobody moves the store while it's in use.
 
-- **A reader's pin.** A command starts only under a shared lock on a version that was read as current, or that was looked up for `--version` or `--at`, and `$PINPRUNE_DATA` is that version's path in the store that was opened. The locked folder was seen at that version's name after the lock was won. `read` holds the lock until it has seen the command end. The command's own copy of the lock, and what happens if `read` is killed, are only tested.
-- **Which version is asked for.** A word only gives a version that has that name or number, or that was read from the link for `current` or that label. A history is checked for order when it's read, and a time only gives its highest-numbered version at or before that time, and never one whose successor is marked as lost. A time is unknown only if some were lost. Bringing the history up to date keeps it in order and forgets nothing, and if there's a saved one and a current version, it adds none above that. A history is saved before a version is listed. That it has every version that has been current, and that a version which is there is found, are only tested.
+A version goes in two steps: it's *moved out* of the list, into the store's private work folder, and then deleted there. Several rules below rely on each step telling the truth, so that a failed move leaves the version in place, and a successful deletion leaves no files. That is only tested. So are the exit codes, and passing on what the command line asks for, such as the limits and `--dry-run`.
+
+- **A reader's pin.** A command starts only under a shared lock on the version that was found to be current, or found for `--version` or `--at`. That version was still in place after the lock was won, and `$PINPRUNE_DATA` is its path. `read` holds the lock until it has seen the command end. The command's own copy of the lock is only tested. Nothing is proved once `read` is killed, and REVIEWS.md has a case where the command then loses its version.
+- **Asking for a version.** A VERSION only gives the version with that name or number, or the one that `current` or that label led to. That a version which is there is always found is only tested.
+- **Asking for a time.** Given a history that's in order, a time only gives its highest-numbered version at or before that time. It never gives one that's followed by a marked gap, where versions were lost. Updating the history keeps it in order and drops no version. If the store has a history and a current version, an update adds none above the current one. A history is saved before a new version is listed. That the history has every version that has been current, that its gaps are marked and stay marked, and that one which is out of order is refused, are only tested.
 - **Holds.** A prune reads the holds during its turn, before it deletes anything, and never moves out a version that's among them. A hold succeeds only once its link has been made or found, and its folder synced. A release removes only its own label's link. That reading the holds finds every link is only tested.
 - **What may be removed.** A version is moved out only after the current one was read and found to be another, and an exclusive lock was won on its folder. That lock is held until the move is over. Publishers and pruners hold an exclusive lock on the work folder, so they take turns.
-- **Removing by request.** `remove` moves out at most one version: the one that was found for its word, and only if that's neither current nor pinned, as above, nor among the holds that it read during its turn. It syncs `current` first, deletes only what it moved out, and writes nothing but the history. A refusal moves nothing out. After a move, either the deletion has succeeded, and the bytes are worked out as a prune's are, or it has 0 bytes and a failure to report. That an unused version does go, the printed line and the exit code are only tested.
-- **The policy.** It picks a version only if it's past the age limit, or if none is, the size that it's given is over the limit, and that version is the oldest candidate. It doesn't stop while a candidate breaks a limit. A prune moves out only the version that the policy has just picked, and asks until it picks none. That the policy is given the right size and candidates, and that an unused version which it picks does go, are only tested.
+- **Removing by request.** `remove` moves out only the version that was found for VERSION, and only if that isn't current, pinned or among the holds that it read during its turn. It syncs `current` first, deletes only what it moved out, and writes nothing but the history. A refusal moves nothing out. The bytes are worked out as a prune's are. If counting or deleting fails, they're 0, and the failure is recorded. That an unused version does go, and what's printed, are only tested.
+- **The policy.** It picks a version for its age only if it's past the age limit. It picks one for size only when none is too old and the total is over the size limit, and then it picks the oldest candidate. It doesn't stop while a candidate breaks a limit. A prune moves out only the version that the policy has just picked, and asks until it picks none. That the policy is given the right size and candidates, and that an unused version which it picks does go, are only tested.
 - **The bytes freed.** A line reports bytes only after the deletion of what it names has succeeded. They're worked out from the links that were found there, and a file counts once, if all of its links are among them. That holds if no file changes while its links are found. A link that's made or removed elsewhere just then can put a line out by that file's size. A line falls back to 0 only in a prune where a walk or a deletion has failed. The total is the sum of the lines. Finding the links, and the amounts on a dry run's lines, are only tested.
 - **The space in use.** Given a list of links, each file counts once. Keeping that list in step with the versions that are left, even if one changes during the prune, is only tested.
-- **The report.** A prune that runs to its end reports each version that it listed as removed or kept. Outside a dry run, it says removed only of one that it has moved out, and never says kept of such a one. The reasons, and the wording of the lines, are only tested.
+- **The report.** A prune that runs to its end reports each version that it listed as removed or kept. Outside a dry run, it says removed only of one that it has moved out, and never says kept of such a one. The reasons, and the wording of the lines, are only tested. This doesn't cover what an earlier run left: that may be reported as `cleared`, with 0 bytes, though it couldn't be deleted.
 - **The order of writes.** In a publish or a rollback, a version is listed only after its copy has finished and been synced, and becomes current only after that. A prune syncs `current` before it removes anything, and syncs a move before it deletes the files.
-- **Who may read a copy.** By a model of Linux's checks, the permissions that are worked out for a copy let nobody but the publisher write it, or read it or enter it if the source's didn't. Everyone who could read the source can read the copy, except perhaps its old owner. A group that wasn't given is refused just where it matters. An older file is only accepted for sharing if it's as private, and has the same ACL. Reading permissions from the disk, setting them on every file and folder, and finding which groups can be given are only tested.
+- **Who may read a copy.** By a model of Linux's checks, the permissions that are worked out for a copy let nobody but the publisher write it, or read it or enter it if the source's didn't. Everyone who could read the source can read the copy, except perhaps its old owner. A copy that can't have its source's group is refused for that exactly when the group matters. The check for sharing an older file passes only if that file is as private as the source, and has the same ACL. Making that check for every shared file, reading permissions from the disk, setting them on every file and folder, and finding which groups can be given are only tested.
 - **An empty source.** Without `--allow-empty`, nothing is copied unless the source's listing has more than folders. That no store is created, and that a source with files is accepted, are only tested.
 - **What's left alone.** A prune deletes files only in the store's work folder, and replaces only the history. A dry run moves, deletes and saves nothing. Apart from filling its draft, a publish or a rollback removes only drafts, and replaces only `current` and the history.
 
