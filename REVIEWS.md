@@ -84,3 +84,79 @@ In a scratch copy, `stet prove` still passed with all of these slips at once. RE
 - `saved_history` accepts a history that isn't intact.
 - `add_file` shares a file that `can_share` has refused.
 - `main` takes `--dry-run` for a real prune.
+
+## 2027-01-06, again, at 9445a97
+Four more bugs, all seen in the built program. The code hasn't changed, so the four above are still open. Each input starts with the same three lines as theirs, in bash.
+
+### 5. A dry run that's piped into `hold` never ends, and stops every publish
+
+    for i in $(seq 1500); do pinprune publish $S src; done > /dev/null    # two months of hourly versions
+    timeout 30 sh -c 'pinprune prune store --max-age 0s --dry-run | while read _ _ name _; do
+      case $name in 000001-*) pinprune hold store ${name%:} first; esac
+    done' &
+    sleep 3; timeout 20 pinprune publish $S src; echo $?; wait $!; echo $?
+
+The script asks what a prune would take, and holds the version that it wants to save.
+
+**Right:** the hold and the publish succeed within seconds, as they do without the first line. README.md has the commands that change the store take turns, and a dry run changes nothing.
+
+**Seen:** the dry run, the hold and the publish all wait until `timeout` ends them, with 124. After 10 s the last two print `waiting for the lock on …`. So a script that has worked for weeks hangs once the report outgrows a pipe, and readers get no new data until someone kills it.
+
+### 6. A file that can't be read in the current version stops every publish of a good source
+
+    echo 100 > src/pay; chmod 600 src/pay; pinprune publish $S src
+    chown -R 1 $S/current/    # as if that one publish had been run by sudo
+    as_user publish $S src; as_user publish $S src
+
+It needs no second user, if the current version's file is on a bad sector:
+
+    strace -f -o trace -P $(realpath $S/current/maps/north) -e inject=preadv2:error=EIO pinprune publish $S src
+
+**Right:** the file is copied from the source, which can all be read. Sharing only saves space, and NOTES.md says "A file that belongs to another publisher isn't shared". README.md does say to publish as one user, but with mode 644 the first input works.
+
+**Seen:** exit 1, with `access is denied` or `the system reported an error` for the old version's file. That version stays current, so the next publish fails in the same way.
+
+### 7. One Ctrl-C reaches a redirected command twice, and cuts short its cleanup
+
+    cat > report.py <<'END'
+    import time
+    try: time.sleep(9)
+    finally: time.sleep(0.1); open("saved", "w")
+    END
+    (sleep 1; printf '\3'; sleep 1) | script -qc 'pinprune read store python3 report.py < /dev/null > log 2>&1' /dev/null
+    ls saved
+
+`script` stands in for someone who types that command at a terminal, and presses Ctrl-C once.
+
+**Right:** the report gets one SIGINT, and saves its work. NOTES.md says that `read` passes on SIGINT "unless it's on a terminal, which sends them to the command itself".
+
+**Seen:** a second KeyboardInterrupt ends the `finally`, and nothing is saved. A like report saved in none of 20 runs, and in all 20 without `read`, or without the redirections.
+
+### 8. `read` runs nothing if it inherits 64 descriptors in a row
+
+    (for n in $(seq 3 66); do eval "exec $n< src/rates"; done; pinprune read $S true; echo $?)
+
+A parent that leaves its files or sockets open in its children would start it so.
+
+**Right:** the command runs, as it does with 63. NOTES.md lets a command go without its copy of the lock where there's no place for one, and gives no such limit.
+
+**Seen:** exit 126, with `extra_fds and limits can each have at most 64 entries` and `can't run true: the path or the operation is invalid`.
+
+### More gaps for the owner to decide on
+The given rules allow each of these, or don't rule it out. Each was tried, and could hurt a user.
+- **`--at` a report's start can give a version that the report didn't read.** One began at 16:34:06.066, and read 3. A publish half a second later was named for 16:34:06, so `--at` with that exact start gave 4, with no warning. Jobs that cron starts on the same hour could often meet this.
+- **A file that's written through `mmap` can be published torn.** A writer kept the same counter at both ends of a 100 MiB file. The publish exited with 0, and its copy had 155 at the start and 165 at the end. Such writes needn't move a file's times. README.md's limit is only about a source that's standing still.
+- **A SIGTERM to the whole process group reaches the command twice.** That's how a shell's `kill %1` sends it. A report that cleans up at SIGTERM lost its cleanup as in bug 7, in all of 20 runs, and in none without `read`.
+- **If the source's top folder has mode 711, other users can't pin its version.** `read` exits with 125, though they can read the files by name, with no pin.
+- **A script with no `#!` line isn't run.** `read` exits with 126 and says that it isn't a program. `env` and `flock` run it.
+- **A version can't be rolled back to while one of its files has 65,000 links,** which is ext4's limit. The message is only `the path or the operation is invalid`. A publish copies such a file, and succeeds.
+
+### What else was tried, with no bug found
+- 2,000 random trees in a row, with rollbacks and removals, where the same names changed between files, folders and links. Some links looped or dangled, and some names were the store's own. Every version matched its source.
+- What a command inherits, against running it directly: limits, ignored signals, variables, and the flags and offsets of ten kinds of descriptor. Beyond what NOTES.md gives, only an ignored SIGXFSZ was lost. Also 100,000 arguments, ones that aren't UTF-8 or look like options, an empty environment, one `read` inside another, and a reader that ran for over 11 minutes.
+- Running from a deleted folder, one that can't be entered, the store and the source. A store in /dev/shm, one reached through /proc/PID/root, and one with a newline or a stray byte in its name. A source given as /dev/fd/7 is refused.
+- A prune of 1,500 versions with its output on /dev/full did all its work. Stopped by a signal, it had named all but at most one of the versions that went.
+- With 200,000 files, a publish took 10 s, a rollback 5 s and a removal 2 s. A change past the first 4 GiB of a file was noticed.
+- With 100 versions pinned by background jobs, a prune named every job in 0.7 s. That became 35 s while unrelated processes had 50,000 descriptors open.
+
+Real power cuts, a really full or failing disk, containers and a second user still weren't tried. What README.md calls proved wasn't checked again.
