@@ -43,6 +43,8 @@ It refuses the current version, a pinned one or a held one, and names the labels
 
 If a pin's holder can't be seen, as when another user's reader has left a job running, the version's list ends with `pinned by a process that can't be seen from here`. A prune by root sees more.
 
+A prune or a removal gives the same answer from any folder, even one in a version that goes.
+
 Sizes are disk space as `du` counts it, with each file counted once, and `K`, `M` and `G` are powers of 1,024. A file is counted as freed only when its last link goes, including links from outside the store.
 
 | Exit code | Meaning |
@@ -66,6 +68,7 @@ Keep the store on a local disk, since a lock on a folder doesn't reach other mac
 - Permissions that a copy can't enforce are refused, and the publish names the file or folder. One kind keeps out an owner who isn't the publisher, though others may read, as mode 044 does. The other is an ACL whose mask allows only writing while everyone else may read or execute.
 - Holes are filled, and hard links within a source are copied, so a version can take far more space than its source.
 - Everyone who can read the store is trusted not to hold it up. Any of them can pin a version for good, or make new readers wait.
+- From a folder inside the store, a prune or a removal needs /proc. Without that it changes nothing, exits with 1, and says to `run it from another folder`.
 - A run whose output can't be written may exit with 101, though its work was done.
 
 ## What's proved
@@ -93,6 +96,7 @@ A version goes in two steps: it's *moved out* of the list, into the store's priv
 - That the store survives a kill, a power cut or a failing disk during a publish, a prune, a removal, a hold, a release or a rollback, in simulation. Each file call of a prune is also failed in turn, to check that no more goes than has to, and that the report stays true.
 - That a removal leaves the other versions whole and the history right, with each of its file calls failed in turn, and with a reader, a hold, a rollback or another removal started at each one. Its bytes are compared with `du` on a real disk.
 - What a prune and its dry run remove and report, against a simple model, and against `du` on a real disk.
+- That a prune or a removal gives the same answer from each of a store's folders, and from one that has been deleted.
 - Which version a time gives, against a list of all that have been current, with unfinished publishes, rollbacks, prunes, removals and a clock that's set back.
 - That a rollback has its version's files, owners and permissions, and that what root leaves in another user's store doesn't get in that user's way.
 - What a publish keeps, shares and refuses on a real disk, for random owners, groups, modes and ACLs. Those scripts need root, and stand in for another user by giving up one of root's powers.

@@ -18,6 +18,7 @@ import ./removing
 import ./report
 import ./rollback
 import ./store
+import ./working_folder
 
 // Publishes versions of a data folder, pins them for readers, and prunes the rest.
 type Pinprune =
@@ -155,6 +156,10 @@ fn remove(path: Path, word: Str) -> u8 {
 
 fn main() -> u8 {
   command = cli.read<Pinprune>("pinprune") catch e { return cli.report(e) }
+  if command is :prune(folder, _) | :remove(folder, _) {
+    working_folder.leave(folder) catch e { return io.report(1, "pinprune: {e}") }
+  }
+
   match command {
     :publish(folder, source, options) => publish(folder.path(), source.path(), options)
     :read(folder, words, options) => read(folder.path(), words.texts(), options)

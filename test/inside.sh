@@ -37,3 +37,9 @@ expect_exit 0 "$PROGRAM" list store
 expect_output "000002
 000004 current"
 expect_same "$(ls -A store/.pinprune)" ""
+
+# The store's name needn't be UTF-8.
+odd=$(printf 'caf\351')
+mv store "$odd"
+expect_exit 0 from "$odd"/versions/000002-* remove "../../../$odd" 2
+expect_output "removed 000002"
