@@ -88,3 +88,21 @@ wait_until test -e running
 is_pinned || die "the version isn't pinned"
 rm running
 wait_until is_unpinned
+
+# A command that has neither a copy of the lock nor a parent-death signal outlives a killed reader.
+# It keeps its version until it ends, and a prune says whose that is.
+"$PROGRAM" read store setpriv --pdeathsig clear \
+  python3 -c 'import os, sys; os.closerange(3, 1024); os.execvp("sh", sys.argv[1:])' \
+  sh -c "$hold" sh running &
+reader=$!
+wait_until test -e running
+kill -KILL "$reader"
+expect_exit 137 wait "$reader"
+expect_exit 0 "$PROGRAM" publish store source
+expect_exit 3 "$PROGRAM" prune store --max-size 0
+expect_match out "^kept $name: pinned"
+expect_match out '^  pinned by pid .* setpriv .* running$'
+rm running
+wait_until is_unpinned
+expect_exit 3 "$PROGRAM" prune store --max-size 0
+expect_match out "^removed $name"
