@@ -18,12 +18,15 @@ None.
 12. A removal leaves every other version whole, even one that shares its files.
 13. `remove` exits with 0 only once its version has left the store, with nothing of it left for a prune to clear, even after a power cut.
 14. The folder that a prune is run from never makes it take a version that it would otherwise keep.
+15. A command that's still running keeps its version, even if the `read` that started it is killed.
 
 ## Other rules
-- A reader's command inherits a copy of the lock as descriptor 20, or, if it inherits others from 3 to 19, next to the first run of those, where a script's `exec 4>` may close it. It gets none if descriptor 3, or one in an unbroken run from 3, is open on a device or a folder. Then the pin lasts only as long as `pinprune read` does.
+- A reader's command inherits a copy of the lock as descriptor 20, or, if it inherits others from 3 to 19, next to the first run of those, where a script's `exec 4>` may close it. It gets none if descriptor 3, or one in an unbroken run from 3, is open on a device or a folder. Then the pin lasts only as long as the command does.
 - `$PINPRUNE_DATA` has no links in it, so a link to the store can be repointed at any time. Where there's no /proc, that isn't safe at the moment when a reader starts.
 - `read` passes SIGTERM, SIGHUP, SIGUSR1, SIGUSR2 and SIGALRM on to its command. It passes on SIGINT and SIGQUIT unless it's on a terminal, which sends them to the command itself.
-- A command that's killed by a signal makes `read` exit with 128 plus its number, except that SIGINT ends `read` by SIGINT too. If `read` is killed, so is its command. Variables whose names begin with `STET_` don't reach the command.
+- A command that's killed by a signal makes `read` exit with 128 plus its number, except that SIGINT ends `read` by SIGINT too. If `read` is killed, so is its command, unless that has changed user or cleared its parent-death signal. Variables whose names begin with `STET_` don't reach the command.
+- Once `read` has been killed, a prune names its keeper, whose command line has `read`'s pid and the command. The pin ends within a tenth of a second of the command's end. If `read` is killed just as it starts the command, the keeper can't tell which process that is, so it waits for all that started at that moment and now have the keeper's own parent, unless /proc hides them.
+- `read` exits with 125, and runs nothing, if it can't start its keeper. That takes /proc, as starting any command does.
 - Any `flock` on a version's folder pins it, so `flock --shared STORE/versions/NAME/ COMMAND` keeps an older one. Without the last slash, `flock` makes a file if the version has gone, and runs the command anyway. An exclusive one on the current version holds up new readers until it's released.
 - A prune that can't look into another user's process names it if it has the pid that took the lock, though it may have passed the lock on, or be a stranger that got the pid later. A version that was found pinned gets the line for an unseen holder whenever nobody is named.
 - Versions are ordered by number. Their age goes by the UTC second in their name, so one that's dated in the future can only go for its size. A version or a store that's exactly at its limit is kept.

@@ -14,7 +14,7 @@ Build it with `stet release -o out/pinprune`, and put `out` on your PATH. Then:
 
 Every published file and folder keeps its source's group and access ACL. It belongs to the publisher, and nobody else may write it. If the publisher can't give it that group, the publish fails and names it, but only if it has an ACL, or the group's read and execute rights differ from everyone else's. So one with mode 664 or 775 is published anyway, and is still shared.
 
-**`read [--version VERSION | --at TIME] STORE PROGRAM [ARGUMENT...]`** runs a command with the current version pinned by a shared `flock`. `$PINPRUNE_DATA` is that version's folder, and `$PINPRUNE_VERSION` its name. Read from there, since `STORE/current` moves on. The pin lasts until the command ends, however it ends, or longer if something that it left running has inherited the lock and kept it open. A reader needs no right to write in the store, and doesn't wait for a publish or a prune.
+**`read [--version VERSION | --at TIME] STORE PROGRAM [ARGUMENT...]`** runs a command with the current version pinned by a shared `flock`. `$PINPRUNE_DATA` is that version's folder, and `$PINPRUNE_VERSION` its name. Read from there, since `STORE/current` moves on. The pin lasts until the command ends, however it ends, or longer if something that it left running has inherited the lock and kept it open. If `read` is killed, the command dies with it, or else keeps its version until it ends, as one under `sudo` does. For that, each reader has a second process, `pinprune-keeper`, with a copy of the lock. A reader needs no right to write in the store, and doesn't wait for a publish or a prune.
 
 With `--version`, it pins that version instead. A VERSION, here and below, is a full name, its number, `current` or a hold's label, and one that the store doesn't have fails with `no such version`. With `--at 2027-01-06T06:05:00Z` or `--at 2027-01-06T07:05:00+01:00`, it pins the version that was current then. Of all that have ever been current, that's the highest-numbered one whose name's time is at or before TIME. If that one has been pruned, it fails with `no longer kept`. A TIME in the future, or before the first version, gives `no such version`.
 
@@ -64,6 +64,7 @@ Keep the store on a local disk, since a lock on a folder doesn't reach other mac
 - A release of pinprune from before `hold` doesn't know about holds, so don't prune with one.
 - The history grows by 26 bytes a version for good, and each publish rewrites it. Ten years of hourly versions add about 60 ms.
 - A reader's run is its command alone. A job that it leaves running keeps the version only while it has a copy of the lock.
+- A command can lose its version if both `read` and its `pinprune-keeper` get SIGKILL, as from `pkill -9 -f pinprune`. That takes one that outlives `read` and has no copy of the lock. Killing the reader's process group spares the keeper.
 - A half-written source that's standing still can't be told from a finished one.
 - Permissions that a copy can't enforce are refused, and the publish names the file or folder. One kind keeps out an owner who isn't the publisher, though others may read, as mode 044 does. The other is an ACL whose mask allows only writing while everyone else may read or execute.
 - Holes are filled, and hard links within a source are copied, so a version can take far more space than its source.
@@ -76,7 +77,7 @@ The proofs are about the calls that one run makes, and their order. They take fo
 
 A version goes in two steps: it's *moved out* of the list, into the store's private work folder, and then deleted there. Several rules below rely on each step telling the truth, so that a failed move leaves the version in place, and a successful deletion leaves no files. That is only tested. So are the exit codes, and passing on what the command line asks for, such as the limits and `--dry-run`.
 
-- **A reader's pin.** A command starts only under a shared lock on the version that was found to be current, or found for `--version` or `--at`. That version was still in place after the lock was won, and `$PINPRUNE_DATA` is its path. `read` holds the lock until it has seen the command end. The command's own copy of the lock is only tested. Nothing is proved once `read` is killed, and REVIEWS.md has a case where the command then loses its version.
+- **A reader's pin.** A command starts only under a shared lock on the version that was found to be current, or found for `--version` or `--at`. That version was still in place after the lock was won, and `$PINPRUNE_DATA` is its path. `read` holds the lock until it has seen the command end. A keeper is started with that lock before the command is, and `read` doesn't dismiss it until the command has ended. The command's own copy of the lock is only tested, and so is all that happens once `read` is killed.
 - **Asking for a version.** A VERSION only gives the version with that name or number, or the one that `current` or that label led to. That a version which is there is always found is only tested.
 - **Asking for a time.** Given a history that's in order, a time only gives its highest-numbered version at or before that time. It never gives one that's followed by a marked gap, where versions were lost. Updating the history keeps it in order and drops no version. If the store has a history and a current version, an update adds none above the current one. A history is saved before a new version is listed. That the history has every version that has been current, that its gaps are marked and stay marked, and that one which is out of order is refused, are only tested.
 - **Holds.** A prune reads the holds during its turn, before it deletes anything, and never moves out a version that's among them. A hold succeeds only once its link has been made or found, and its folder synced. A release removes only its own label's link. That reading the holds finds every link is only tested.
@@ -93,6 +94,7 @@ A version goes in two steps: it's *moved out* of the list, into the store's priv
 
 ## What's only tested
 - That these steps together give a reader one whole version. Simulations run a publish and a prune at each of a reader's file operations, a reader at each of a prune's, and a prune at each of a publish's. A reader who asks for a version or a time, a listing, a hold and a rollback are each run against a prune in the same way. test/crowd.py runs all the real commands together, and kills some.
+- That a command keeps its version until it ends, and no longer, if `read` is killed alone, with its process group, or at any of its system calls. A command that clears its parent-death signal stands in for one that changes user.
 - That the store survives a kill, a power cut or a failing disk during a publish, a prune, a removal, a hold, a release or a rollback, in simulation. Each file call of a prune is also failed in turn, to check that no more goes than has to, and that the report stays true.
 - That a removal leaves the other versions whole and the history right, with each of its file calls failed in turn, and with a reader, a hold, a rollback or another removal started at each one. Its bytes are compared with `du` on a real disk.
 - What a prune and its dry run remove and report, against a simple model, and against `du` on a real disk.

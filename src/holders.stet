@@ -4,6 +4,7 @@
 import io
 import system
 import unix
+import ./processes
 
 pub data Holder { pid: Int, user: Text, command: List<Text> }
 
@@ -74,7 +75,7 @@ pub fn find(inode: Int, own_inode: Int, is_locked: Bool) -> Holders {
 
   // In a container, /proc/locks leaves out a lock whose taker has ended.
   if not untraced.is_empty() or (is_locked and locks.is_empty()) or may_be_in_container() {
-    for pid in all_pids() {
+    for pid in processes.all_pids() {
       held = (flocks_of(pid) else []).filter(lock => lock.inode == inode and lock.disk == own.disk)
       if held.any(lock => not kept_by_taker.has(lock)) and describe(pid) is some(holder) {
         named.push(holder)
@@ -95,11 +96,6 @@ pub fn find(inode: Int, own_inode: Int, is_locked: Bool) -> Holders {
 
 // The kernel's own threads, which start at pid 2, can only be seen from outside every container.
 fn may_be_in_container() -> Bool { read_lines("/proc/2/comm") != ["kthreadd"] }
-
-fn all_pids() -> List<Int> {
-  names = io.list_names("/proc") catch _ { return [] }
-  names.filter_map(name => name.to_int())
-}
 
 // Returns none if the process is hidden, or has ended, as a zombie has.
 fn describe(pid: Int) -> Holder? {

@@ -9,7 +9,9 @@
 import cli
 import io
 import settings
+import unix
 import ./holds { Label }
+import ./keeper
 import ./policy
 import ./pruning
 import ./publishing
@@ -155,6 +157,8 @@ fn remove(path: Path, word: Str) -> u8 {
 }
 
 fn main() -> u8 {
+  if Process.program_name() == :ok(keeper.program_name) { return keeper.run() }
+
   command = cli.read<Pinprune>("pinprune") catch e { return cli.report(e) }
   if command is :prune(folder, _) | :remove(folder, _) {
     working_folder.leave(folder) catch e { return io.report(1, "pinprune: {e}") }

@@ -24,10 +24,20 @@ fn slow_report() -> u8 {
   0
 }
 
+fn other_program(name: Str) -> u8 {
+  if name == "/proc/self/exe" { keeper.run() } else { slow_report() }
+}
+
 // Runs a test's commands on a machine that has a folder to publish, named source.
 fn with_tool(scene: fn()) {
   files: [(Str, [u8])] = [("source/rates", "1"), ("source/maps/north", "hills")]
-  scenarios.run(main, autostart: false, files: files, other_programs: _ => slow_report(), scene)
+  scenarios.run(
+    main,
+    autostart: false,
+    files: files,
+    other_programs: name => other_program(name),
+    scene,
+  )
 }
 
 // Returns the new version's name.
@@ -507,6 +517,7 @@ test "read has exit codes of its own when the command can't start" with scenario
     expect run_command("read store").exit_code == 2
 
     Exec.only_scripts = true
+    Exec.register("/proc/self/exe", exec.Script { steps: [:read_to_end] })  // the pin's keeper
     Exec.register("notes", exec.Script { runnable: false })
     expect run_command("read store typo") == refusal("can't run typo: no such file or folder", 127)
     expect run_command("read store notes") == refusal("can't run notes: it isn't a program", 126)
@@ -514,6 +525,15 @@ test "read has exit codes of its own when the command can't start" with scenario
     main_host().run_function(() => io.remove_tree("store/versions/{name}"))
     expect run_command("read store report")
       == refusal("\"store/versions/{name}\": no such file or folder", 125)
+  })
+}
+
+test "a command doesn't start unless its pin has a keeper" with scenarios {
+  with_tool(() => {
+    _ = publish_source()
+    Exec.register("/proc/self/exe", exec.Script { runnable: false })
+    expect run_command("read store report")
+      == refusal("can't start the pin's keeper: it isn't a program", 125)
   })
 }
 

@@ -6,6 +6,7 @@ import sockets
 import system
 import tasks
 import unix
+import ./keeper { Keeper }
 import ./store
 
 // The reason is none if the file is there, but isn't a program.
@@ -21,11 +22,11 @@ pub CannotRun is Shown {
   }
 }
 
-const relayed_signals: List<unix.SignalKind> = [:term, :hup, :int, :quit, :usr1, :usr2, :alrm]
+pub const relayed_signals: List<unix.SignalKind> = [:term, :hup, :int, :quit, :usr1, :usr2, :alrm]
 
 // Returns the command's exit code, as a shell would report it.
 pub fn run(store_path: Path, wanted: store.Wanted?, program: Str, arguments: [Text]) -> u8 {
-  claim before run_pinned(pin, _, _) {
+  claim before run_pinned(pin, _, _, _) {
     any store.pin(path, asked) returned won {
       path == store_path
         and asked == wanted
@@ -34,16 +35,32 @@ pub fn run(store_path: Path, wanted: store.Wanted?, program: Str, arguments: [Te
     }
   }
 
+  // A keeper is given the lock before the command starts, and isn't dismissed until that has ended.
+  claim before run_pinned(pin, _, _, _) {
+    Keeper.dismiss never called
+      and any keeper.start(kept, _) returned _ { kept.lock.file == pin.lock.file }
+  }
+
+  claim before Keeper.dismiss(_) { run_pinned returned _ or run_pinned failed _ }
+  claim run_pinned.calls.size <= 1
+
   // No command runs without the pin, and nothing unlocks it.
-  claim never uses programs except [run_pinned]
-  claim never uses files except [store.pin, exec.start]
+  claim never uses programs except [run_pinned, keeper.start, Keeper.dismiss]
+  claim never uses files except [store.pin, exec.start, exec.start_detached]
 
   pin = store.pin(store_path, wanted)
-  run_pinned(pin, program, arguments)
+  pin_keeper = keeper.start(pin, [Text(program)] + arguments)
+  exit_code = run_pinned(pin, pin_keeper, program, arguments) catch e {
+    pin_keeper.dismiss()
+    fail e
+  }
+
+  pin_keeper.dismiss()
+  exit_code
 }
 
 // `pin` is borrowed, so its lock can't be dropped until this returns.
-fn run_pinned(pin: store.Pin, program: Str, arguments: [Text]) -> u8 {
+fn run_pinned(pin: store.Pin, pin_keeper: Keeper, program: Str, arguments: [Text]) -> u8 {
   claim before exec.start(_, options) {
     options.env.filter(variable => variable.name == "PINPRUNE_DATA").map(variable => variable.value)
       == [pin.path]
@@ -79,7 +96,10 @@ fn run_pinned(pin: store.Pin, program: Str, arguments: [Text]) -> u8 {
 
   sockets.receive_signals(relayed_signals, signals => {
     match exec.start(exec.any_program(program, arguments), options) {
-      :started(child) => wait_relaying(child, signals)
+      :started(child) => {
+        pin_keeper.watch(child)
+        wait_relaying(child, signals)
+      }
       :not_runnable => fail CannotRun { program, reason: none }
       :failed(reason) => fail CannotRun { program, reason }
     }
