@@ -1,0 +1,82 @@
+#!/usr/bin/env python3
+"""Tests that no trouble with a file's old copy stops a publish, and that any with its source does."""
+import collections
+import filecmp
+import os
+import re
+import shutil
+import subprocess
+import sys
+
+PROGRAM = os.environ["PROGRAM"]
+
+
+def publish(tracer=()):
+    command = [*tracer, PROGRAM, "publish", "store", "source"]
+    return subprocess.run(command, capture_output=True, text=True, timeout=60)
+
+
+def start_again():
+    """Returns the old copy's path."""
+    subprocess.run("rm -rf store && cp -a original store", shell=True, check=True)
+    return os.path.realpath("store/current/maps/north")
+
+
+def check_published(result, case):
+    assert (result.returncode, result.stderr) == (0, ""), (case, result.stderr)
+    assert filecmp.cmp("source/maps/north", "store/current/maps/north", shallow=False), case
+    assert os.stat("store/current/rates").st_nlink == 2, case
+
+
+def calls_on(*paths):
+    """Returns the calls of a publish that name one of these, each with its number among its kind."""
+    start_again()
+    check_published(publish(["strace", "-y", "-s", "200", "-o", "calls"]), "no fault")
+    counts, found = collections.Counter(), []
+    with open("calls") as file:
+        for line in file:
+            call = re.match(r"\w*", line)[0]
+            counts[call] += 1
+            if call != "close" and any(path in line for path in paths):
+                found.append((call, counts[call]))
+    return found
+
+
+def publish_failing(call, number, error):
+    start_again()
+    return publish(["strace", "-o", "/dev/null", "-e", f"inject={call}:error={error}:when={number}"])
+
+
+# The file is long enough to be compared in several pieces.
+os.makedirs("source/maps")
+for name, size in [("maps/north", 700_000), ("rates", 10)]:
+    with open(f"source/{name}", "wb") as file:
+        file.write(os.urandom(size))
+assert publish().returncode == 0
+os.rename("store", "original")
+
+for replace in [os.mkfifo, os.mkdir, lambda path: os.symlink("/dev/zero", path), lambda path: None]:
+    for place in [lambda path: path, os.path.dirname]:
+        path = place(start_again())
+        subprocess.run(["rm", "-r", path], check=True)
+        replace(path)
+        check_published(publish(), (replace, path))
+
+if not shutil.which("strace"):
+    with open(os.environ["SKIP_FILE"], "w") as file:
+        print("it takes strace to make a call fail", file=file)
+    sys.exit()
+
+old_calls = calls_on(os.readlink("original/current") + "/maps")
+reads = [call for call, _ in old_calls if "read" in call]
+assert len(reads) >= 3, old_calls
+for call, number in old_calls:
+    for error in ["EIO", "EACCES", "ESTALE"]:
+        check_published(publish_failing(call, number, error), (call, number, error))
+
+source_reads = [found for found in calls_on("/source/maps/north>") if found[0] in reads]
+assert len(source_reads) >= 3, source_reads
+for call, number in source_reads:
+    result = publish_failing(call, number, "EIO")
+    assert result.returncode == 1 and "source/maps/north" in result.stderr, (call, number, result)
+    assert os.readlink("store/current") == os.readlink("original/current")
