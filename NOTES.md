@@ -19,6 +19,7 @@ None.
 13. `remove` exits with 0 only once its version has left the store, with nothing of it left for a prune to clear, even after a power cut.
 14. The folder that a prune is run from never makes it take a version that it would otherwise keep.
 15. A command that's still running keeps its version, even if the `read` that started it is killed.
+16. A readable source can be published, whatever state the older versions' files are in.
 
 ## Other rules
 - A reader's command inherits a copy of the lock as descriptor 20, or, if it inherits others from 3 to 19, next to the first run of those, where a script's `exec 4>` may close it. It gets none if descriptor 3, or one in an unbroken run from 3, is open on a device or a folder. Then the pin lasts only as long as the command does.

@@ -10,7 +10,7 @@ Build it with `stet release -o out/pinprune`, and put `out` on your PATH. Then:
     pinprune prune store --max-age 7d --max-size 20G
 
 ## Commands
-**`publish STORE SOURCE [--allow-empty]`** copies a folder in, and makes it current in one step. It creates the store if that's missing or empty. A file with the same path, bytes, mode, group and ACL as in the current version is hard linked, and takes no more space. The publish fails if it sees the source change meanwhile, or finds a pipe, a device or a link that may lead out of it. Without `--allow-empty`, it also refuses a source that holds nothing but folders, such as a disk that isn't mounted.
+**`publish STORE SOURCE [--allow-empty]`** copies a folder in, and makes it current in one step. It creates the store if that's missing or empty. A file with the same path, bytes, mode, group and ACL as in the current version is hard linked, and takes no more space. If the current version's can't be opened or read, the file is copied instead. The publish fails if it sees the source change meanwhile, or finds a pipe, a device or a link that may lead out of it. Without `--allow-empty`, it also refuses a source that holds nothing but folders, such as a disk that isn't mounted.
 
 Every published file and folder keeps its source's group and access ACL. It belongs to the publisher, and nobody else may write it. If the publisher can't give it that group, the publish fails and names it, but only if it has an ACL, or the group's read and execute rights differ from everyone else's. So one with mode 664 or 775 is published anyway, and is still shared.
 
@@ -102,6 +102,7 @@ A version goes in two steps: it's *moved out* of the list, into the store's priv
 - Which version a time gives, against a list of all that have been current, with unfinished publishes, rollbacks, prunes, removals and a clock that's set back.
 - That a rollback has its version's files, owners and permissions, and that what root leaves in another user's store doesn't get in that user's way.
 - What a publish keeps, shares and refuses on a real disk, for random owners, groups, modes and ACLs. Those scripts need root, and stand in for another user by giving up one of root's powers.
+- That a publish copies a file whose old copy is closed to it, isn't a file, or fails at any system call, and still fails if it can't read its source.
 - That a publish notices a change to its source, with each kind of edit made at each of its file operations.
 - Copying, passing on signals and descriptors, and naming readers from /proc. A pin may go unmentioned if the prune is in a container and can't see its holder, or rarely if many locks are coming and going, but it still holds. A prune inside a container has only been simulated.
 

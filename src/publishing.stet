@@ -173,9 +173,11 @@ fn add_folder(original: io.Folder, draft: store.Draft, name: Str) {
   permissions.carry_over(original.handle, duplicate.handle)
 }
 
+// A file is copied if anything is wrong with the previous version's. Only the source's errors
+// count.
 fn add_file(original: io.File, draft: store.Draft, name: Str, publisher: Publisher) {
   if draft.open_previous(name) is some(previous)
-      and publisher.can_share(permissions.of(original.handle), permissions.of(previous.handle))
+      and has_fit_permissions(original, previous, publisher)
       and has_same_bytes(original, previous) {
     if draft.link_previous(name) { return }
   }
@@ -183,16 +185,23 @@ fn add_file(original: io.File, draft: store.Draft, name: Str, publisher: Publish
   copy_file(original, draft.folder, name)
 }
 
+fn has_fit_permissions(original: io.File, previous: io.File, publisher: Publisher) -> Bool {
+  found = permissions.of(previous.handle) catch _ { return false }
+  publisher.can_share(permissions.of(original.handle), found)
+}
+
 // Times aren't compared. A job that rewrites every file gives the same bytes a new time, and one
 // that unpacks an archive may give new bytes the same time.
 fn has_same_bytes(original: io.File, previous: io.File) -> Bool {
   length = original.size()
-  if previous.size() != length { return false }
+  previous_length = previous.size() catch _ { return false }
+  if previous_length != length { return false }
 
   for at in 0..length by compared_bytes {
     size = min(length - at, compared_bytes)
     piece = original.read_exact(at, size) else return false
-    if previous.read_exact(at, size) != piece { return false }
+    previous_piece = previous.read_exact(at, size) catch _ { return false }
+    if previous_piece != piece { return false }
   }
 
   true

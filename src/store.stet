@@ -292,22 +292,16 @@ pub fn Draft.link_from(self, version: Version, name: Str) {
   file_details.make_hard_link_in(@top, "{place_of(version)}/{name}", "{draft_folder}/{name}")
 }
 
-// Opens the previous version's file of this name. Returns none if it has no such regular file.
+// Opens the previous version's file of this name. Returns none if there's no such regular file, or
+// it can't be opened. Sharing only saves space, so it's never a reason to fail.
 pub fn Draft.open_previous(self, name: Str) -> io.File? {
-  @top.open("{place_of(try @previous)}/{name}") catch e {
-    if e.reason is :missing | :is_folder | :not_folder | :link { return none }
-    fail e
-  }
+  @top.open("{place_of(try @previous)}/{name}") catch _ { none }
 }
 
 // Gives the draft a hard link to the previous version's file. Returns false if the system won't
 // make one, as when the file has as many links as it can, or belongs to another user.
 pub fn Draft.link_previous(self, name: Str) -> Bool {
   previous = @previous else return false
-  @link_from(previous, name) catch e {
-    if e.reason is :invalid | :denied | :unsupported { return false }
-    fail e
-  }
-
+  @link_from(previous, name) catch _ { return false }
   true
 }
