@@ -1,0 +1,79 @@
+#!/usr/bin/env python3
+"""Tests that only a real prune's removals wait for their reader while the store is locked."""
+import fcntl
+import os
+import subprocess
+import time
+
+PROGRAM = os.environ["PROGRAM"]
+
+
+def run(*arguments):
+    subprocess.run([PROGRAM, *arguments], check=True, timeout=20, stdout=subprocess.DEVNULL)
+
+
+def start(command, damage, output):
+    subprocess.run(f"rm -rf store && cp -a original store && {damage}", shell=True, check=True)
+    return subprocess.Popen([PROGRAM, *command.split()], stdout=output, stderr=output)
+
+
+def start_unread(command, damage):
+    """Both of its streams go to a full pipe. Returns that too, once the command is stuck."""
+    reading, writing = os.pipe()
+    os.write(writing, bytes(fcntl.fcntl(writing, fcntl.F_GETPIPE_SZ)))
+    process = start(command, damage, writing)
+    os.close(writing)
+    for _ in range(200):
+        with open(f"/proc/{process.pid}/wchan") as file:
+            if "pipe_write" in file.read():
+                break
+        time.sleep(0.005)
+    return process, open(reading, "rb")
+
+
+def check_others_go_on(command, damage):
+    process, pipe = start_unread(command, damage)
+    with pipe:
+        run("hold", "store", "audit", "audit")
+        for name in os.listdir("store/versions"):
+            run("read", "--version", name, "store", "true")
+        output = pipe.read().lstrip(b"\0")
+    assert output, (command, damage)
+    process.wait()
+    return [line.split()[0] for line in output.decode().splitlines()]
+
+
+os.mkdir("source")
+for number in range(5):
+    with open("source/rates", "w") as file:
+        print(number, file=file)
+    run("publish", "original", "source")
+run("hold", "original", "2", "audit")
+run("hold", "original", "2", "spare")
+
+NONE = "true"
+LEFTOVER = "mkdir store/.pinprune/draft"
+BAD_HISTORY = "echo > store/history.json"
+
+for damage in [NONE, BAD_HISTORY]:
+    for command in ["publish store source", "list store", "release store spare", "release store no"]:
+        check_others_go_on(command, damage)
+    for version in ["1", "2", "current", "9"]:
+        for command in ["remove store {}", "rollback store {}", "hold store {} spare"]:
+            check_others_go_on(command.format(version), damage)
+
+for damage in [NONE, LEFTOVER, BAD_HISTORY]:
+    for limits in ["", "--max-age 1d", "--max-size 0"]:
+        check_others_go_on(f"prune store --dry-run {limits}", damage)
+
+# Its errors keep their place among its other lines.
+kept = ["kept", "kept", "held", "held", "kept", "kept", "kept", "freed"]
+for limits in ["", "--max-age 1d"]:
+    assert check_others_go_on(f"prune store {limits}", NONE) == kept
+    assert check_others_go_on(f"prune store {limits}", BAD_HISTORY) == ["pinprune:", *kept]
+
+# A real prune still prints each removal as it happens, so it gets no further while that's unread.
+process, pipe = start_unread("prune store --max-size 0", NONE)
+with pipe:
+    assert len(os.listdir("store/versions")) >= 4
+    assert pipe.read().count(b"removed ") == 3 and process.wait() == 3
