@@ -20,6 +20,7 @@ None.
 14. The folder that a prune is run from never makes it take a version that it would otherwise keep.
 15. A command that's still running keeps its version, even if the `read` that started it is killed.
 16. A readable source can be published, whatever state the older versions' files are in.
+17. No other command waits on whoever reads a dry run's output, or a prune's lines for what it kept and its total.
 
 ## Other rules
 - A reader's command inherits a copy of the lock as descriptor 20, or, if it inherits others from 3 to 19, next to the first run of those, where a script's `exec 4>` may close it. It gets none if descriptor 3, or one in an unbroken run from 3, is open on a device or a folder. Then the pin lasts only as long as the command does.
@@ -37,6 +38,7 @@ None.
 - A version counts as removed once it has left `versions`. If that can't be synced, or its files can't all be counted and deleted, none of its bytes are reported as freed. They no longer count toward the size limit, and each later prune tries again.
 - `remove` doesn't wait for a pin to end, and doesn't clear what earlier runs left. So a file that's also in a killed publish's draft isn't freed until that's cleared. Once an interrupted removal's version has left `versions`, repeating it gives `no such version`, and a prune clears the rest.
 - A prune or a removal that's run from a folder inside the store, or from one that has no path, starts itself again in the store's own folder. Its errors then name the store by its full path, with no links.
+- A dry run prints nothing until it has finished, so a version may have gone by the time that its line is read. A real prune's errors wait for its next removal, or its end.
 - A leftover that a prune may not look into is cleared if it can be, as freeing 0 bytes. A dry run takes it that it can.
 - A prune goes by the sizes that it found at its start, and measures again if a version that has to go has changed since. One that was deleted by hand meanwhile is reported as kept, with an error.
 - A version that can't be read doesn't count toward the size limit. So after an error, the space that's reported as kept may be too low, but never too high.

@@ -70,6 +70,7 @@ Keep the store on a local disk, since a lock on a folder doesn't reach other mac
 - Holes are filled, and hard links within a source are copied, so a version can take far more space than its source.
 - Everyone who can read the store is trusted not to hold it up. Any of them can pin a version for good, or make new readers wait.
 - From a folder inside the store, a prune or a removal needs /proc. Without that it changes nothing, exits with 1, and says to `run it from another folder`.
+- A real prune prints each removal, and each leftover that it clears, as it happens. While those lines fill a pipe that nobody reads, the other commands that change the store wait, so don't pipe a real prune into one of them. Its other lines, and all of a dry run's, hold up nothing.
 - A run whose output can't be written may exit with 101, though its work was done.
 
 ## What's proved
@@ -87,6 +88,7 @@ A version goes in two steps: it's *moved out* of the list, into the store's priv
 - **The bytes freed.** A line reports bytes only after the deletion of what it names has succeeded. They're worked out from the links that were found there, and a file counts once, if all of its links are among them. That holds if no file changes while its links are found. A link that's made or removed elsewhere just then can put a line out by that file's size. A line falls back to 0 only in a prune where a walk or a deletion has failed. The total is the sum of the lines. Finding the links, and the amounts on a dry run's lines, are only tested.
 - **The space in use.** Given a list of links, each file counts once. Keeping that list in step with the versions that are left, even if one changes during the prune, is only tested.
 - **The report.** A prune that runs to its end reports each version that it listed as removed or kept. Outside a dry run, it says removed only of one that it has moved out, and never says kept of such a one. The reasons, and the wording of the lines, are only tested. This doesn't cover what an earlier run left: that may be reported as `cleared`, with 0 bytes, though it couldn't be deleted.
+- **Printing.** During its turn, a dry run prints none of its report or its errors. A real prune prints then only when it has removed or cleared something, and never a line on what it kept. That the turn is over before the rest is printed, and that the other commands print only after theirs, are only tested, with their output left unread.
 - **The order of writes.** In a publish or a rollback, a version is listed only after its copy has finished and been synced, and becomes current only after that. A prune syncs `current` before it removes anything, and syncs a move before it deletes the files.
 - **Who may read a copy.** By a model of Linux's checks, the permissions that are worked out for a copy let nobody but the publisher write it, or read it or enter it if the source's didn't. Everyone who could read the source can read the copy, except perhaps its old owner. A copy that can't have its source's group is refused for that exactly when the group matters. The check for sharing an older file passes only if that file is as private as the source, and has the same ACL. Making that check for every shared file, reading permissions from the disk, setting them on every file and folder, and finding which groups can be given are only tested.
 - **An empty source.** Without `--allow-empty`, nothing is copied unless the source's listing has more than folders. That no store is created, and that a source with files is accepted, are only tested.

@@ -108,9 +108,27 @@ pub fn prune(store_path: Path, policy: Policy, mode: Mode) -> Outcome {
 
   // There's one report, and its total comes after all the lines that it adds up.
   claim Report.new.calls.size <= 1
-  claim before Report.print_freeing(_, _, _) { Report.totals never called }
+  claim before Report.add_freeing(_, _, _) { Report.totals never called }
   claim if succeeds { Report.totals.calls.size == 1 }
-  claim never uses Console except [Report.cleared, Report.removed, Report.kept, Report.totals]
+  claim never uses Console except [Report.cleared, Report.removed, Report.totals]
+
+  var pruned = take_turn(store_path, policy, mode)
+  pruned.report.totals(pruned.used)
+
+  if pruned.had_failures { return :had_failures }
+  if policy.is_exceeded_by(pruned.used) { :still_too_large } else { :done }
+}
+
+// What's left of a Pruner once its turn is over.
+type Pruned { report: Report, used: Int, had_failures: Bool }
+
+fn take_turn(store_path: Path, policy: Policy, mode: Mode) -> Pruned {
+  // During the turn, nothing is printed except when a real prune has removed something.
+  claim never uses Console except [Report.print]
+  claim never uses Log except [Report.print, io.Folder.lock]  // A lock logs a long wait for it.
+  claim never uses Report.print except [Report.cleared, Report.removed]
+  claim if mode is :dry_run { Report.print never called }
+  claim before Report.print(_) { Report.kept never called }
 
   writer = store.Writer.open(store_path)
   writer.settle()
@@ -127,9 +145,7 @@ pub fn prune(store_path: Path, policy: Policy, mode: Mode) -> Outcome {
   }
 
   pruner.report_remaining()
-
-  if pruner.had_failures { return :had_failures }
-  if policy.is_exceeded_by(pruner.usage.total) { :still_too_large } else { :done }
+  Pruned { used: pruner.usage.total, had_failures: pruner.had_failures, report: take pruner.report }
 }
 
 fn Pruner.clear(edit self, trash: store.Trash) {
@@ -275,8 +291,6 @@ fn Pruner.report_remaining(edit self) {
 
     @report.kept(version, reason, holds.labels_of(version, @holds))
   }
-
-  @report.totals(@usage.total)
 }
 
 fn Pruner.reason_to_keep(self, version: Version) -> KeptFor {
@@ -290,6 +304,6 @@ fn Pruner.reason_to_keep(self, version: Version) -> KeptFor {
 }
 
 fn Pruner.note_failure(edit self, message: LogLine) {
-  Log.line("pinprune: {message}")
+  @report.failure(message)
   @had_failures = true
 }

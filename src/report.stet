@@ -15,9 +15,15 @@ pub table Mode | cleared: Str  | removed: Str   | kept: Str    | freed: Str {
 
 pub type KeptFor = current(Holders) | pinned(Holders) | held | within_limits | failure
 
+type Line = output(Text) | failure(LogLine)
+
+// Printing may wait for a slow reader, which would hold up all who need a turn at the store. So
+// lines stay in `unprinted` until there's a real removal to print, or the total.
+//
 // `amounts` has the bytes that each line so far has said were freed.
 pub unique type Report {
   pub readonly mode: Mode,
+  unprinted: List<Line> = [],
   freed: Int = 0,
   amounts: ProofOnly<List<Int>> = proof_only([]),
 }
@@ -33,7 +39,7 @@ pub fn Report.cleared(edit self, place: Str, freed: Int) {
   claim @amounts == old @amounts + [freed]
 
   name = printf.replace_control_chars(place)
-  @print_freeing("{@mode.cleared} {name}: left by an earlier run", freed)
+  @add_freeing("{@mode.cleared} {name}: left by an earlier run", freed)
 }
 
 pub fn Report.removed(edit self, removal: policy.Removal, freed: Int) {
@@ -44,21 +50,46 @@ pub fn Report.removed(edit self, removal: policy.Removal, freed: Int) {
     :over_size => "over the size limit"
   }
 
-  @print_freeing("{@mode.removed} {removal.version.name()}: {reason}", freed)
+  @add_freeing("{@mode.removed} {removal.version.name()}: {reason}", freed)
 }
 
-fn Report.print_freeing(edit self, start: Str, freed: Int) {
+fn Report.add_freeing(edit self, start: Str, freed: Int) {
   claim @amounts == old @amounts + [freed]
-  claim Console.print.calls.size == 1
-  claim before Console.print(line) { line == "{start}, freeing {size_text(freed)}" }
 
-  Console.print("{start}, freeing {size_text(freed)}")
+  spec lines = old @unprinted + [:output("{start}, freeing {size_text(freed)}")]
+  claim if @mode is :dry_run { @unprinted == lines and Console.print never called }
+  claim if @mode is :real { @unprinted.is_empty() and is_output_of(lines) }
+
+  @unprinted.push(:output("{start}, freeing {size_text(freed)}"))
   @freed += freed
   @amounts = proof_only(@amounts + [freed])
+  if @mode is :real { @print() }
 }
 
-pub fn Report.kept(self, version: Version, kept_for: KeptFor, labels: [Label]) {
-  for line in kept_lines(@mode.kept, version, kept_for, labels) { Console.print(line) }
+pub fn Report.kept(edit self, version: Version, kept_for: KeptFor, labels: [Label]) {
+  for line in kept_lines(@mode.kept, version, kept_for, labels) { @unprinted.push(:output(line)) }
+}
+
+pub fn Report.failure(edit self, message: LogLine) { @unprinted.push(:failure(message)) }
+
+// Says that standard output got just these lines, in order.
+spec fn is_output_of(lines: [Line]) -> Bool {
+  Console.print.calls.map(call => call.args.t) == texts_of(lines)
+}
+
+spec fn texts_of(lines: [Line]) -> [Text] {
+  lines.filter_map(line => if line is :output(text) { some(text) } else { none })
+}
+
+fn Report.print(edit self) {
+  claim @unprinted.is_empty() and is_output_of(old @unprinted)
+
+  for line in replace(edit @unprinted, []) {
+    match line {
+      :output(text) => Console.print(text)
+      :failure(message) => Log.line("pinprune: {message}")
+    }
+  }
 }
 
 // Gives the version's name and the reason, and then a line for each hold and reader.
@@ -92,10 +123,13 @@ fn pinned_by(holder: Holder) -> Text {
   printf.replace_control_chars("  pinned by pid {holder.pid} ({holder.user}): {command}")
 }
 
-pub fn Report.totals(self, used: Int) {
-  claim Console.print.calls.size == 1
-  claim before Console.print(line) { line.starts_with("{@mode.freed} {size_text(@freed)},") }
+// Prints the lines that are left, and then the total.
+pub fn Report.totals(edit self, used: Int) {
+  claim Console.print.calls.size == texts_of(old @unprinted).size + 1
+  claim last Console.print(line) returned _
+    and line.starts_with("{@mode.freed} {size_text(@freed)},")
 
+  @print()
   Console.print(
     "{@mode.freed} {size_text(@freed)}, and the kept versions take up {size_text(used)}"
   )

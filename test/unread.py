@@ -25,7 +25,7 @@ def start_unread(command, damage):
     os.close(writing)
     for _ in range(200):
         with open(f"/proc/{process.pid}/wchan") as file:
-            if "pipe_write" in file.read():
+            if file.read().endswith(("pipe_write", "do_sys_poll")):
                 break
         time.sleep(0.005)
     return process, open(reading, "rb")
