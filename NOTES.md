@@ -25,7 +25,7 @@ None.
 ## Other rules
 - A reader's command inherits a copy of the lock as descriptor 20, or, if it inherits others from 3 to 19, next to the first run of those, where a script's `exec 4>` may close it. It gets none if descriptor 3, or one in an unbroken run from 3, is open on a device or a folder. Then the pin lasts only as long as the command does.
 - `$PINPRUNE_DATA` has no links in it, so a link to the store can be repointed at any time. Where there's no /proc, that isn't safe at the moment when a reader starts.
-- `read` passes SIGTERM, SIGHUP, SIGUSR1, SIGUSR2 and SIGALRM on to its command. It passes on SIGINT and SIGQUIT unless it's on a terminal, which sends them to the command itself.
+- `read` passes SIGTERM, SIGHUP, SIGUSR1, SIGUSR2 and SIGALRM on to its command. It passes on SIGINT and SIGQUIT unless a terminal may have sent them to the command too. That's when the command is in `read`'s process group, and either one of `read`'s streams is a terminal, or it has a controlling terminal and isn't a background job there. A background job whose first process has ended counts as a foreground one.
 - A command that's killed by a signal makes `read` exit with 128 plus its number, except that SIGINT ends `read` by SIGINT too. If `read` is killed, so is its command, unless that has changed user or cleared its parent-death signal. Variables whose names begin with `STET_` don't reach the command.
 - Once `read` has been killed, a prune names its keeper, whose command line has `read`'s pid and the command. The pin ends within a tenth of a second of the command's end. If `read` is killed just as it starts the command, the keeper can't tell which process that is, so it waits for all that started at that moment and now have the keeper's own parent, unless /proc hides them.
 - `read` exits with 125, and runs nothing, if it can't start its keeper. That takes /proc, as starting any command does.

@@ -16,6 +16,8 @@ Every published file and folder keeps its source's group and access ACL. It belo
 
 **`read [--version VERSION | --at TIME] STORE PROGRAM [ARGUMENT...]`** runs a command with the current version pinned by a shared `flock`. `$PINPRUNE_DATA` is that version's folder, and `$PINPRUNE_VERSION` its name. Read from there, since `STORE/current` moves on. The pin lasts until the command ends, however it ends, or longer if something that it left running has inherited the lock and kept it open. If `read` is killed, the command dies with it, or else keeps its version until it ends, as one under `sudo` does. For that, each reader has a second process, `pinprune-keeper`, with a copy of the lock. A reader needs no right to write in the store, and doesn't wait for a publish or a prune.
 
+One Ctrl-C or Ctrl-\ reaches the command once, however its streams are redirected.
+
 With `--version`, it pins that version instead. A VERSION, here and below, is a full name, its number, `current` or a hold's label, and one that the store doesn't have fails with `no such version`. With `--at 2027-01-06T06:05:00Z` or `--at 2027-01-06T07:05:00+01:00`, it pins the version that was current then. Of all that have ever been current, that's the highest-numbered one whose name's time is at or before TIME. If that one has been pruned, it fails with `no longer kept`. A TIME in the future, or before the first version, gives `no such version`.
 
 **`list STORE`** prints each version's name, oldest first, then `current` if it is, and then its labels. Like a reader, it doesn't write or wait.
@@ -65,6 +67,7 @@ Keep the store on a local disk, since a lock on a folder doesn't reach other mac
 - The history grows by 26 bytes a version for good, and each publish rewrites it. Ten years of hourly versions add about 60 ms.
 - A reader's run is its command alone. A job that it leaves running keeps the version only while it has a copy of the lock.
 - A command can lose its version if both `read` and its `pinprune-keeper` get SIGKILL, as from `pkill -9 -f pinprune`. That takes one that outlives `read` and has no copy of the lock. Killing the reader's process group spares the keeper.
+- At a terminal, `read` can't tell a key from a SIGINT or SIGQUIT that's sent to it alone, so it may not pass those on. Send SIGTERM instead.
 - A half-written source that's standing still can't be told from a finished one.
 - Permissions that a copy can't enforce are refused, and the publish names the file or folder. One kind keeps out an owner who isn't the publisher, though others may read, as mode 044 does. The other is an ACL whose mask allows only writing while everyone else may read or execute.
 - Holes are filled, and hard links within a source are copied, so a version can take far more space than its source.
@@ -106,6 +109,7 @@ A version goes in two steps: it's *moved out* of the list, into the store's priv
 - What a publish keeps, shares and refuses on a real disk, for random owners, groups, modes and ACLs. Those scripts need root, and stand in for another user by giving up one of root's powers.
 - That a publish copies a file whose old copy is closed to it, isn't a file, or fails at any system call, and still fails if it can't read its source.
 - That a publish notices a change to its source, with each kind of edit made at each of its file operations.
+- That a key's signal reaches a command once, for each mix of redirected streams, and even if the command has a process group of its own.
 - Copying, passing on signals and descriptors, and naming readers from /proc. A pin may go unmentioned if the prune is in a container and can't see its holder, or rarely if many locks are coming and going, but it still holds. A prune inside a container has only been simulated.
 
 The store's layout is described in src/store.stet, and NOTES.md has the finer rules.

@@ -1,8 +1,14 @@
 // What /proc says of a process, whichever user it belongs to.
 import io
 
-// `started` is in clock ticks from the machine's boot.
-pub data Status { has_ended: Bool, parent: Int, started: Int }
+pub data Status {
+  has_ended: Bool,
+  parent: Int,
+  group: Int,
+  has_terminal: Bool,     // a controlling one
+  foreground_group: Int,  // on that terminal
+  started: Int,           // in clock ticks from the machine's boot
+}
 
 pub fn all_pids() -> List<Int> {
   names = io.list_names("/proc") catch _ { return [] }
@@ -23,11 +29,21 @@ fn parse_status(line: [u8]) -> Status? {
     // One whose first thread has ended is shown as a zombie, though its others may run on.
     has_ended: fields[0] == "Z" and fields[17] == "1",
     parent: try fields[1].to_int(),
+    group: try fields[2].to_int(),
+    has_terminal: fields[4] != "0",
+    foreground_group: try fields[5].to_int(),
     started: try fields[19].to_int(),
   }
 }
 
-expect parse_status("9 (a) Z 1 (b) S 7 8 6 0 -1 0 0 0 0 0 0 0 0 0 20 0 1 0 618 4096\n")
-  == Status { has_ended: false, parent: 7, started: 618 }
+expect parse_status("9 (a) Z 1 (b) S 7 8 6 34816 5 0 0 0 0 0 0 0 0 0 20 0 1 0 618 4096\n")
+  == Status {
+    has_ended: false,
+    parent: 7,
+    group: 8,
+    has_terminal: true,
+    foreground_group: 5,
+    started: 618,
+  }
 
 expect parse_status("") is none

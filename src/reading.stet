@@ -7,6 +7,8 @@ import system
 import tasks
 import unix
 import ./keeper { Keeper }
+import ./keyboard { Keyboard }
+import ./processes
 import ./store
 
 // The reason is none if the file is there, but isn't a program.
@@ -46,7 +48,7 @@ pub fn run(store_path: Path, wanted: store.Wanted?, program: Str, arguments: [Te
 
   // No command runs without the pin, and nothing unlocks it.
   claim never uses programs except [run_pinned, keeper.start, Keeper.dismiss]
-  claim never uses files except [store.pin, exec.start, exec.start_detached]
+  claim never uses files except [store.pin, exec.start, exec.start_detached, processes.status_of]
 
   pin = store.pin(store_path, wanted)
   pin_keeper = keeper.start(pin, [Text(program)] + arguments)
@@ -94,11 +96,12 @@ fn run_pinned(pin: store.Pin, pin_keeper: Keeper, program: Str, arguments: [Text
     ],
   }
 
+  keyboard = Keyboard.find()
   sockets.receive_signals(relayed_signals, signals => {
     match exec.start(exec.any_program(program, arguments), options) {
       :started(child) => {
         pin_keeper.watch(child)
-        wait_relaying(child, signals)
+        wait_relaying(child, signals, keyboard)
       }
       :not_runnable => fail CannotRun { program, reason: none }
       :failed(reason) => fail CannotRun { program, reason }
@@ -133,7 +136,7 @@ fn extra_descriptors(take lock: net.Conn) -> (Int, List<net.Conn>) {
 }
 
 // A signal mustn't end this process, since that would kill the command before it could clean up.
-fn wait_relaying(child: exec.Child, signals: sockets.SignalQueue) -> u8 {
+fn wait_relaying(child: exec.Child, signals: sockets.SignalQueue, keyboard: Keyboard) -> u8 {
   loop {
     (ending, signal) = tasks.race(() => exec.wait_for_end(child), () => signals.next())
     match ending {
@@ -147,12 +150,10 @@ fn wait_relaying(child: exec.Child, signals: sockets.SignalQueue) -> u8 {
       :gone => panic("nothing else waits for the command")
     }
 
-    // This fails if the command has just ended, or has become another user's. The wait goes on.
-    if signal is some(kind) and not came_from_keyboard(kind) { _ = Exec.signal(child, kind, false) }
+    // A second Ctrl-C often means "stop now", so the command mustn't get one twice.
+    if signal is some(kind) and not keyboard.may_have_sent(kind, Exec.pid(child)) {
+      // This fails if the command has just ended, or has become another user's. The wait goes on.
+      _ = Exec.signal(child, kind, false)
+    }
   }
-}
-
-// A terminal sends Ctrl-C and Ctrl-\ to the command too, and a second one often means "stop now".
-fn came_from_keyboard(signal: unix.SignalKind) -> Bool {
-  signal is :int | :quit and unix.Stream.all.any(stream => Terminal.is_terminal(stream))
 }

@@ -25,7 +25,7 @@ while received := signal.sigtimedwait(numbers, 60):
 def check_relaying(stdin, passed_on, held_back):
     command = [PROGRAM, "read", "store", sys.executable, "-c", LISTENER]
     options = {"stdin": stdin, "stdout": subprocess.PIPE, "stderr": subprocess.STDOUT}
-    with subprocess.Popen(command, text=True, **options) as reader:
+    with subprocess.Popen(command, text=True, start_new_session=True, **options) as reader:
         try:
             assert reader.stdout.readline() == "ready\n"
             for number in held_back:
