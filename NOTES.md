@@ -37,7 +37,7 @@ None.
 - Nothing is removed if `current` is missing or doesn't lead to a folder. A prune leaves alone, and doesn't count, anything in `versions` that isn't a folder with a version's name.
 - A version counts as removed once it has left `versions`. If that can't be synced, or its files can't all be counted and deleted, none of its bytes are reported as freed. They no longer count toward the size limit, and each later prune tries again.
 - `remove` doesn't wait for a pin to end, and doesn't clear what earlier runs left. So a file that's also in a killed publish's draft isn't freed until that's cleared. Once an interrupted removal's version has left `versions`, repeating it gives `no such version`, and a prune clears the rest.
-- A prune or a removal that's run from a folder inside the store, or from one that has no path, starts itself again in the store's own folder. Its errors then name the store by its full path, with no links.
+- A prune or a removal that's run from a folder inside the store, or from one that has no path, starts itself again in the store's own folder. Its errors then name the store by its full path, with no links, and it loses any ambient capabilities. From a folder whose path is over 4,096 bytes, the store needs an absolute path, and standard error gets a line that starts with `Limits:`.
 - A dry run prints nothing until it has finished, so a version may have gone by the time that its line is read. A real prune's errors wait for its next removal, or its end.
 - A leftover that a prune may not look into is cleared if it can be, as freeing 0 bytes. A dry run takes it that it can.
 - A prune goes by the sizes that it found at its start, and measures again if a version that has to go has changed since. One that was deleted by hand meanwhile is reported as kept, with an error.

@@ -1,4 +1,5 @@
 # Reviews
+Bugs 1, 2, 5, 6 and 7 have been fixed since they were found. Bugs 3, 4 and 8, and the gaps, are still open.
 
 ## 2027-01-06, at 6ebae34
 Four bugs, all seen in the built program. The review couldn't change user, so `as_user` stands in for an ordinary one, and uid 1 for anyone else. Each input starts as root, in an empty folder, with:
