@@ -1,34 +1,26 @@
 # Notes
 
-## Open questions about the spec
-None.
-
 ## Rules that must always hold
-1. A reader sees one complete version for its whole run, even if it starts during a prune, a removal or a publish.
-2. The current version is never removed, and nor is one that a reader has pinned. Once a hold has succeeded, no prune or `remove` takes that version until it's released, even after a power cut.
-3. The bytes reported as freed count a file only when its last link is gone, and only once.
-4. A version is removed only if it's too old, the versions together are too large, or `remove` names it.
-5. After a kill, a power cut or a failing disk, every version that's still listed is complete, and one of them is current.
-6. The output names every version that went or stayed, the labels of each one that's held, and who is keeping each one that's pinned, or that a holder can't be seen.
-7. Publishing never lets anyone but the publisher read what the source's permissions kept from them.
-8. A publish, a rollback or a removal that's refused leaves the versions, and which one is current, as they were.
-9. A reader who asks for a version or a time gets exactly that version, whole, or its command doesn't run.
+1. A version is never removed while it's current, pinned or held. So a reader sees one complete version for as long as its command runs, even if it starts during a prune, a removal or a publish, or the `read` that started it is killed. A hold that has succeeded lasts until it's released, even after a power cut.
+2. A version is removed only if it's too old, the versions together are too large, or `remove` names it, whichever folder the command is run from.
+3. Every listed version is complete, and one of them is current. That holds after a kill, a power cut, a failing disk, or the removal of a version that shares its files.
+4. A reader who asks for a version or a time gets exactly that version, or its command doesn't run.
+5. The output names every version that went or stayed, the labels of each one that's held, and who is keeping each one that's pinned, or that a holder can't be seen. The bytes that it reports as freed count a file only when its last link is gone, and only once.
+6. `remove` exits with 0 only once its version has left the store, with nothing of it left for a prune to clear, even after a power cut.
+7. A publish, a rollback or a removal that's refused leaves the versions, and which one is current, as they were.
+8. Publishing never lets anyone but the publisher read what the source's permissions kept from them.
+9. A readable source can be published, whatever state the older versions' files are in.
 10. A rollback's version has exactly the contents, owners and permissions of the one that it names.
 11. After root has held, released, rolled back or removed in another user's store, that user can still publish, prune and release.
-12. A removal leaves every other version whole, even one that shares its files.
-13. `remove` exits with 0 only once its version has left the store, with nothing of it left for a prune to clear, even after a power cut.
-14. The folder that a prune is run from never makes it take a version that it would otherwise keep.
-15. A command that's still running keeps its version, even if the `read` that started it is killed.
-16. A readable source can be published, whatever state the older versions' files are in.
-17. No other command waits on whoever reads a dry run's output, or a prune's lines for what it kept and its total.
+12. No other command waits on whoever reads a dry run's output, or a prune's lines for what it kept and its total.
 
 ## Other rules
 - A reader's command inherits a copy of the lock as descriptor 20, or, if it inherits others from 3 to 19, next to the first run of those, where a script's `exec 4>` may close it. It gets none if descriptor 3, or one in an unbroken run from 3, is open on a device or a folder. Then the pin lasts only as long as the command does.
-- `$PINPRUNE_DATA` has no links in it, so a link to the store can be repointed at any time. Where there's no /proc, that isn't safe at the moment when a reader starts.
+- `$PINPRUNE_DATA` has no links in it, so a link to the store can be repointed at any time.
 - `read` passes SIGTERM, SIGHUP, SIGUSR1, SIGUSR2 and SIGALRM on to its command. It passes on SIGINT and SIGQUIT unless a terminal may have sent them to the command too. That's when the command is in `read`'s process group, and either one of `read`'s streams is a terminal, or it has a controlling terminal and isn't a background job there. A background job whose first process has ended counts as a foreground one.
 - A command that's killed by a signal makes `read` exit with 128 plus its number, except that SIGINT ends `read` by SIGINT too. If `read` is killed, so is its command, unless that has changed user or cleared its parent-death signal. Variables whose names begin with `STET_` don't reach the command.
 - Once `read` has been killed, a prune names its keeper, whose command line has `read`'s pid and the command. The pin ends within a tenth of a second of the command's end. If `read` is killed just as it starts the command, the keeper can't tell which process that is, so it waits for all that started at that moment and now have the keeper's own parent, unless /proc hides them.
-- `read` exits with 125, and runs nothing, if it can't start its keeper. That takes /proc, as starting any command does.
+- `read` exits with 125, and runs nothing, if it can't start its keeper.
 - Any `flock` on a version's folder pins it, so `flock --shared STORE/versions/NAME/ COMMAND` keeps an older one. Without the last slash, `flock` makes a file if the version has gone, and runs the command anyway. An exclusive one on the current version holds up new readers until it's released.
 - A prune that can't look into another user's process names it if it has the pid that took the lock, though it may have passed the lock on, or be a stranger that got the pid later. A version that was found pinned gets the line for an unseen holder whenever nobody is named.
 - Versions are ordered by number. Their age goes by the UTC second in their name, so one that's dated in the future can only go for its size. A version or a store that's exactly at its limit is kept.
