@@ -72,7 +72,7 @@ Keep the store on a local disk, since a lock on a folder doesn't reach other mac
 - Permissions that a copy can't enforce are refused, and the publish names the file or folder. One kind keeps out an owner who isn't the publisher, though others may read, as mode 044 does. The other is an ACL whose mask allows only writing while everyone else may read or execute.
 - Holes are filled, and hard links within a source are copied, so a version can take far more space than its source.
 - Everyone who can read the store is trusted not to hold it up. Any of them can pin a version for good, or make new readers wait.
-- From a folder inside the store, a prune or a removal needs /proc. Without that it changes nothing, exits with 1, and says to `run it from another folder`.
+- The program needs /proc.
 - A real prune prints each removal, and each leftover that it clears, as it happens. While those lines fill a pipe that nobody reads, the other commands that change the store wait, so don't pipe a real prune into one of them. Its other lines, and all of a dry run's, hold up nothing.
 - A run whose output can't be written may exit with 101, though its work was done.
 

@@ -90,7 +90,7 @@ test "another user's reader is named though its descriptors can't be seen" {
   expect pids_found() == [501]
 }
 
-test "nobody is named without /proc" { expect pids_found().is_empty() }
+test "nobody is named if this process can't find its own lock" { expect pids_found().is_empty() }
 
 // Linux hands out a long /proc/locks a page at a time, and finds its place again by counting. So a
 // read skips some locks if others were released meanwhile. These are what the next reads return.

@@ -600,7 +600,7 @@ test "a pinned version stays until its reader ends, and the current one always" 
     expect result.stdout.lines()[..4] == [
       "removed {second}: over the size limit, freeing 9216 bytes (9.0 KiB)",
       "kept {first}: pinned",
-      "  pinned by a process that can't be seen from here",  // This machine has no /proc.
+      "  pinned by a process that can't be seen from here",  // No locks are listed here.
       "kept {third}: current",
     ]
 
@@ -813,7 +813,8 @@ test "a reader's version is pinned in the store that it reads, if a link to that
   })
 }
 
-test "a reader can start on a machine that has no /proc" with scenarios {
+test "a reader finds its store's real path by name, if the open folder can't give it"
+    with scenarios {
   with_tool(() => {
     _ = publish_contents("a")
     FileInfo.real_path_of.answer_next(:failed(:unsupported))
@@ -1904,7 +1905,7 @@ test "a version that's current, pinned or held isn't removed, and the refusal sa
 
     reader = start_command("read --version 1 store report")
     _ = tasks.sleep(1m)
-    unseen = "  pinned by a process that can't be seen from here"  // This machine has no /proc.
+    unseen = "  pinned by a process that can't be seen from here"  // No locks are listed here.
     expect run_command("remove store 1") == refusal("can't remove {names[0]}: pinned\n{unseen}")
 
     for label in ["year-end", "audit"] { add_hold("1 {label}") }

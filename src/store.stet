@@ -124,8 +124,8 @@ pub fn pin(path: Path, wanted: Wanted?) -> Pin {
   }
 }
 
-// Asks the open store where it is, since a link in `path` may have been repointed. That takes
-// /proc.
+// Asks the open store where it is, since a link in `path` may have been repointed. With no /proc
+// this goes by `path`, but `read` still fails there, since it can't start the pin's keeper.
 fn real_path_of(top: io.Folder, path: Path) -> Text {
   claim if succeeds {
     any FileInfo.real_path_of(handle) returned answer {
