@@ -6,7 +6,7 @@ import system
 import tasks
 import ./versions
 import server/scenarios {
-  CommandResult, main_host, read_file, run_command, start_command, write_file,
+  CommandResult, HostProcess, main_host, read_file, run_command, start_command, write_file,
 }
 
 // Stands in for a long report. It reads one file of its version, and an hour later another, or
@@ -51,6 +51,52 @@ fn names_in(folder: Path) -> List<Text> { main_host().run_function(() => io.list
 
 fn refusal(message: Str, exit_code: Int = 1) -> CommandResult {
   CommandResult { exit_code, stderr: "pinprune: {message}\n" }
+}
+
+// Gives both files the same contents, so that a report can tell a mix of two versions.
+fn write_source(contents: Str) {
+  for path in ["source/rates", "source/maps/north"] { write_file(path, contents) }
+}
+
+// Makes "new" current, and removes every other version that isn't in use.
+fn replace_and_prune() -> CommandResult {
+  _ = publish_contents("new")
+  run_command("prune store --max-age 0s")
+}
+
+// Starts a command, and lets it get as far as it can in this time.
+fn start_and_wait(command: Str, time: Duration) -> HostProcess {
+  started = start_command(command)
+  _ = tasks.sleep(time)
+  started
+}
+
+// Runs the test once for each step, which is a file operation of `work`. That's paused just before
+// the step, while `meanwhile` is called with the step's number. Returns both results, where the
+// second is none if `work` ended first. It has to take fewer than `step_limit` steps.
+fn at_each_step<A, B>(
+  step_limit: Int,
+  work: concurrent fn() -> A,
+  meanwhile: concurrent fn(Int) -> B,
+) -> (A, B?) {
+  step = each(1..=step_limit)
+  results = sim.pause_at_file_operation(step, 1m, work, _ => meanwhile(step))
+  if step == step_limit { expect results.1 is none }  // So no step was left out.
+  results
+}
+
+// Runs the test once for each of the command's calls on the disk, and makes that call fail. There
+// can be at most `call_limit`.
+fn run_failing_each_call(call_limit: Int, command: Str) -> CommandResult {
+  call = each(0..=call_limit)
+  main_host().edit_disk(disk => { disk.failing_calls = [call] })
+  result = run_command(command)
+  main_host().edit_disk(disk => {
+    if call == call_limit { expect disk.failing_calls != [] }  // So no call was left out.
+    disk.failing_calls = []
+  })
+
+  result
 }
 
 test "each publish adds a version, and makes it current" with scenarios {
@@ -190,10 +236,8 @@ test "a source that's emptied at any step of a publish never gives an empty vers
     with scenarios {
   with_tool(() => {
     _ = publish_contents("old")
-    operation = each(1..=250)
-    (_, emptied) = sim.pause_at_file_operation(
-      operation,
-      1m,
+    _ = at_each_step(
+      250,
       () => run_command("publish store source"),
       _ => main_host().run_function(() => {
         io.rename("source", "aside")
@@ -201,7 +245,6 @@ test "a source that's emptied at any step of a publish never gives an empty vers
       }),
     )
 
-    if operation == 250 { expect emptied is none }  // So no operation was left out.
     expect check_store() == "old old\n"
   })
 }
@@ -218,15 +261,9 @@ test "a link that may lead out of the folder is refused" with scenarios {
 test "a source that's rewritten during a publish never gives a mixed version" with scenarios {
   with_tool(() => {
     _ = publish_source()
-    operation = each(1..=250)
-    (result, rewrite) = sim.pause_at_file_operation(
-      operation,
-      1m,
-      () => run_command("publish store source"),
-      _ => for path in ["source/rates", "source/maps/north"] { write_file(path, "rewritten") },
-    )
+    (result, _) =
+      at_each_step(250, () => run_command("publish store source"), _ => write_source("rewritten"))
 
-    if operation == 250 { expect rewrite is none }  // So no operation was left out.
     if result.exit_code != 0 {
       expect result == refusal(`"source" changed while it was being copied`)
     }
@@ -262,10 +299,8 @@ test "a source that's rewritten with the same sizes and times never gives a mixe
       }
     })
 
-    operation = each(1..=250)
-    (_, rewrite) = sim.pause_at_file_operation(
-      operation,
-      1m,
+    _ = at_each_step(
+      250,
       () => run_command("publish store source"),
       _ => main_host().run_function(() => {
         overwrite_keeping_time("source/rates", "new")
@@ -273,7 +308,6 @@ test "a source that's rewritten with the same sizes and times never gives a mixe
       }),
     )
 
-    if operation == 250 { expect rewrite is none }  // So no operation was left out.
     expect check_store() is "old old\n" | "new new\n"
   })
 }
@@ -321,16 +355,17 @@ test "however a source is edited during a publish, a version has its files from 
     write_file("source/untouched", "")  // So that no edit leaves the source empty.
     _ = publish_contents("old")
     before = files_in("source")
-    (change, operation) = (each(Edit.all), each(1..=250))
-    (result, edited) = sim.pause_at_file_operation(
-      operation,
-      1m,
+    change = each(Edit.all)
+    (result, edited_at) = at_each_step(
+      250,
       () => run_command("publish store source"),
-      _ => main_host().run_function(() => edit_source_unseen(change)),
+      step => {
+        main_host().run_function(() => edit_source_unseen(change))
+        step
+      },
     )
 
-    if operation == 250 { expect edited is none }  // So no operation was left out.
-    if operation == 1 or edited is none { expect result.exit_code == 0 }
+    if edited_at is none | some(1) { expect result.exit_code == 0 }
     published = files_in("store/current")
     expect published == before or (result.exit_code == 0 and published == files_in("source"))
   })
@@ -340,10 +375,8 @@ test "a source that's moved aside and emptied during a publish never gives part 
     with scenarios {
   with_tool(() => {
     _ = publish_contents("old")
-    operation = each(1..=250)
-    (_, swap) = sim.pause_at_file_operation(
-      operation,
-      1m,
+    _ = at_each_step(
+      250,
       () => run_command("publish store source"),
       _ => {
         main_host().run_function(() => {
@@ -351,11 +384,10 @@ test "a source that's moved aside and emptied during a publish never gives part 
           io.remove("aside/rates")
         })
 
-        for path in ["source/rates", "source/maps/north"] { write_file(path, "new") }
+        write_source("new")
       },
     )
 
-    if operation == 250 { expect swap is none }  // So no operation was left out.
     expect check_store() is "old old\n" | "new new\n"
   })
 }
@@ -374,15 +406,12 @@ test "a version can be published to another store while its own gains or loses o
   with_tool(() => {
     is_pruned = each(false, true)
     names = publish_hourly(if is_pruned { ["a", "a"] } else { ["a"] })
-    operation = each(1..=250)
-    (result, meanwhile) = sim.pause_at_file_operation(
-      operation,
-      1m,
+    (result, _) = at_each_step(
+      250,
       () => run_command("publish mirror store/versions/{names[names.size - 1]}"),
       _ => run_command(if is_pruned { "prune store --max-age 0s" } else { "publish store source" }),
     )
 
-    if operation == 250 { expect meanwhile is none }  // So no operation was left out.
     expect result.exit_code == 0 and files_in("mirror/current") == files_in("source")
   })
 }
@@ -483,9 +512,8 @@ test "a file that can't have another link is copied" with scenarios {
   })
 }
 
-// Gives both files the same contents, so that a report can tell a mix of two versions.
 fn publish_contents(contents: Str) -> Text {
-  for path in ["source/rates", "source/maps/north"] { write_file(path, contents) }
+  write_source(contents)
   publish_source()
 }
 
@@ -754,22 +782,9 @@ test "a reader gets a whole version, at whichever step its own is replaced and p
     with scenarios {
   with_tool(() => {
     _ = publish_contents("old")
-    operation = each(1..=40)
-    (reader, pruned) = sim.pause_at_file_operation(
-      operation,
-      1m,
-      () => {
-        started = start_command("read store report")
-        _ = tasks.sleep(10m)
-        started
-      },
-      _ => {
-        _ = publish_contents("new")
-        run_command("prune store --max-age 0s")
-      },
-    )
+    (reader, pruned) =
+      at_each_step(40, () => start_and_wait("read store report", 10m), _ => replace_and_prune())
 
-    if operation == 40 { expect pruned is none }  // So no operation was left out.
     if pruned is some(result) { expect result.exit_code == 0 }
 
     // Whichever version it got has to outlast another round.
@@ -791,19 +806,12 @@ test "a reader's version is pinned in the store that it reads, if a link to that
     make_link(".", "live", "store")
     make_link(".", "next", "copy")
 
-    operation = each(1..=40)
-    (reader, repointed) = sim.pause_at_file_operation(
-      operation,
-      1m,
-      () => {
-        started = start_command("read live report")
-        _ = tasks.sleep(10m)
-        started
-      },
+    (reader, _) = at_each_step(
+      40,
+      () => start_and_wait("read live report", 10m),
       _ => main_host().run_function(() => io.rename("next", "live")),
     )
 
-    if operation == 40 { expect repointed is none }  // So no operation was left out.
     for store in ["store", "copy"] {
       expect run_command("publish {store} source").exit_code == 0
       expect run_command("prune {store} --max-age 0s").exit_code == 0
@@ -825,15 +833,12 @@ test "a reader finds its store's real path by name, if the open folder can't giv
 test "a reader that starts at any step of a prune gets the current version at once" with scenarios {
   with_tool(() => {
     _ = publish_hourly(["a", "b", "c"])
-    operation = each(1..=250)
-    (pruned, reader) = sim.pause_at_file_operation(
-      operation,
-      1m,
+    (pruned, reader) = at_each_step(
+      250,
       () => run_command("prune store --max-age 0s"),
       _ => start_command("read store report --quick").wait_for_exit(2s),
     )
 
-    if operation == 250 { expect reader is none }  // So no operation was left out.
     if reader is some(exit_code) { expect exit_code == 0 }
     expect pruned.exit_code == 0 and names_in("store/versions").size == 1
   })
@@ -843,26 +848,21 @@ test "a reader that's late for its version keeps it or moves on, at any step of 
     with scenarios {
   with_tool(() => {
     names = publish_hourly(["old", "new"])
-    operation = each(1..=180)
-    (pruned, reader) = sim.pause_at_file_operation(
-      operation,
-      1m,
+    (pruned, reader) = at_each_step(
+      180,
       () => run_command("prune store --max-age 0s"),
-      _ => {
+      step => {
         // It's as if the reader had followed `current` before the last publish, and then stalled.
         FileInfo.read_link_in.answer_next(:ok("versions/{names[0]}".bytes))
-        started = start_command("read store report")
-        _ = tasks.sleep(10s)
-        started
+        (start_and_wait("read store report", 10s), step)
       },
     )
 
     expect pruned.exit_code == 0
-    if operation == 180 { expect reader is none }  // So no operation was left out.
-    late = reader else return
+    (late, started_at) = reader else return
 
     is_kept = names_in("store/versions").has(names[0])
-    if operation == 1 { expect is_kept }  // So the reader did try the old version.
+    if started_at == 1 { expect is_kept }  // So the reader did try the old version.
     expect late.wait_for_exit(2h) == 0
     expect late.stdout() == if is_kept { "old old\n" } else { "new new\n" }
   })
@@ -886,20 +886,13 @@ test "a reader doesn't start its command until it has won the lock" with scenari
 test "a prune that starts at any step of a publish waits for its turn" with scenarios {
   with_tool(() => {
     _ = publish_contents("old")
-    for path in ["source/rates", "source/maps/north"] { write_file(path, "new") }
-    operation = each(1..=250)
-    (published, pruner) = sim.pause_at_file_operation(
-      operation,
-      1m,
+    write_source("new")
+    (published, pruner) = at_each_step(
+      250,
       () => run_command("publish store source"),
-      _ => {
-        started = start_command("prune store --max-age 0s")
-        _ = tasks.sleep(100ms)
-        started
-      },
+      _ => start_and_wait("prune store --max-age 0s", 100ms),
     )
 
-    if operation == 250 { expect pruner is none }  // So no operation was left out.
     if pruner is some(started) { expect started.wait_for_exit(1m) == 0 }
     expect published.exit_code == 0 and check_store() == "new new\n"
   })
@@ -938,7 +931,7 @@ fn lose_unsynced_changes() {
 test "whatever fails during a publish, the old version or the new one is current" with scenarios {
   with_tool(() => {
     _ = publish_contents("old")
-    for path in ["source/rates", "source/maps/north"] { write_file(path, "new") }
+    write_source("new")
     result = simulate(() => run_command("publish store source"))
 
     // If the publish was killed before its last sync, this prune mustn't rely on what it did.
@@ -1164,13 +1157,9 @@ test "whichever call fails in a prune, no more goes than has to, and the report 
   with_tool(() => {
     names = publish_hourly(["a", "b", "c"])
     write_file("store/.pinprune/draft/rates", "x")
-    call = each(0..=200)
-    main_host().edit_disk(disk => { disk.failing_calls = [call] })
-    result = run_command("prune store --max-size 18K")  // Any two of the versions fit.
-    main_host().edit_disk(disk => {
-      if call == 200 { expect disk.failing_calls != [] }  // So no call was left out.
-      disk.failing_calls = []
-    })
+
+    // Any two of the versions fit.
+    result = run_failing_each_call(200, "prune store --max-size 18K")
 
     left = names_in("store/versions")
     expect left.size >= 2 and check_store() == "c c\n"
@@ -1214,15 +1203,12 @@ test "a file that leaves a version during a prune doesn't make newer versions go
   with_tool(() => {
     names = publish_hourly(["a", "b", "c"])
     write_file("store/versions/{names[0]}/scratch", "x".repeat(100_000))
-    operation = each(1..=220)
-    (result, removal) = sim.pause_at_file_operation(
-      operation,
-      1m,
+    (result, _) = at_each_step(
+      220,
       () => run_command("prune store --max-size 18K"),  // Any two of the versions fit.
       _ => main_host().run_function(() => io.remove("store/versions/{names[0]}/scratch")),
     )
 
-    if operation == 220 { expect removal is none }  // So no operation was left out.
     expect names_in("store/versions") == names[1..]
     expect result.exit_code == 0 and number_after("take up", result.stdout) == 18432
   })
@@ -1252,16 +1238,13 @@ test "whatever is done to a version that has to go, the right ones stay and thei
   with_tool(() => {
     names = publish_hourly(["a", "b", "c", "d"])
     (meddling, target, is_dry_run) = (each(Meddling.all), each(0, 1), each(false, true))
-    operation = each(1..=170)
-    (result, meddled) = sim.pause_at_file_operation(
-      operation,
-      1m,
+    (result, _) = at_each_step(
+      170,
       // Two of the versions fit, but not with any part of a third.
       () => run_command("prune store --max-size 18K {if is_dry_run { "--dry-run" } else { "" }}"),
       _ => meddling.apply(names[target]),
     )
 
-    if operation == 170 { expect meddled is none }  // So no operation was left out.
     expect result.stdout.contains("{names[2]}: within the limits")
     expect number_after("take up", result.stdout) == 18432
     if not is_dry_run { expect names_in("store/versions") == names[2..] }
@@ -1287,18 +1270,8 @@ test "a listing has the current version, at whichever step that's replaced and p
     with scenarios {
   with_tool(() => {
     _ = publish_contents("old")
-    operation = each(1..=40)
-    (listing, pruned) = sim.pause_at_file_operation(
-      operation,
-      1m,
-      () => run_command("list store"),
-      _ => {
-        _ = publish_contents("new")
-        run_command("prune store --max-age 0s")
-      },
-    )
+    (listing, _) = at_each_step(40, () => run_command("list store"), _ => replace_and_prune())
 
-    if operation == 40 { expect pruned is none }  // So no operation was left out.
     expect listing.exit_code == 0 and listing.stdout.ends_with(" current\n")
   })
 }
@@ -1344,20 +1317,13 @@ test "a reader that asks for a version at any step of a prune fails only if that
   with_tool(() => {
     names = publish_hourly(["old", "new"])
     limits = each("--max-age 0s", "--max-age 0s --dry-run", "--max-age 9h")
-    operation = each(1..=180)
-    (pruned, reader) = sim.pause_at_file_operation(
-      operation,
-      1m,
+    (pruned, reader) = at_each_step(
+      180,
       () => run_command("prune store {limits}"),
-      _ => {
-        started = start_command("read --version 1 store report")
-        _ = tasks.sleep(1s)
-        started
-      },
+      _ => start_and_wait("read --version 1 store report", 1s),
     )
 
     expect pruned.exit_code == 0
-    if operation == 180 { expect reader is none }  // So no operation was left out.
     late = reader else return
     if names_in("store/versions").has(names[0]) {
       expect late.wait_for_exit(2h) == 0 and late.stdout() == "old old\n"
@@ -1373,18 +1339,8 @@ test "a reader gets the version that it asked for or none, at whichever step tha
     name = publish_contents("old")
     (word, otherwise) =
       each((copy name, "no such version"), ("1", "no such version"), ("current", "new new"))
-    operation = each(1..=60)
-    (seen, pruned) = sim.pause_at_file_operation(
-      operation,
-      1m,
-      () => read_with("--version {word}"),
-      _ => {
-        _ = publish_contents("new")
-        run_command("prune store --max-age 0s")
-      },
-    )
+    (seen, _) = at_each_step(60, () => read_with("--version {word}"), _ => replace_and_prune())
 
-    if operation == 60 { expect pruned is none }  // So no operation was left out.
     expect seen == if names_in("store/versions").has(name) { "old old" } else { otherwise }
   })
 }
@@ -1492,24 +1448,7 @@ test "whatever fails during a release, a power cut can't bring back a hold on a 
 test "however a hold and a prune overlap, the hold keeps its version or fails" with scenarios {
   with_tool(() => {
     names = publish_hourly(["a", "b"])
-    (holding, pruning) = ("hold store 1 audit", "prune store --max-age 0s")
-    (first, second) = each((holding, pruning), (pruning, holding))
-    operation = each(1..=180)
-    (result, other) = sim.pause_at_file_operation(
-      operation,
-      1m,
-      () => run_command(first),
-      _ => {
-        started = start_command(second)
-        _ = tasks.sleep(100ms)
-        started
-      },
-    )
-
-    if operation == 180 { expect other is none }  // So no operation was left out.
-    started = other else return
-    codes = (result.exit_code, started.wait_for_exit(1m) else panic("it gets its turn"))
-    (held, pruned) = if first == holding { codes } else { (codes.1, codes.0) }
+    (held, pruned) = overlap("hold store 1 audit", "prune store --max-age 0s") else return
     expect pruned == 0 and held == if names_in("store/versions").has(names[0]) { 0 } else { 1 }
   })
 }
@@ -1596,7 +1535,7 @@ test "a damaged history is never guessed at, and doesn't stop a prune" with scen
 }
 
 fn check_time_after_failing_publish() {
-  for path in ["source/rates", "source/maps/north"] { write_file(path, "new") }
+  write_source("new")
   _ = tasks.sleep(1h)
   _ = simulate(() => run_command("publish store source"))
 
@@ -1618,7 +1557,8 @@ test "whatever fails during a publish, a time only gives its version if that bec
   })
 }
 
-test "that also holds for the publish that starts an older store's history" with scenarios {
+test "whatever fails as a publish starts a history, a time only gives a version that was current"
+    with scenarios {
   with_tool(() => {
     _ = publish_contents("old")
     main_host().run_function(() => io.remove("store/history.json"))
@@ -1632,18 +1572,9 @@ test "a reader who asks for a time gets its version, at whichever step the later
     times = make_older_store()
     add_hold("2 audit")
     _ = tasks.sleep(1m)
-    (asked, operation) = (each(1, 2, 3), each(1..=90))
-    (seen, pruned) = sim.pause_at_file_operation(
-      operation,
-      1m,
-      () => read_at(times[asked]),
-      _ => {
-        _ = publish_contents("new")
-        run_command("prune store --max-age 0s")
-      },
-    )
+    asked = each(1, 2, 3)
+    (seen, _) = at_each_step(90, () => read_at(times[asked]), _ => replace_and_prune())
 
-    if operation == 90 { expect pruned is none }  // So no operation was left out.
     is_kept = names_in("store/versions").any(name => time_of(name) == times[asked])
     expect seen == if is_kept { ["b b", "c c", "d d"][asked - 1] } else { "no longer kept" }
   })
@@ -1781,19 +1712,16 @@ test "a version that's pruned or deleted at any step of a rollback never gives p
   with_tool(() => {
     names = publish_hourly(["good", "bad"])
     before = files_in("store/versions/{names[0]}")
-    (is_by_hand, operation) = (each(false, true), each(1..=200))
-    (result, meddled) = sim.pause_at_file_operation(
-      operation,
-      1m,
+    is_by_hand = each(false, true)
+    (result, _) = at_each_step(
+      200,
       () => run_command("rollback store 1"),
       _ => {
         if is_by_hand { return Meddling.remove_all.apply(names[0]) }
-        _ = start_command("prune store --max-age 0s")
-        _ = tasks.sleep(1s)
+        _ = start_and_wait("prune store --max-age 0s", 1s)
       },
     )
 
-    if operation == 200 { expect meddled is none }  // So no operation was left out.
     if result.exit_code == 0 { expect files_in("store/current") == before }
     if result.exit_code != 0 and not is_by_hand {
       expect result == refusal("no such version in store: 1")
@@ -1807,15 +1735,12 @@ test "a version can be published to another store during a rollback to it" with 
   with_tool(() => {
     make_link("source", "link", "rates")
     name = publish_source()
-    operation = each(1..=250)
-    (result, meanwhile) = sim.pause_at_file_operation(
-      operation,
-      1m,
+    (result, _) = at_each_step(
+      250,
       () => run_command("publish mirror store/versions/{name}"),
       _ => roll_back_to("1"),
     )
 
-    if operation == 250 { expect meanwhile is none }  // So no operation was left out.
     expect result.exit_code == 0
   })
 }
@@ -1980,13 +1905,7 @@ test "whichever call fails in a removal, what it says is true, and no time is fo
   with_tool(() => {
     times = make_older_store()
     names = names_in("store/versions")
-    call = each(0..=150)
-    main_host().edit_disk(disk => { disk.failing_calls = [call] })
-    result = run_command("remove store 3")
-    main_host().edit_disk(disk => {
-      if call == 150 { expect disk.failing_calls != [] }  // So no call was left out.
-      disk.failing_calls = []
-    })
+    result = run_failing_each_call(150, "remove store 3")
 
     expect result.exit_code == if result.stderr == "" { 0 } else { 1 }
     expect read_at(times[1]) == "b b" and read_at(times[3]) == "d d"
@@ -2005,21 +1924,11 @@ test "whichever call fails in a removal, what it says is true, and no time is fo
 // Starts each command at each step of the other, and returns their exit codes.
 fn overlap(one: Str, other: Str) -> (Int, Int)? {
   (first, second) = each((one, other), (other, one))
-  operation = each(1..=200)
-  (result, meanwhile) = sim.pause_at_file_operation(
-    operation,
-    1m,
-    () => run_command(first),
-    _ => {
-      started = start_command(second)
-      _ = tasks.sleep(100ms)
-      started
-    },
-  )
+  (result, meanwhile) =
+    at_each_step(200, () => run_command(first), _ => start_and_wait(second, 100ms))
 
-  if operation == 200 { expect meanwhile is none }  // So no operation was left out.
   late = try meanwhile
-  late_code = late.wait_for_exit(2h) else panic("it gets its turn")
+  late_code = late.wait_for_exit(1m) else panic("it gets its turn")
   if first == one { (result.exit_code, late_code) } else { (late_code, result.exit_code) }
 }
 
@@ -2049,19 +1958,12 @@ test "a reader that starts at any step of its version's removal keeps it, or doe
     with scenarios {
   with_tool(() => {
     names = publish_hourly(["a", "b"])
-    operation = each(1..=150)
-    (result, reader) = sim.pause_at_file_operation(
-      operation,
-      1m,
+    (result, reader) = at_each_step(
+      150,
       () => run_command("remove store 1"),
-      _ => {
-        started = start_command("read --version 1 store report")
-        _ = tasks.sleep(1s)
-        started
-      },
+      _ => start_and_wait("read --version 1 store report", 1s),
     )
 
-    if operation == 150 { expect reader is none }  // So no operation was left out.
     late = reader else return
     if names_in("store/versions") == names {
       expect result.exit_code == 1 and result.stderr.contains(": pinned")
