@@ -1,12 +1,16 @@
 // These tests run the real main on a simulated machine.
 import exec
 import file_details
-import sim
 import system
 import tasks
-import ./versions
 import server/scenarios {
-  CommandResult, HostProcess, main_host, read_file, run_command, start_command, write_file,
+  CommandResult, main_host, read_file, run_command, start_command, write_file,
+}
+import ./scenes/helpers {
+  Impostor, Meddling, add_hold, at_each_step, check_store, files_in, link_count,
+  lose_unsynced_changes, make_link, make_older_store, names_in, overlap, printed, publish_contents,
+  publish_hourly, publish_source, read_at, read_with, refusal, replace_and_prune, roll_back_to,
+  run_failing_each_call, set_group, start_and_wait, stop_being_root, time_of, write_source,
 }
 
 // Stands in for a long report. It reads one file of its version, and an hour later another, or
@@ -29,7 +33,7 @@ fn other_program(name: Str) -> u8 {
 }
 
 // Runs a test's commands on a machine that has a folder to publish, named source.
-fn with_tool(scene: fn()) {
+pub fn with_tool(scene: fn()) {
   files: [(Str, [u8])] = [("source/rates", "1"), ("source/maps/north", "hills")]
   scenarios.run(
     main,
@@ -38,198 +42,6 @@ fn with_tool(scene: fn()) {
     other_programs: name => other_program(name),
     scene,
   )
-}
-
-// Returns the new version's name.
-fn publish_source() -> Text {
-  result = run_command("publish store source")
-  expect result.exit_code == 0 and result.stderr == ""
-  copy result.stdout.words().get(1) else panic("the output names the version")
-}
-
-fn names_in(folder: Path) -> List<Text> { main_host().run_function(() => io.list_names(folder)) }
-
-fn refusal(message: Str, exit_code: Int = 1) -> CommandResult {
-  CommandResult { exit_code, stderr: "pinprune: {message}\n" }
-}
-
-// Gives both files the same contents, so that a report can tell a mix of two versions.
-fn write_source(contents: Str) {
-  for path in ["source/rates", "source/maps/north"] { write_file(path, contents) }
-}
-
-// Makes "new" current, and removes every other version that isn't in use.
-fn replace_and_prune() -> CommandResult {
-  _ = publish_contents("new")
-  run_command("prune store --max-age 0s")
-}
-
-// Starts a command, and lets it get as far as it can in this time.
-fn start_and_wait(command: Str, time: Duration) -> HostProcess {
-  started = start_command(command)
-  _ = tasks.sleep(time)
-  started
-}
-
-// Runs the test once for each step, which is a file operation of `work`. That's paused just before
-// the step, while `meanwhile` is called with the step's number. Returns both results, where the
-// second is none if `work` ended first. It has to take fewer than `step_limit` steps.
-fn at_each_step<A, B>(
-  step_limit: Int,
-  work: concurrent fn() -> A,
-  meanwhile: concurrent fn(Int) -> B,
-) -> (A, B?) {
-  step = each(1..=step_limit)
-  results = sim.pause_at_file_operation(step, 1m, work, _ => meanwhile(step))
-  if step == step_limit { expect results.1 is none }  // So no step was left out.
-  results
-}
-
-// Runs the test once for each of the command's calls on the disk, and makes that call fail. There
-// can be at most `call_limit`.
-fn run_failing_each_call(call_limit: Int, command: Str) -> CommandResult {
-  call = each(0..=call_limit)
-  main_host().edit_disk(disk => { disk.failing_calls = [call] })
-  result = run_command(command)
-  main_host().edit_disk(disk => {
-    if call == call_limit { expect disk.failing_calls != [] }  // So no call was left out.
-    disk.failing_calls = []
-  })
-
-  result
-}
-
-test "each publish adds a version, and makes it current" with scenarios {
-  with_tool(() => {
-    first = publish_source()
-    write_file("source/rates", "2")
-    second = publish_source()
-    expect first.starts_with("000001-") and second.starts_with("000002-")
-    expect read_file("store/versions/{first}/rates") == "1"
-    expect read_file("store/versions/{second}/rates") == "2"
-    expect read_file("store/versions/{second}/maps/north") == "hills"
-    main_host().run_function(() => { expect io.read_text("store/current/rates") == "2" })
-  })
-}
-
-test "a version's files are read-only, and keep their read and execute bits" with scenarios {
-  with_tool(() => {
-    main_host().run_function(() => {
-      file_details.chmod("source/rates", 0o4770)
-      file_details.chmod("source/maps", 0o550)
-      file_details.chmod("source", 0o710)
-    })
-
-    _ = publish_source()
-    main_host().run_function(() => {
-      expect file_details.metadata("store/current/rates", true)?.mode == 0o550
-      expect file_details.metadata("store/current/maps", true)?.mode == 0o750
-      expect file_details.metadata("store/current", true)?.mode == 0o710
-    })
-  })
-}
-
-test "a file keeps its time, and a shared one has the time that it was first published with"
-    with scenarios {
-  with_tool(() => {
-    original = main_host().run_function(() => io.stat("source/rates")?.modified)
-    for _ in 0..2 {
-      _ = tasks.sleep(1h)
-      _ = publish_source()
-      expect main_host().run_function(() => io.stat("store/current/rates")?.modified) == original
-      write_file("source/rates", "1")
-    }
-  })
-}
-
-test "a store can be a new disk, and other users can't hold its writers' turn" with scenarios {
-  with_tool(() => {
-    main_host().run_function(() => io.make_folders("store/lost+found"))
-    _ = publish_source()
-    main_host().run_function(() => {
-      expect file_details.metadata("store/.pinprune", false)?.mode == 0o700
-    })
-  })
-}
-
-test "a folder that has other things in it isn't made into a store" with scenarios {
-  with_tool(() => {
-    write_file("home/letter", "")
-    expect run_command("publish home source") == refusal(`"home" isn't empty, and isn't a store`)
-    expect names_in("home") == ["letter"]
-  })
-}
-
-test "a source that's missing, or that holds the store, is refused" with scenarios {
-  with_tool(() => {
-    expect run_command("publish store typo") == refusal(`"typo": no such file or folder`)
-    expect run_command("publish source/store source")
-      == refusal("the store can't be inside the folder that's published")
-  })
-}
-
-test "a publish that fails leaves nothing behind" with scenarios {
-  with_tool(() => {
-    first = publish_source()
-    main_host().run_function(() => file_details.make_pipe("source/pipe", 0o600))
-    expect run_command("publish store source")
-      == refusal(`"source/pipe": it's a pipe, a socket or a device that can't be used here`)
-    expect names_in("store/versions") == [first] and names_in("store/.pinprune").is_empty()
-  })
-}
-
-fn make_link(folder: Path, name: Str, target: Str) {
-  main_host().run_function(() => {
-    parent = io.Folder.open_to_edit(folder)
-    expect FileControl.any_link_in(target, parent.handle, name) is :done
-  })
-}
-
-test "a link that stays inside the folder is kept" with scenarios {
-  with_tool(() => {
-    (target, kept) = each(("../rates", "../rates"), ("./north", "north"), (".//", "."))
-    make_link("source/maps", "link", target)
-    _ = publish_source()
-    main_host().run_function(() => {
-      expect file_details.link_target("store/current/maps/link") == kept.bytes
-    })
-  })
-}
-
-const has_no_files = `"bare" has no files, so it takes --allow-empty to publish it`
-
-test "a source of nothing but folders is refused, unless that's allowed" with scenarios {
-  with_tool(() => {
-    first = publish_source()
-    deepest = system.any_path(each("bare", "bare/maps", "bare/maps/north"))
-    main_host().run_function(() => io.make_folders(deepest))
-    for store in ["store", "other"] {
-      expect run_command("publish {store} bare") == refusal(has_no_files)
-    }
-
-    expect names_in("store/versions") == [first] and files_in("store/current") == files_in("source")
-    expect not names_in(".").has("other")
-
-    expect run_command("publish store bare --allow-empty").exit_code == 0
-    expect names_in("store/current") == names_in("bare")
-  })
-}
-
-test "a file of no bytes counts as a file, and so does a link" with scenarios {
-  with_tool(() => {
-    main_host().run_function(() => {
-      for name in ["east", "north", "west"] { io.make_folders("bare/maps/{name}") }
-    })
-
-    if each(true, false) {
-      write_file("bare/maps/north/blank", "")
-    } else {
-      make_link("bare/maps/north", "blank", each("nowhere", "."))
-    }
-
-    expect run_command("publish store bare").exit_code == 0
-    expect names_in("store/current/maps/north") == ["blank"]
-  })
 }
 
 test "a source that's emptied at any step of a publish never gives an empty version"
@@ -246,15 +58,6 @@ test "a source that's emptied at any step of a publish never gives an empty vers
     )
 
     expect check_store() == "old old\n"
-  })
-}
-
-test "a link that may lead out of the folder is refused" with scenarios {
-  with_tool(() => {
-    make_link("source/maps", "up", "..")
-    make_link("source/maps", "way", each("/here/source/rates", "../../secret", "up/../secret"))
-    expect run_command("publish store source")
-      == refusal(`"source/maps/way" is a link that may lead out of the folder`)
   })
 }
 
@@ -338,17 +141,6 @@ fn edit_source_unseen(change: Edit) {
   }
 }
 
-// Returns each file's name, its bytes and who may read it.
-fn files_in(folder: Path) -> List<(Text, Text, Int)> {
-  main_host().run_function(() => {
-    top = io.Folder.open_to_read(folder)
-    top.walk(enter: _ => true).filter(entry => entry.stat.kind is :file).map(entry => {
-      mode = file_details.metadata_of(top.open(entry.name)).mode
-      (copy entry.name, top.read_text(entry.name), mode & 0o444)
-    })
-  })
-}
-
 test "however a source is edited during a publish, a version has its files from one moment"
     with scenarios {
   with_tool(() => {
@@ -392,16 +184,6 @@ test "a source that's moved aside and emptied during a publish never gives part 
   })
 }
 
-test "an older version can be published again, though that gives its files more links"
-    with scenarios {
-  with_tool(() => {
-    names = publish_hourly(["a", "a"])
-    _ = tasks.sleep(1h)
-    expect run_command("publish store store/versions/{names[0]}").exit_code == 0
-    expect link_count("store/current/rates") == 3
-  })
-}
-
 test "a version can be published to another store while its own gains or loses one" with scenarios {
   with_tool(() => {
     is_pruned = each(false, true)
@@ -414,107 +196,6 @@ test "a version can be published to another store while its own gains or loses o
 
     expect result.exit_code == 0 and files_in("mirror/current") == files_in("source")
   })
-}
-
-fn link_count(path: Path) -> Int? {
-  main_host().run_function(() => file_details.metadata(path, false)?.links)
-}
-
-test "a file is shared with the last version only if its bytes and mode are the same"
-    with scenarios {
-  with_tool(() => {
-    long = "x".repeat(300_000)
-    for name in ["same", "edited", "private"] { write_file("source/{name}", long + "a") }
-    _ = publish_source()
-
-    write_file("source/same", long + "a")
-    write_file("source/edited", long + "b")
-    main_host().run_function(() => file_details.chmod("source/private", 0o600))
-    _ = publish_source()
-
-    expect link_count("store/current/same") == 2 and link_count("source/same") == 1
-    expect link_count("store/current/edited") == 1 and link_count("store/current/private") == 1
-  })
-}
-
-// From here on, commands run as a user who has only group 100.
-fn stop_being_root() {
-  main_host().run_function(() => file_details.chown(".", 1000, 100))
-  main_host().edit_disk(disk => {
-    disk.user = 1000
-    disk.group = 100
-  })
-}
-
-fn set_group(path: Path, group: Int, mode: Int) {
-  main_host().run_function(() => {
-    file_details.chown(path, none, group)
-    file_details.chmod(path, mode)
-  })
-}
-
-test "a group that matters, and can't be given, is refused by name" with scenarios {
-  with_tool(() => {
-    name = each("source", "source/maps", "source/maps/north")
-    set_group(system.any_path(name), 4, each(0o754, 0o745, 0o774))
-    write_file("plain/rates", "1")
-    stop_being_root()
-    expect run_command("publish store plain").exit_code == 0
-    before = names_in("store/versions")
-
-    reason = "its group matters, and the copy can't be given that group"
-    expect run_command("publish store source") == refusal("\"{name}\" can't be published: {reason}")
-    expect names_in("store/versions") == before and files_in("store/current") == files_in("plain")
-  })
-}
-
-test "a group that makes no difference needn't be given, and its files are still shared"
-    with scenarios {
-  with_tool(() => {
-    set_group("source/rates", 4, 0o664)
-    set_group("source/maps", 4, 0o775)
-    stop_being_root()
-    for _ in 0..2 { _ = publish_source() }
-    expect link_count("store/current/rates") == 2
-  })
-}
-
-test "a file that belongs to another publisher isn't shared" with scenarios {
-  with_tool(() => {
-    _ = publish_source()
-    main_host().run_function(() => file_details.chown("store/current/rates", 1000, none))
-    _ = publish_source()
-    expect link_count("store/current/rates") == 1 and link_count("store/current/maps/north") == 2
-  })
-}
-
-test "a name can change from a file to a folder or a link, and back" with scenarios {
-  with_tool(() => {
-    write_file("other/rates/euro", "1")
-    write_file("other/maps", "hills")
-    write_file("linked/north", "hills")
-    make_link("linked", "maps", ".")
-    make_link("linked", "rates", "north")
-    for source in ["source", "other", "source", "linked", "source"] {
-      expect run_command("publish store {source}").exit_code == 0
-    }
-
-    expect link_count("store/current/maps/north") == 1
-  })
-}
-
-test "a file that can't have another link is copied" with scenarios {
-  with_tool(() => {
-    _ = publish_source()
-    FileControl.link_in.answer_next(:failed(:invalid))
-    _ = publish_source()
-    expect link_count("store/current/maps/north") == 1 and link_count("store/current/rates") == 2
-  })
-}
-
-fn publish_contents(contents: Str) -> Text {
-  write_source(contents)
-  publish_source()
 }
 
 test "a reader keeps its version when a newer one is published" with scenarios {
@@ -562,14 +243,6 @@ test "a command doesn't start unless its pin has a keeper" with scenarios {
     Exec.register("/proc/self/exe", exec.Script { runnable: false })
     expect run_command("read store report")
       == refusal("can't start the pin's keeper: it isn't a program", 125)
-  })
-}
-
-// Publishes a version an hour, with these contents, and returns their names.
-fn publish_hourly(contents: [Str]) -> List<Text> {
-  contents.map(text => {
-    _ = tasks.sleep(1h)
-    publish_contents(text)
   })
 }
 
@@ -691,18 +364,6 @@ test "a prune clears what an interrupted run left, and nothing else" with scenar
   })
 }
 
-type Impostor = file | pipe | link | broken_link
-
-// Puts something that isn't a folder at a version's name. A link leads to the version `real`.
-fn Impostor.plant(self, name: Str, real: Str) {
-  match self {
-    :file => write_file("store/versions/{name}", "x")
-    :pipe => main_host().run_function(() => file_details.make_pipe("store/versions/{name}", 0o600))
-    :link => make_link("store/versions", name, real)
-    :broken_link => make_link("store/versions", name, "nowhere")
-  }
-}
-
 test "only a folder is a version, and a prune leaves anything else alone" with scenarios {
   with_tool(() => {
     names = publish_hourly(["a", "b"])
@@ -763,19 +424,6 @@ test "a limit that makes no sense is refused" with scenarios {
     limit = each("--max-age=-1h", "--max-age 7", "--max-size=-1", "--max-size big")
     expect run_command("prune store {limit}").exit_code == 2
   })
-}
-
-// Checks that each version has the files of one `publish_contents`, and returns what a reader sees.
-fn check_store() -> Text {
-  for name in names_in("store/versions") {
-    main_host().run_function(() => {
-      expect io.read("store/versions/{name}/rates") == io.read("store/versions/{name}/maps/north")
-    })
-  }
-
-  result = run_command("read store report")
-  expect result.exit_code == 0
-  result.stdout
 }
 
 test "a reader gets a whole version, at whichever step its own is replaced and pruned"
@@ -923,37 +571,6 @@ test "readers, publishers and pruners can all run at once" with scenarios {
   })
 }
 
-fn lose_unsynced_changes() {
-  seed = Sim.below(9)
-  main_host().edit_disk(disk => disk.restart(seed))
-}
-
-test "whatever fails during a publish, the old version or the new one is current" with scenarios {
-  with_tool(() => {
-    _ = publish_contents("old")
-    write_source("new")
-    result = simulate(() => run_command("publish store source"))
-
-    // If the publish was killed before its last sync, this prune mustn't rely on what it did.
-    expect run_command("prune store --max-age 0s").exit_code == 0
-    lose_unsynced_changes()
-
-    seen = check_store()
-    expect seen == "new new\n" or (seen == "old old\n" and result.exit_code != 0)
-    _ = publish_contents("next")
-    expect check_store() == "next next\n"
-  })
-}
-
-test "a first publish that's interrupted can be run again" with scenarios {
-  with_tool(() => {
-    write_file("source/rates", "hills")
-    _ = simulate(() => run_command("publish store source"))
-    _ = publish_contents("a")
-    expect check_store() == "a a\n"
-  })
-}
-
 test "whatever fails during a prune, no version is left incomplete" with scenarios {
   with_tool(() => {
     names = publish_hourly(["a", "a", "b"])
@@ -969,6 +586,7 @@ test "whatever fails during a prune, no version is left incomplete" with scenari
 
 // What may happen in the hour before a prune. Files come in two sizes, and are often unchanged.
 type Content = short | long
+
 type Event = publish(rates: Content, north: Content) | pin | back_up_rates | hold | release
 
 // A version as the spec sees it: two folders and two files, each with a number for its identity.
@@ -1066,7 +684,9 @@ fn Model.line_start(self, version: ModelVersion, left: [ModelVersion], max_hours
 }
 
 type Events = List<Event> where it.size <= 12
+
 type Hours = Int where 0 <= it <= 13
+
 type Kibibytes = Int where 0 <= it <= 200
 
 test "a prune and its dry run match a simple model" (events: Events, hours: Hours, limit: Kibibytes)
@@ -1214,25 +834,6 @@ test "a file that leaves a version during a prune doesn't make newer versions go
   })
 }
 
-// What a reader, or someone who is making room by hand, might do to a version.
-type Meddling = add_file | remove_file | replace_file | link_to_current | remove_folder | remove_all
-
-// Does nothing if the version has already gone.
-fn Meddling.apply(self, name: Str) {
-  folder: Path = "store/versions/{name}"
-  main_host().run_function(() => {
-    if not io.exists(folder) { return }
-    match self {
-      :add_file => io.save("{folder}/new", "x".repeat(50_000))
-      :remove_file => io.remove("{folder}/rates")
-      :replace_file => io.rename("source/rates", "{folder}/rates")
-      :link_to_current => file_details.make_hard_link("store/current/rates", "{folder}/new")
-      :remove_folder => io.remove_tree("{folder}/maps")
-      :remove_all => io.remove_tree(folder)
-    }
-  })
-}
-
 test "whatever is done to a version that has to go, the right ones stay and their size is true"
     with scenarios {
   with_tool(() => {
@@ -1255,8 +856,6 @@ test "whatever is done to a version that has to go, the right ones stay and thei
   })
 }
 
-fn printed(lines: [Text]) -> CommandResult { CommandResult { stdout: lines.join("\n") + "\n" } }
-
 test "list prints the versions, oldest first, and says which is current" with scenarios {
   with_tool(() => {
     expect run_command("list source") == refusal(`"source" isn't a store`)
@@ -1274,15 +873,6 @@ test "a listing has the current version, at whichever step that's replaced and p
 
     expect listing.exit_code == 0 and listing.stdout.ends_with(" current\n")
   })
-}
-
-// Returns what a reader sees, or else why its command didn't run.
-fn read_with(options: Str) -> Text {
-  result = run_command("read {options} store report --quick")
-  if result.exit_code == 0 { return result.stdout.trim() }
-  expect result.exit_code == 125 and result.stdout == ""
-  ["no such version", "no longer kept"].first_where(reason => result.stderr.contains(reason))
-    else result.stderr
 }
 
 test "a version can be read by its name, by its number or as current" with scenarios {
@@ -1343,10 +933,6 @@ test "a reader gets the version that it asked for or none, at whichever step tha
 
     expect seen == if names_in("store/versions").has(name) { "old old" } else { otherwise }
   })
-}
-
-fn add_hold(version_and_label: Str) {
-  expect run_command("hold store {version_and_label}").exit_code == 0
 }
 
 test "a version may have several labels, but a label only one version" with scenarios {
@@ -1453,10 +1039,6 @@ test "however a hold and a prune overlap, the hold keeps its version or fails" w
   })
 }
 
-fn time_of(name: Str) -> Moment { versions.parse(name)?.published else panic("it's a version") }
-
-fn read_at(moment: Moment) -> Text { read_with("--at {moment}") }
-
 test "a time gives the version that was current then, if that's still kept" with scenarios {
   with_tool(() => {
     times = publish_hourly(["a", "b", "c", "d"]).map(name => time_of(name))
@@ -1484,17 +1066,6 @@ test "a time that's malformed, or comes with a version, is refused" with scenari
 
     expect run_command("read {options} store report").exit_code == 2
   })
-}
-
-// Returns the times of a store's four versions. The program that wrote it kept no history.
-fn make_older_store() -> List<Moment> {
-  names = publish_hourly(["a", "b", "c", "d"])
-  main_host().run_function(() => {
-    io.remove("store/history.json")
-    io.remove_tree("store/versions/{names[0]}")
-  })
-
-  names.map(name => time_of(name))
 }
 
 test "an older store's listed versions are found by time, and later pruning loses none"
@@ -1644,13 +1215,6 @@ test "a time gives what a list of all that have ever been current would" (steps:
       expect read_at(moment) == expected
     }
   })
-}
-
-// Returns the new version's name.
-fn roll_back_to(word: Str) -> Text {
-  result = run_command("rollback store {word}")
-  expect result.exit_code == 0 and result.stderr == "" and result.stdout.starts_with("published ")
-  copy result.stdout.words().get(1) else panic("the output names the version")
 }
 
 test "a rollback adds a current version that shares an older one's files, but not its labels"
@@ -1919,17 +1483,6 @@ test "whichever call fails in a removal, what it says is true, and no time is fo
     expect result.exit_code == 1 or names_in("store/.pinprune").is_empty()
     expect read_at(times[2]) == "no longer kept"
   })
-}
-
-// Starts each command at each step of the other, and returns their exit codes.
-fn overlap(one: Str, other: Str) -> (Int, Int)? {
-  (first, second) = each((one, other), (other, one))
-  (result, meanwhile) =
-    at_each_step(200, () => run_command(first), _ => start_and_wait(second, 100ms))
-
-  late = try meanwhile
-  late_code = late.wait_for_exit(1m) else panic("it gets its turn")
-  if first == one { (result.exit_code, late_code) } else { (late_code, result.exit_code) }
 }
 
 test "however a removal overlaps a hold, or another removal, just one of them succeeds"
