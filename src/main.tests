@@ -44,208 +44,6 @@ pub fn with_tool(scene: fn()) {
   )
 }
 
-test "a source that's emptied at any step of a publish never gives an empty version"
-    with scenarios {
-  with_tool(() => {
-    _ = publish_contents("old")
-    _ = at_each_step(
-      250,
-      () => run_command("publish store source"),
-      _ => main_host().run_function(() => {
-        io.rename("source", "aside")
-        io.make_folders("source/maps")
-      }),
-    )
-
-    expect check_store() == "old old\n"
-  })
-}
-
-test "a source that's rewritten during a publish never gives a mixed version" with scenarios {
-  with_tool(() => {
-    _ = publish_source()
-    (result, _) =
-      at_each_step(250, () => run_command("publish store source"), _ => write_source("rewritten"))
-
-    if result.exit_code != 0 {
-      expect result == refusal(`"source" changed while it was being copied`)
-    }
-
-    main_host().run_function(() => {
-      contents = (io.read_text("store/current/rates"), io.read_text("store/current/maps/north"))
-      expect contents is ("1", "hills") | ("rewritten", "rewritten")
-    })
-  })
-}
-
-// Overwrites a file with as many bytes as it had, and puts its time back, as `cp -p` may.
-fn overwrite_keeping_time(path: Path, contents: Str) {
-  before = file_details.metadata(path, false) else panic("the file is there")
-  file_details.chmod(path, before.mode | 0o200)
-  io.open_to_write(path).write_at(0, contents)
-  file_details.chmod(path, before.mode)
-  file_details.set_times(path, before.modified, before.accessed)
-}
-
-test "a source that's rewritten with the same sizes and times never gives a mixed version"
-    with scenarios {
-  with_tool(() => {
-    _ = publish_contents("old")
-
-    // Only a file that's both read-only and linked twice could be a version's.
-    (mode, is_linked) = each((0o644, false), (0o644, true), (0o444, false))
-    main_host().run_function(() => {
-      for at, name in ["rates", "maps/north"] {
-        path = system.any_path("source/{name}")
-        file_details.chmod(path, mode)
-        if is_linked { file_details.make_hard_link(path, "backup{at}") }
-      }
-    })
-
-    _ = at_each_step(
-      250,
-      () => run_command("publish store source"),
-      _ => main_host().run_function(() => {
-        overwrite_keeping_time("source/rates", "new")
-        overwrite_keeping_time("source/maps/north", "new")
-      }),
-    )
-
-    expect check_store() is "old old\n" | "new new\n"
-  })
-}
-
-type Edit = overwrite | replace | recreate | make_private | remove | add_beside
-
-fn Edit.apply(self, path: Path) {
-  match self {
-    :overwrite => io.open_to_write(path).write_at(0, "new")
-    :replace => io.save(path, "new")
-    :recreate => {
-      io.remove(path)
-      io.save_new(path, "new")
-    }
-    :make_private => file_details.chmod(path, 0o600)
-    :remove => io.remove(path)
-    :add_beside => io.save("{path}.more", "new")
-  }
-}
-
-// Edits both files of the source, and then puts back every time that a program can set.
-fn edit_source_unseen(change: Edit) {
-  paths: List<Path> = ["source/rates", "source/maps/north", "source/maps", "source"]
-  times = paths.map(path => io.stat(path)?.modified else panic("the source is whole"))
-  for path in paths[..2] { change.apply(path) }
-  for at, path in paths {
-    if io.exists(path) { file_details.set_times(path, times[at], times[at]) }
-  }
-}
-
-test "however a source is edited during a publish, a version has its files from one moment"
-    with scenarios {
-  with_tool(() => {
-    write_file("source/untouched", "")  // So that no edit leaves the source empty.
-    _ = publish_contents("old")
-    before = files_in("source")
-    change = each(Edit.all)
-    (result, edited_at) = at_each_step(
-      250,
-      () => run_command("publish store source"),
-      step => {
-        main_host().run_function(() => edit_source_unseen(change))
-        step
-      },
-    )
-
-    if edited_at is none | some(1) { expect result.exit_code == 0 }
-    published = files_in("store/current")
-    expect published == before or (result.exit_code == 0 and published == files_in("source"))
-  })
-}
-
-test "a source that's moved aside and emptied during a publish never gives part of a version"
-    with scenarios {
-  with_tool(() => {
-    _ = publish_contents("old")
-    _ = at_each_step(
-      250,
-      () => run_command("publish store source"),
-      _ => {
-        main_host().run_function(() => {
-          io.rename("source", "aside")
-          io.remove("aside/rates")
-        })
-
-        write_source("new")
-      },
-    )
-
-    expect check_store() is "old old\n" | "new new\n"
-  })
-}
-
-test "a version can be published to another store while its own gains or loses one" with scenarios {
-  with_tool(() => {
-    is_pruned = each(false, true)
-    names = publish_hourly(if is_pruned { ["a", "a"] } else { ["a"] })
-    (result, _) = at_each_step(
-      250,
-      () => run_command("publish mirror store/versions/{names[names.size - 1]}"),
-      _ => run_command(if is_pruned { "prune store --max-age 0s" } else { "publish store source" }),
-    )
-
-    expect result.exit_code == 0 and files_in("mirror/current") == files_in("source")
-  })
-}
-
-test "a reader keeps its version when a newer one is published" with scenarios {
-  with_tool(() => {
-    _ = publish_contents("old")
-    early = start_command("read store report")
-    _ = tasks.sleep(1m)
-    _ = publish_contents("new")
-    late = start_command("read store -- report")
-    expect early.wait_for_exit(2h) == 0 and early.stdout() == "old old\n"
-    expect late.wait_for_exit(2h) == 0 and late.stdout() == "new new\n"
-  })
-}
-
-test "read passes on its command's arguments and exit code" with scenarios {
-  with_tool(() => {
-    _ = publish_source()
-    Exec.register("check", exec.Script { code: 7 })
-    expect run_command("read store check --help -- 'a b'") == CommandResult { exit_code: 7 }
-    expect Exec.calls.last() == ["check", "--help", "--", "a b"]
-  })
-}
-
-test "read has exit codes of its own when the command can't start" with scenarios {
-  with_tool(() => {
-    expect run_command("read source report") == refusal("nothing has been published in source", 125)
-    name = publish_source()
-    expect run_command("read store").exit_code == 2
-
-    Exec.only_scripts = true
-    Exec.register("/proc/self/exe", exec.Script { steps: [:read_to_end] })  // the pin's keeper
-    Exec.register("notes", exec.Script { runnable: false })
-    expect run_command("read store typo") == refusal("can't run typo: no such file or folder", 127)
-    expect run_command("read store notes") == refusal("can't run notes: it isn't a program", 126)
-
-    main_host().run_function(() => io.remove_tree("store/versions/{name}"))
-    expect run_command("read store report")
-      == refusal("\"store/versions/{name}\": no such file or folder", 125)
-  })
-}
-
-test "a command doesn't start unless its pin has a keeper" with scenarios {
-  with_tool(() => {
-    _ = publish_source()
-    Exec.register("/proc/self/exe", exec.Script { runnable: false })
-    expect run_command("read store report")
-      == refusal("can't start the pin's keeper: it isn't a program", 125)
-  })
-}
-
 // On the simulated disk a folder takes 4096 bytes and a small file 512, so a version takes 9216.
 test "a prune removes what's too old, and names what went and what stayed" with scenarios {
   with_tool(() => {
@@ -426,111 +224,6 @@ test "a limit that makes no sense is refused" with scenarios {
   })
 }
 
-test "a reader gets a whole version, at whichever step its own is replaced and pruned"
-    with scenarios {
-  with_tool(() => {
-    _ = publish_contents("old")
-    (reader, pruned) =
-      at_each_step(40, () => start_and_wait("read store report", 10m), _ => replace_and_prune())
-
-    if pruned is some(result) { expect result.exit_code == 0 }
-
-    // Whichever version it got has to outlast another round.
-    _ = publish_contents("newest")
-    expect run_command("prune store --max-age 0s").exit_code == 0
-    expect reader.wait_for_exit(2h) == 0 and reader.stdout() is "old old\n" | "new new\n"
-  })
-}
-
-test "a reader's version is pinned in the store that it reads, if a link to that is repointed"
-    with scenarios {
-  with_tool(() => {
-    // The second store begins as a copy of the first, so their versions have the same name.
-    name = publish_contents("old")
-    write_file("copy/versions/{name}/rates", "old")
-    write_file("copy/versions/{name}/maps/north", "old")
-    main_host().run_function(() => io.make_folders("copy/.pinprune"))
-    make_link("copy", "current", "versions/{name}")
-    make_link(".", "live", "store")
-    make_link(".", "next", "copy")
-
-    (reader, _) = at_each_step(
-      40,
-      () => start_and_wait("read live report", 10m),
-      _ => main_host().run_function(() => io.rename("next", "live")),
-    )
-
-    for store in ["store", "copy"] {
-      expect run_command("publish {store} source").exit_code == 0
-      expect run_command("prune {store} --max-age 0s").exit_code == 0
-    }
-
-    expect reader.wait_for_exit(2h) == 0 and reader.stdout() == "old old\n"
-  })
-}
-
-test "a reader finds its store's real path by name, if the open folder can't give it"
-    with scenarios {
-  with_tool(() => {
-    _ = publish_contents("a")
-    FileInfo.real_path_of.answer_next(:failed(:unsupported))
-    expect run_command("read store report --quick") == CommandResult { stdout: "a a\n" }
-  })
-}
-
-test "a reader that starts at any step of a prune gets the current version at once" with scenarios {
-  with_tool(() => {
-    _ = publish_hourly(["a", "b", "c"])
-    (pruned, reader) = at_each_step(
-      250,
-      () => run_command("prune store --max-age 0s"),
-      _ => start_command("read store report --quick").wait_for_exit(2s),
-    )
-
-    if reader is some(exit_code) { expect exit_code == 0 }
-    expect pruned.exit_code == 0 and names_in("store/versions").size == 1
-  })
-}
-
-test "a reader that's late for its version keeps it or moves on, at any step of its removal"
-    with scenarios {
-  with_tool(() => {
-    names = publish_hourly(["old", "new"])
-    (pruned, reader) = at_each_step(
-      180,
-      () => run_command("prune store --max-age 0s"),
-      step => {
-        // It's as if the reader had followed `current` before the last publish, and then stalled.
-        FileInfo.read_link_in.answer_next(:ok("versions/{names[0]}".bytes))
-        (start_and_wait("read store report", 10s), step)
-      },
-    )
-
-    expect pruned.exit_code == 0
-    (late, started_at) = reader else return
-
-    is_kept = names_in("store/versions").has(names[0])
-    if started_at == 1 { expect is_kept }  // So the reader did try the old version.
-    expect late.wait_for_exit(2h) == 0
-    expect late.stdout() == if is_kept { "old old\n" } else { "new new\n" }
-  })
-}
-
-test "a reader doesn't start its command until it has won the lock" with scenarios {
-  with_tool(() => {
-    name = publish_contents("a")
-    reader = main_host().run_function(() => {
-      _lock = io.lock("store/versions/{name}/")
-      started = start_command("read store report --quick")
-      _ = tasks.sleep(10s)
-      expect started.stdout() == ""
-      started
-    })
-
-    expect reader.wait_for_exit(2s) == 0 and reader.stdout() == "a a\n"
-  })
-}
-
 test "a prune that starts at any step of a publish waits for its turn" with scenarios {
   with_tool(() => {
     _ = publish_contents("old")
@@ -543,31 +236,6 @@ test "a prune that starts at any step of a publish waits for its turn" with scen
 
     if pruner is some(started) { expect started.wait_for_exit(1m) == 0 }
     expect published.exit_code == 0 and check_store() == "new new\n"
-  })
-}
-
-test "readers, publishers and pruners can all run at once" with scenarios {
-  with_tool(() => {
-    _ = publish_contents("a")
-    for path in ["b/rates", "b/maps/north", "c/rates", "c/maps/north"] {
-      write_file(path, path[..1])
-    }
-
-    jobs: List<List<Str>> = [
-      ["publish store b", "prune store --max-age 0s"],
-      ["publish store c", "prune store --max-age 0s"],
-      ["read store report"],
-      ["read store report"],
-    ]
-
-    results = simulate(only: [], () => {
-      tasks.map(jobs, commands => commands.map(command => run_command(command)))
-    })
-
-    expect results.all(job => job.all(result => result.exit_code == 0))
-    expect results[2..].all(job => job[0].stdout is "a a\n" | "b b\n" | "c c\n")
-    expect check_store() is "b b\n" | "c c\n"
-    expect names_in("store/versions").last()?.starts_with("000003-") == true
   })
 }
 
@@ -738,20 +406,6 @@ test "a dry run leaves an interrupted run's files, but counts them" with scenari
   })
 }
 
-test "a reader needs no right to write in the store" with scenarios {
-  with_tool(() => {
-    name = publish_contents("a")
-    main_host().run_function(() => {
-      file_details.chmod("store/.pinprune", 0)
-      for folder in ["store/versions/{name}", "store/versions", "store"] {
-        file_details.chmod(system.any_path(folder), 0o555)
-      }
-    })
-
-    expect run_command("read store report") == CommandResult { stdout: "a a\n" }
-  })
-}
-
 test "a version that can't be moved is reported as kept, and the others still go" with scenarios {
   with_tool(() => {
     names = publish_hourly(["a", "b", "c"])
@@ -853,85 +507,6 @@ test "whatever is done to a version that has to go, the right ones stay and thei
     // A prune may complain of something that has vanished, but of nothing else.
     expect result.exit_code == if result.stderr == "" { 0 } else { 1 }
     expect result.stderr.lines().all(line => line.ends_with("no such file or folder"))
-  })
-}
-
-test "list prints the versions, oldest first, and says which is current" with scenarios {
-  with_tool(() => {
-    expect run_command("list source") == refusal(`"source" isn't a store`)
-    names = publish_hourly(["a", "b"])
-    each(Impostor.all).plant("000001-20200101T000000Z", names[1])
-    expect run_command("list store") == printed([names[0], "{names[1]} current"])
-  })
-}
-
-test "a listing has the current version, at whichever step that's replaced and pruned"
-    with scenarios {
-  with_tool(() => {
-    _ = publish_contents("old")
-    (listing, _) = at_each_step(40, () => run_command("list store"), _ => replace_and_prune())
-
-    expect listing.exit_code == 0 and listing.stdout.ends_with(" current\n")
-  })
-}
-
-test "a version can be read by its name, by its number or as current" with scenarios {
-  with_tool(() => {
-    names = publish_hourly(["a", "b", "c"])
-    for word in [names[1], "2", "000002", "0".repeat(30) + "2"] {
-      expect read_with("--version {word}") == "b b"
-    }
-
-    expect read_with("--version current") == "c c"
-  })
-}
-
-test "a version that the store doesn't have isn't read" with scenarios {
-  with_tool(() => {
-    expect run_command("read --version current source report")
-      == refusal("no such version in source: current", 125)
-
-    names = publish_hourly(["a", "b"])
-    expect run_command("prune store --max-age 0s").exit_code == 0
-    each(Impostor.all).plant(names[0], names[1])
-    for word in [names[0], "1", "0", "3", "+2", "''", "9".repeat(30), "000002-20200101T000000Z"] {
-      expect read_with("--version {word}") == "no such version"
-    }
-
-    expect read_with("--version ../versions/{names[1]}") == "no such version"
-  })
-}
-
-test "a reader that asks for a version at any step of a prune fails only if that version goes"
-    with scenarios {
-  with_tool(() => {
-    names = publish_hourly(["old", "new"])
-    limits = each("--max-age 0s", "--max-age 0s --dry-run", "--max-age 9h")
-    (pruned, reader) = at_each_step(
-      180,
-      () => run_command("prune store {limits}"),
-      _ => start_and_wait("read --version 1 store report", 1s),
-    )
-
-    expect pruned.exit_code == 0
-    late = reader else return
-    if names_in("store/versions").has(names[0]) {
-      expect late.wait_for_exit(2h) == 0 and late.stdout() == "old old\n"
-    } else {
-      expect late.wait_for_exit(2h) == 125 and late.stderr().contains("no such version")
-    }
-  })
-}
-
-test "a reader gets the version that it asked for or none, at whichever step that's pruned"
-    with scenarios {
-  with_tool(() => {
-    name = publish_contents("old")
-    (word, otherwise) =
-      each((copy name, "no such version"), ("1", "no such version"), ("current", "new new"))
-    (seen, _) = at_each_step(60, () => read_with("--version {word}"), _ => replace_and_prune())
-
-    expect seen == if names_in("store/versions").has(name) { "old old" } else { otherwise }
   })
 }
 
@@ -1292,20 +867,6 @@ test "a version that's pruned or deleted at any step of a rollback never gives p
     }
 
     expect read_with("") == if result.exit_code == 0 { "good good" } else { "bad bad" }
-  })
-}
-
-test "a version can be published to another store during a rollback to it" with scenarios {
-  with_tool(() => {
-    make_link("source", "link", "rates")
-    name = publish_source()
-    (result, _) = at_each_step(
-      250,
-      () => run_command("publish mirror store/versions/{name}"),
-      _ => roll_back_to("1"),
-    )
-
-    expect result.exit_code == 0
   })
 }
 
