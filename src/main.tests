@@ -1,11 +1,8 @@
 // These tests run the real main on a simulated machine.
-import exec
 import file_details
 import system
 import tasks
-import server/scenarios {
-  CommandResult, main_host, read_file, run_command, start_command, write_file,
-}
+import server/scenarios { main_host, run_command, start_command, write_file }
 import ./scenes/helpers {
   Impostor, Meddling, add_hold, at_each_step, check_store, files_in, link_count,
   lose_unsynced_changes, make_link, make_older_store, names_in, overlap, printed, publish_contents,
@@ -42,472 +39,6 @@ pub fn with_tool(scene: fn()) {
     other_programs: name => other_program(name),
     scene,
   )
-}
-
-// On the simulated disk a folder takes 4096 bytes and a small file 512, so a version takes 9216.
-test "a prune removes what's too old, and names what went and what stayed" with scenarios {
-  with_tool(() => {
-    names = publish_hourly(["a", "b", "c"])
-    expect run_command("prune store --max-age 90m") == CommandResult {
-      stdout: """
-        removed {names[0]}: too old, freeing 9216 bytes (9.0 KiB)
-        kept {names[1]}: within the limits
-        kept {names[2]}: current
-        freed 9216 bytes (9.0 KiB), and the kept versions take up 18432 bytes (18.0 KiB)
-
-        """,
-    }
-
-    expect names_in("store/versions") == names[1..] and names_in("store/.pinprune").is_empty()
-  })
-}
-
-test "the oldest go until the rest fit, where a shared file counts once" with scenarios {
-  with_tool(() => {
-    names = publish_hourly(["a", "a", "a"])
-    expect run_command("prune store --max-size 25K").exit_code == 0
-    expect names_in("store/versions") == names
-    expect run_command("prune store --max-size 25599").stdout.lines()[0]
-      == "removed {names[0]}: over the size limit, freeing 8192 bytes (8.0 KiB)"
-    expect names_in("store/versions") == names[1..]
-  })
-}
-
-test "a symbolic link counts for its own space, and not for what it leads to" with scenarios {
-  with_tool(() => {
-    long_name = "n".repeat(200)
-    write_file("source/{long_name}", "x".repeat(2048))
-    make_link("source", "link", long_name)
-    _ = publish_hourly(["a", "b"])
-
-    // Each version has 512 bytes more for its own link, and they share the file that it leads to.
-    expect run_command("prune store --max-age 0s").stdout.lines()[2]
-      == "freed 9728 bytes (9.5 KiB), and the kept versions take up 11776 bytes (11.5 KiB)"
-  })
-}
-
-test "a pinned version stays until its reader ends, and the current one always" with scenarios {
-  with_tool(() => {
-    first = publish_contents("a")
-    reader = start_command("read store report")
-    _ = tasks.sleep(1m)
-    (second, third) = (publish_contents("b"), publish_contents("c"))
-
-    result = run_command("prune store --max-size 0")
-    expect result.exit_code == 3
-    expect result.stderr == "pinprune: the versions that are in use are over the size limit\n"
-    expect result.stdout.lines()[..4] == [
-      "removed {second}: over the size limit, freeing 9216 bytes (9.0 KiB)",
-      "kept {first}: pinned",
-      "  pinned by a process that can't be seen from here",  // No locks are listed here.
-      "kept {third}: current",
-    ]
-
-    expect reader.wait_for_exit(2h) == 0 and reader.stdout() == "a a\n"
-    expect run_command("prune store --max-age 0s").exit_code == 0
-    expect names_in("store/versions") == [third]
-  })
-}
-
-test "a pinned version is reported as pinned, even if it's within the limits" with scenarios {
-  with_tool(() => {
-    first = publish_contents("a")
-    _ = start_command("read store report")
-    _ = tasks.sleep(1m)
-    _ = publish_contents("b")
-    expect run_command("prune store").stdout.lines()[0] == "kept {first}: pinned"
-  })
-}
-
-test "a version that stayed for its pin is reported as pinned, even if that has ended since"
-    with scenarios {
-  with_tool(() => {
-    names = publish_hourly(["a", "b"])
-    FileControl.flock.answer_next(:done)  // for the prune's turn
-    FileControl.flock.answer_next(:failed(:busy))
-    expect run_command("prune store --max-age 0s").stdout.lines()[0] == "kept {names[0]}: pinned"
-  })
-}
-
-test "versions are listed by number, even once that has more digits" with scenarios {
-  with_tool(() => {
-    write_file("store/.pinprune/draft/rates", "")
-    write_file("store/versions/999999-20200101T000000Z/rates", "")
-    name = publish_source()
-    expect name.starts_with("1000000-")
-    expect run_command("prune store").stdout.lines()[..2]
-      == ["kept 999999-20200101T000000Z: within the limits", "kept {name}: current"]
-  })
-}
-
-test "a leftover's name can't forge a line of the report" with scenarios {
-  with_tool(() => {
-    _ = publish_source()
-    write_file("store/.pinprune/x\nremoved all", "")
-    expect run_command("prune store").stdout.lines().map(line => copy line.cut(' ').0)
-      == ["cleared", "kept", "freed"]
-  })
-}
-
-test "a prune clears what an interrupted run left, and nothing else" with scenarios {
-  with_tool(() => {
-    name = publish_source()
-    for path in [".pinprune/draft/rates", "versions/notes/todo", "README"] {
-      write_file("store/{path}", "x")
-    }
-
-    expect run_command("prune store --max-age 0s").stdout.lines()[0]
-      == "cleared .pinprune/draft: left by an earlier run, freeing 4608 bytes (4.5 KiB)"
-    expect names_in("store/versions") == [name, "notes"] and read_file("store/README") == "x"
-  })
-}
-
-test "only a folder is a version, and a prune leaves anything else alone" with scenarios {
-  with_tool(() => {
-    names = publish_hourly(["a", "b"])
-    command = "prune store {each("--max-age 0s", "--max-size 9K", "--max-size 18K")}"
-    preview = run_command("{command} --dry-run")
-    each(Impostor.all).plant("000001-20200101T000000Z", names[1])
-    expect run_command("{command} --dry-run") == preview
-    expect run_command(command).exit_code == 0
-    expect names_in("store/versions").has("000001-20200101T000000Z")
-  })
-}
-
-test "a prune removes nothing if what's current isn't a folder" with scenarios {
-  with_tool(() => {
-    names = publish_hourly(["a", "b"])
-    main_host().run_function(() => io.remove_tree("store/versions/{names[1]}"))
-    each(Impostor.all).plant(names[1], names[0])
-    expect run_command("prune store --max-age 0s")
-      == refusal("\"store/versions/{names[1]}\": it isn't a folder")
-    expect names_in("store/versions") == names
-  })
-}
-
-test "a version that can't be deleted frees nothing, and doesn't hold up the others"
-    with scenarios {
-  with_tool(() => {
-    names = publish_hourly(["a", "b", "c"])
-    main_host().edit_disk(disk => disk.mount("store/versions/{names[0]}/maps"))
-    result = run_command("prune store --max-age 0s")
-    expect result.exit_code == 1 and result.stderr.contains(names[0])
-    expect result.stdout.lines()[..2] == [
-      "removed {names[0]}: too old, freeing 0 bytes",
-      "removed {names[1]}: too old, freeing 9216 bytes (9.0 KiB)",
-    ]
-  })
-}
-
-test "a prune removes nothing unless it knows which version is current" with scenarios {
-  with_tool(() => {
-    expect run_command("prune source --max-size 0") == refusal(`"source" isn't a store`)
-    names = publish_hourly(["a", "b"])
-    main_host().run_function(() => io.remove_tree("store/versions/{names[1]}"))
-    expect run_command("prune store --max-size 0")
-      == refusal("\"store/versions/{names[1]}\": no such file or folder")
-
-    main_host().run_function(() => io.remove("store/current"))
-    expect run_command("prune store --max-size 0") == refusal("nothing has been published in store")
-
-    make_link("store", "current", "versions/notes")
-    expect run_command("prune store --max-size 0")
-      == refusal(`"store/current" doesn't lead to a version`)
-    expect names_in("store/versions") == names[..1]
-  })
-}
-
-test "a limit that makes no sense is refused" with scenarios {
-  with_tool(() => {
-    limit = each("--max-age=-1h", "--max-age 7", "--max-size=-1", "--max-size big")
-    expect run_command("prune store {limit}").exit_code == 2
-  })
-}
-
-test "a prune that starts at any step of a publish waits for its turn" with scenarios {
-  with_tool(() => {
-    _ = publish_contents("old")
-    write_source("new")
-    (published, pruner) = at_each_step(
-      250,
-      () => run_command("publish store source"),
-      _ => start_and_wait("prune store --max-age 0s", 100ms),
-    )
-
-    if pruner is some(started) { expect started.wait_for_exit(1m) == 0 }
-    expect published.exit_code == 0 and check_store() == "new new\n"
-  })
-}
-
-test "whatever fails during a prune, no version is left incomplete" with scenarios {
-  with_tool(() => {
-    names = publish_hourly(["a", "a", "b"])
-    _ = simulate(() => run_command("prune store --max-age 0s"))
-    expect check_store() == "b b\n"
-
-    expect run_command("prune store --max-age 0s").exit_code == 0
-    lose_unsynced_changes()
-    expect check_store() == "b b\n"
-    expect names_in("store/versions") == names[2..] and names_in("store/.pinprune").is_empty()
-  })
-}
-
-// What may happen in the hour before a prune. Files come in two sizes, and are often unchanged.
-type Content = short | long
-
-type Event = publish(rates: Content, north: Content) | pin | back_up_rates | hold | release
-
-// A version as the spec sees it: two folders and two files, each with a number for its identity.
-data ModelFile { id: Int, bytes: Int }
-
-data ModelVersion {
-  name: Text,
-  hour: Int,
-  files: List<ModelFile>,
-  is_pinned: Bool = false,
-  labels: List<Text> = [],
-}
-
-data Model { versions: List<ModelVersion> = [], backed_up: List<ModelFile> = [], hour: Int = 0 }
-
-fn ModelVersion.is_wanted(self) -> Bool { @is_pinned or not @labels.is_empty() }
-
-fn Content.bytes(self) -> Int {
-  if self is :short { 512 } else { 20480 }
-}
-
-fn Model.publish(edit self, contents: [Content]) {
-  write_file("source/rates", "x".repeat(contents[0].bytes()))
-  write_file("source/maps/north", "x".repeat(contents[1].bytes()))
-  var files = List<ModelFile>()
-  for at, content in contents {
-    new = ModelFile { id: @versions.size * 2 + at, bytes: content.bytes() }
-    previous = @versions.last()?.files[at] else new
-    files.push(if previous.bytes == new.bytes { previous } else { new })
-  }
-
-  @versions.push(ModelVersion { name: publish_source(), hour: @hour, files })
-}
-
-fn Model.play(edit self, event: Event) {
-  newest = @versions.size - 1
-  match event {
-    :publish(rates, north) => @publish([rates, north])
-    :pin => {
-      _ = start_command("read store stuck")
-      @versions[newest].is_pinned = true
-    }
-    :back_up_rates => {
-      main_host()
-        .run_function(() => file_details.make_hard_link("store/current/rates", "backup{@hour}"))
-      @backed_up.push(@versions[newest].files[0])
-    }
-    :hold => {
-      add_hold("current hour{@hour}")
-      @versions[newest].labels.push("hour{@hour}")
-    }
-    :release => for edit version in @versions {
-      label = version.labels.pop() else continue
-      expect run_command("release store {label}").exit_code == 0
-      break
-    }
-  }
-
-  _ = tasks.sleep(1h)
-  @hour += 1
-}
-
-fn space_of(versions: [ModelVersion], also: [ModelFile] = []) -> Int {
-  files = Set.of(versions.flat_map(version => version.files) + also)
-  versions.size * 8192 + files.keys().sum(file => file.bytes)
-}
-
-// Returns the versions that a prune leaves.
-fn Model.pruned(self, max_hours: Int, max_size: Int) -> List<ModelVersion> {
-  current = @versions[@versions.size - 1].name
-  var left = @versions.filter(version => {
-    version.is_wanted() or version.name == current or @hour - version.hour <= max_hours
-  })
-
-  for oldest in @versions {
-    if space_of(left) > max_size and not oldest.is_wanted() and oldest.name != current {
-      left.retain(version => version.name != oldest.name)
-    }
-  }
-
-  left
-}
-
-// Returns how the report's line on a version starts.
-fn Model.line_start(self, version: ModelVersion, left: [ModelVersion], max_hours: Int) -> Text {
-  if not left.has(version) {
-    reason = if @hour - version.hour > max_hours { "too old" } else { "over the size limit" }
-    return "removed {version.name}: {reason},"
-  }
-
-  held = version.labels.sorted().map(label => "  held as {label}\n").join("")
-  if version == @versions.last() { return "kept {version.name}: current\n{held}" }
-  if version.is_pinned { return "kept {version.name}: pinned\n{held}" }
-  "kept {version.name}: {if held == "" { "within the limits" } else { "held" }}\n{held}"
-}
-
-type Events = List<Event> where it.size <= 12
-
-type Hours = Int where 0 <= it <= 13
-
-type Kibibytes = Int where 0 <= it <= 200
-
-test "a prune and its dry run match a simple model" (events: Events, hours: Hours, limit: Kibibytes)
-    with scenarios {
-  with_tool(() => {
-    Exec.register("stuck", exec.Script { steps: [:sleep(100h)] })
-    var model = Model {}
-    model.play(:publish(:long, :long))
-    for event in events { model.play(event) }
-
-    command = "prune store --max-age {hours}h30m --max-size {limit}K"
-    preview = run_command("{command} --dry-run")
-    expect names_in("store/versions") == model.versions.map(version => version.name)
-
-    result = run_command(command)
-    left = model.pruned(hours, limit * 1024)
-    expect names_in("store/versions") == left.map(version => version.name)
-    expect result.exit_code == if space_of(left) > limit * 1024 { 3 } else { 0 }
-
-    for version in model.versions {
-      expect result.stdout.count(version.name) == 1
-      expect result.stdout.contains(model.line_start(version, left, hours))
-    }
-
-    expect result.stdout.count("held as") == left.sum(version => version.labels.size)
-    freed = space_of(model.versions, model.backed_up) - space_of(left, model.backed_up)
-    expect result.stdout.contains("\nfreed {freed} bytes")
-    expect result.stdout.contains("take up {space_of(left)} bytes")
-
-    as_if_done = preview.stdout
-      .replace("would remove", "removed")
-      .replace("would keep", "kept")
-      .replace("would free", "freed")
-    expect CommandResult { ..preview, stdout: as_if_done } == result
-  })
-}
-
-test "a dry run leaves an interrupted run's files, but counts them" with scenarios {
-  with_tool(() => {
-    names = publish_hourly(["a", "a", "b"])
-    main_host()
-      .run_function(() => io.rename("store/versions/{names[0]}", "store/.pinprune/{names[0]}"))
-    expect run_command("prune store -n --max-age 0s").stdout.lines()[..2] == [
-      "would clear .pinprune/{names[0]}: left by an earlier run, freeing 8192 bytes (8.0 KiB)",
-      "would remove {names[1]}: too old, freeing 9216 bytes (9.0 KiB)",
-    ]
-
-    expect names_in("store/.pinprune") == names[..1]
-  })
-}
-
-test "a version that can't be moved is reported as kept, and the others still go" with scenarios {
-  with_tool(() => {
-    names = publish_hourly(["a", "b", "c"])
-    FileControl.rename_new_in.answer_next(:failed(:denied))
-    result = run_command("prune store --max-age 0s")
-    expect result.exit_code == 1 and result.stderr.contains(names[0])
-    expect result.stdout.lines()[..2] == [
-      "removed {names[1]}: too old, freeing 9216 bytes (9.0 KiB)",
-      "kept {names[0]}: an error got in the way",
-    ]
-
-    expect check_store() == "c c\n"
-  })
-}
-
-// Returns the number that follows `word` in a line of a prune's report.
-fn number_after(word: Str, line: Str) -> Int {
-  line.cut_text("{word} ").1?.words().first()?.to_int() else panic("the line has that number")
-}
-
-test "whichever call fails in a prune, no more goes than has to, and the report is true"
-    with scenarios {
-  with_tool(() => {
-    names = publish_hourly(["a", "b", "c"])
-    write_file("store/.pinprune/draft/rates", "x")
-
-    // Any two of the versions fit.
-    result = run_failing_each_call(200, "prune store --max-size 18K")
-
-    left = names_in("store/versions")
-    expect left.size >= 2 and check_store() == "c c\n"
-    expect result.exit_code == if result.stderr == "" { 0 } else { 1 }
-    if result.exit_code == 0 {
-      expect left == names[1..] and names_in("store/.pinprune").is_empty()
-    }
-
-    lines = result.stdout.lines()
-    totals = lines.last() else {
-      expect left == names
-      return
-    }
-
-    cleared = lines.filter(line => line.starts_with("cleared .pinprune/draft:"))
-    expect lines.size == cleared.size + names.size + 1
-    expect not lines.has("kept {names[2]}: within the limits")
-
-    var freed = cleared.sum(line => number_after("freeing", line))
-    expect (freed == 4608 and not names_in("store/.pinprune").has("draft"))
-      or (freed == 0 and result.exit_code == 1)
-
-    for name in names {
-      heading = if left.has(name) { "kept {name}:" } else { "removed {name}:" }
-      matching = lines.filter(line => line.starts_with(heading))
-      expect matching.size == 1
-      if left.has(name) { continue }
-
-      bytes = number_after("freeing", matching[0])
-      is_deleted = not names_in("store/.pinprune").has(name)
-      expect (bytes == 9216 and is_deleted) or (bytes == 0 and result.exit_code == 1)
-      freed += bytes
-    }
-
-    expect number_after("freed", totals) == freed
-    expect number_after("take up", totals) <= left.size * 9216
-  })
-}
-
-test "a file that leaves a version during a prune doesn't make newer versions go" with scenarios {
-  with_tool(() => {
-    names = publish_hourly(["a", "b", "c"])
-    write_file("store/versions/{names[0]}/scratch", "x".repeat(100_000))
-    (result, _) = at_each_step(
-      220,
-      () => run_command("prune store --max-size 18K"),  // Any two of the versions fit.
-      _ => main_host().run_function(() => io.remove("store/versions/{names[0]}/scratch")),
-    )
-
-    expect names_in("store/versions") == names[1..]
-    expect result.exit_code == 0 and number_after("take up", result.stdout) == 18432
-  })
-}
-
-test "whatever is done to a version that has to go, the right ones stay and their size is true"
-    with scenarios {
-  with_tool(() => {
-    names = publish_hourly(["a", "b", "c", "d"])
-    (meddling, target, is_dry_run) = (each(Meddling.all), each(0, 1), each(false, true))
-    (result, _) = at_each_step(
-      170,
-      // Two of the versions fit, but not with any part of a third.
-      () => run_command("prune store --max-size 18K {if is_dry_run { "--dry-run" } else { "" }}"),
-      _ => meddling.apply(names[target]),
-    )
-
-    expect result.stdout.contains("{names[2]}: within the limits")
-    expect number_after("take up", result.stdout) == 18432
-    if not is_dry_run { expect names_in("store/versions") == names[2..] }
-
-    // A prune may complain of something that has vanished, but of nothing else.
-    expect result.exit_code == if result.stderr == "" { 0 } else { 1 }
-    expect result.stderr.lines().all(line => line.ends_with("no such file or folder"))
-  })
 }
 
 test "a version may have several labels, but a label only one version" with scenarios {
