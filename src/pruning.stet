@@ -1,6 +1,5 @@
 // Applies a policy to a store, and reports on each version.
 import io
-import ./history { History }
 import ./holds { Hold }
 import ./policy { Policy, Removal }
 import ./report { KeptFor, Mode, Report }
@@ -137,10 +136,20 @@ fn take_turn(store_path: Path, policy: Policy, mode: Mode) -> Pruned {
   var pruner = Pruner { writer, report: Report(mode), holds: held, remaining }
 
   for trash in pruner.writer.leftovers() { pruner.clear(trash) }
-  unsaved = if mode is :real { pruner.record_history() } else { none }
+
+  // Unlike a removal, a prune goes on whatever is wrong with the history, or the disk could fill
+  // up.
+  var unsaved: store.Unsaved? = none
+  if mode is :real {
+    unsaved = pruner.writer.record_history(pruner.remaining) catch e {
+      pruner.note_failure("{e}")
+      none
+    }
+  }
+
   pruner.measure()
   pruner.apply(policy, Clock.now())
-  if unsaved is some(history) {
+  if unsaved?.history is some(history) {
     pruner.writer.save_history(history) catch e { pruner.note_failure("{e}") }
   }
 
@@ -160,20 +169,13 @@ fn Pruner.clear(edit self, trash: store.Trash) {
     return @report.cleared(trash.place, 0)
   }
 
-  freed = if @report.mode is :dry_run { @pretend_to_delete(links) } else { @delete(trash, links) }
-  @report.cleared(trash.place, freed)
-}
-
-// Returns the history if it couldn't be saved. The disk may be full, so that's tried again once
-// there's room. Until then, a reader who asks for a time around a removed version is refused.
-fn Pruner.record_history(edit self) -> History? {
-  unsaved = @writer.unsaved_history(@remaining) catch e {
-    @note_failure("{e}")
-    return none
+  freed = if @report.mode is :dry_run {
+    @pretend_to_delete(links)
+  } else {
+    @reclaim_or_report(trash, links)
   }
 
-  @writer.save_history(try unsaved) catch _ { return unsaved }
-  none
+  @report.cleared(trash.place, freed)
 }
 
 // A version that can't be read is left out, which never makes another one go.
@@ -236,7 +238,7 @@ fn Pruner.try_to_remove(edit self, removal: Removal) {
   match @writer.use_of(version, @holds) {
     :unused(_) if @report.mode is :dry_run => @pretend_to_remove(removal)
     :unused(unused) => @finish_removing(removal, @writer.retire(unused))
-    :pinned => @kept[version] = :pinned(@writer.holders_of(version, is_pinned: true))
+    :pinned => @kept[version] = KeptFor.of_use(@writer, version, :pinned)
     :current | :held => {}
   }
 }
@@ -252,17 +254,14 @@ fn Pruner.finish_removing(edit self, removal: Removal, trash: store.Trash) {
   }
 
   @stop_counting(removal.version, links)
-  @report.removed(removal, @delete(trash, links))
+  @report.removed(removal, @reclaim_or_report(trash, links))
 }
 
-// Returns the bytes that were freed. None are counted if any link may be left.
-fn Pruner.delete(edit self, trash: store.Trash, links: [space.Link]) -> Int {
-  @writer.delete(trash) catch e {
+fn Pruner.reclaim_or_report(edit self, trash: store.Trash, links: [space.Link]) -> Int {
+  @writer.reclaim(trash, links) catch e {
     @note_failure("{e}")
-    return 0
+    0
   }
-
-  space.freed_by(links)
 }
 
 fn Pruner.pretend_to_remove(edit self, removal: Removal) {
@@ -295,12 +294,7 @@ fn Pruner.report_remaining(edit self) {
 
 fn Pruner.reason_to_keep(self, version: Version) -> KeptFor {
   if @kept.get(version) is some(reason) { return reason }
-  match @writer.use_of(version, @holds) {
-    :current => :current(@writer.holders_of(version, is_pinned: false))
-    :pinned => :pinned(@writer.holders_of(version, is_pinned: true))
-    :held => :held
-    :unused(_) => :within_limits
-  }
+  KeptFor.of_use(@writer, version, @writer.use_of(version, @holds))
 }
 
 fn Pruner.note_failure(edit self, message: LogLine) {

@@ -5,6 +5,7 @@ import shlex
 import ./holders { Holder, Holders }
 import ./holds { Label }
 import ./policy
+import ./store
 import ./versions { Version }
 
 // A dry run prints the same lines, apart from how they start.
@@ -14,6 +15,16 @@ pub table Mode | cleared: Str  | removed: Str   | kept: Str    | freed: Str {
 }
 
 pub type KeptFor = current(Holders) | pinned(Holders) | held | within_limits | failure
+
+// Says why a version that has this use stays. It looks up the readers, so call it during the turn.
+pub fn KeptFor.of_use(writer: store.Writer, version: Version, use: store.Use) -> KeptFor {
+  match use {
+    :current => :current(writer.holders_of(version, is_pinned: false))
+    :pinned => :pinned(writer.holders_of(version, is_pinned: true))
+    :held => :held
+    :unused(_) => :within_limits
+  }
+}
 
 type Line = output(Text) | failure(LogLine)
 

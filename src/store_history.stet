@@ -32,12 +32,20 @@ fn Writer.name_next(self, current: Version?) -> Version {
   version
 }
 
-// Returns the history if the file lacks a version that a prune might remove.
-pub fn Writer.unsaved_history(self, listed: [Version]) -> History? {
+// A history that couldn't be written, and why.
+pub data Unsaved { history: History, failure: io.Error }
+
+// Saves the history if the file lacks a version that might be removed, and fails if it can't be
+// read. One that can't be written is returned, since removing a version may make room for it. Until
+// it's saved, a reader who asks for a time around a removed version is refused.
+pub fn Writer.record_history(self, listed: [Version]) -> Unsaved? {
   (saved, current) = (saved_history(@top), current_in(@top))
   whole = history.up_to_date(saved, listed, current)
   added = whole.versions[(saved?.versions.size else 0)..]
-  if added.all(version => version == current) { none } else { whole }
+  if added.all(version => version == current) { return none }
+
+  @save_history(whole) catch failure { return Unsaved { history: whole, failure } }
+  none
 }
 
 pub fn Writer.save_history(self, whole: History) {

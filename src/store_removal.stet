@@ -97,6 +97,13 @@ pub fn Writer.delete(self, trash: Trash) {
   @top.remove_tree(trash.place)
 }
 
+// Deletes `trash`, whose links these are, and returns the bytes that were freed. If it fails, any
+// link may be left, so no bytes may be reported.
+pub fn Writer.reclaim(self, trash: Trash, links: [space.Link]) -> Int {
+  @delete(trash)
+  space.freed_by(links)
+}
+
 // Says that the latest deletion was of `place` and succeeded, and that `freed` is for its links.
 pub spec fn is_freed_at(place: Str, freed: Int) -> Bool {
   last Writer.delete(_, deleted) returned _
