@@ -1,29 +1,14 @@
 // Applies a policy to a store, and reports on each version.
 import io
+import ./disposal { Disposal }
 import ./holds { Hold }
+import ./inventory { Inventory }
 import ./policy { Policy, Removal }
 import ./report { KeptFor, Mode, Report }
-import ./space
 import ./store
 import ./versions { Version }
 
 pub type Outcome = done | had_failures | still_too_large
-
-type Pruner {
-  writer: store.Writer,
-  report: Report,
-  holds: List<Hold>,
-  // The versions that haven't been removed, oldest first, and the space that they take up.
-  remaining: List<Version>,
-  usage: space.Usage = space.Usage.new(),
-  // The fingerprint of the links that `usage` was given for each version.
-  measured: Map<Version, u64> = Map(),
-  // Why each version is staying, for those where that's been found out.
-  kept: Map<Version, KeptFor> = Map(),
-  // In a dry run, the links that would have been removed by now.
-  spared: space.Freed = space.Freed.new(),
-  had_failures: Bool = false,
-}
 
 // Says that a line has no bytes because counting or deleting has failed.
 spec fn is_written_off(freed: Int) -> Bool {
@@ -111,184 +96,105 @@ pub fn prune(store_path: Path, policy: Policy, mode: Mode) -> Outcome {
   claim if succeeds { Report.totals.calls.size == 1 }
   claim never uses Console except [Report.cleared, Report.removed, Report.totals]
 
-  var pruned = take_turn(store_path, policy, mode)
-  pruned.report.totals(pruned.used)
+  var report = Report(mode)
+  used = take_turn(store_path, policy, edit report)
+  report.totals(used)
 
-  if pruned.had_failures { return :had_failures }
-  if policy.is_exceeded_by(pruned.used) { :still_too_large } else { :done }
+  if report.has_failures { return :had_failures }
+  if policy.is_exceeded_by(used) { :still_too_large } else { :done }
 }
 
-// What's left of a Pruner once its turn is over.
-type Pruned { report: Report, used: Int, had_failures: Bool }
-
-fn take_turn(store_path: Path, policy: Policy, mode: Mode) -> Pruned {
+// Returns the space that the kept versions take up.
+fn take_turn(store_path: Path, policy: Policy, edit report: Report) -> Int {
   // During the turn, nothing is printed except when a real prune has removed something.
   claim never uses Console except [Report.print]
   claim never uses Log except [Report.print, io.Folder.lock]  // A lock logs a long wait for it.
   claim never uses Report.print except [Report.cleared, Report.removed]
-  claim if mode is :dry_run { Report.print never called }
+  claim if old report.mode is :dry_run { Report.print never called }
   claim before Report.print(_) { Report.kept never called }
 
   writer = store.Writer.open(store_path)
   writer.settle()
-  remaining = writer.list()
+  var inventory = Inventory(writer.list()), disposal = Disposal(writer)
   held = writer.holds()
-  var pruner = Pruner { writer, report: Report(mode), holds: held, remaining }
+  for trash in writer.leftovers() { disposal.clear(trash, edit report) }
 
-  for trash in pruner.writer.leftovers() { pruner.clear(trash) }
-
-  // Unlike a removal, a prune goes on whatever is wrong with the history, or the disk could fill
-  // up.
+  // Unlike a removal, a prune goes on whatever is wrong with the history, or the disk could fill.
   var unsaved: store.Unsaved? = none
-  if mode is :real {
-    unsaved = pruner.writer.record_history(pruner.remaining) catch e {
-      pruner.note_failure("{e}")
+  if report.mode is :real {
+    unsaved = writer.record_history(inventory.remaining) catch e {
+      report.failure("{e}")
       none
     }
   }
 
-  pruner.measure()
-  pruner.apply(policy, Clock.now())
+  inventory.measure(writer, edit report)
+  var pruner = Pruner { writer, holds: held, inventory, disposal }
+  pruner.apply(policy, Clock.now(), edit report)
   if unsaved?.history is some(history) {
-    pruner.writer.save_history(history) catch e { pruner.note_failure("{e}") }
+    writer.save_history(history) catch e { report.failure("{e}") }
   }
 
-  pruner.report_remaining()
-  Pruned { used: pruner.usage.total, had_failures: pruner.had_failures, report: take pruner.report }
+  report_kept(pruner, edit report)
+  pruner.inventory.size()
 }
 
-fn Pruner.clear(edit self, trash: store.Trash) {
-  links = @writer.links_in_trash(trash) catch e {
-    if e.reason is not :denied { return @note_failure("{e}") }
-
-    // If root was killed before it could give a new folder away, that's closed to us, but empty.
-    if @report.mode is :real {
-      @writer.delete(trash) catch _ { return @note_failure("{e}") }
-    }
-
-    return @report.cleared(trash.place, 0)
-  }
-
-  freed = if @report.mode is :dry_run {
-    @pretend_to_delete(links)
-  } else {
-    @reclaim_or_report(trash, links)
-  }
-
-  @report.cleared(trash.place, freed)
+// Decides which versions go, and says why the others stay.
+type Pruner {
+  writer: read store.Writer,
+  holds: [Hold],
+  inventory: Inventory,
+  disposal: Disposal,
+  // The versions that would have gone but for a pin or a failure, which may be over by the report.
+  kept: Map<Version, KeptFor> = Map(),
 }
 
-// A version that can't be read is left out, which never makes another one go.
-fn Pruner.measure(edit self) {
-  @usage = space.Usage.new()
-  @measured = Map()
-  for version in copy @remaining {
-    links = @writer.links_in_version(version) catch e {
-      @note_failure("{e}")
-      continue
-    }
-
-    for link in links { @usage.add(link) }
-    @measured[version] = space.fingerprint(links)
-  }
-}
-
-// Takes a version that's no longer among the remaining ones out of `usage`. If it has changed since
-// it was measured, as when a reader has deleted a scratch file, `links` aren't what it was counted
-// for, so the rest are measured again.
-fn Pruner.stop_counting(edit self, version: Version, links: [space.Link]) {
-  if @measured.get(version) != space.fingerprint(links) { return @measure() }
-  for link in links { @usage.remove(link) }
-}
-
-fn Pruner.apply(edit self, policy: Policy, now: Moment) {
+fn Pruner.apply(edit self, policy: Policy, now: Moment, edit report: Report) {
   // Only the version that the policy has just chosen is ever removed.
   claim before store.Writer.retire(_, unused) {
     last Policy.next_removal returned some(removal) and removal.version == unused.version
   }
 
-  claim if old @report.mode is :dry_run {
+  claim if old report.mode is :dry_run {
     store.Writer.retire never called and store.Writer.delete never called
   }
 
-  claim every version in old @remaining { @remaining.has(version) or is_reported_removed(version) }
-  claim every version in @remaining { not is_retired(version) }
+  claim every version in old @inventory.remaining {
+    @inventory.remaining.has(version) or is_reported_removed(version)
+  }
 
-  var candidates = copy @remaining
-  while policy.next_removal(candidates, now, @usage.total) is some(removal) {
-    invariant every version in old @remaining {
-      @remaining.has(version) or is_reported_removed(version)
+  claim every version in @inventory.remaining { not is_retired(version) }
+
+  var candidates = copy @inventory.remaining
+  while policy.next_removal(candidates, now, @inventory.size()) is some(removal) {
+    invariant every version in old @inventory.remaining {
+      @inventory.remaining.has(version) or is_reported_removed(version)
     }
 
-    invariant every version in @remaining { not is_retired(version) }
+    invariant every version in @inventory.remaining { not is_retired(version) }
 
     candidates.retain(version => version != removal.version)
-    @try_to_remove(removal) catch e {
-      @note_failure("{e}")
+    @try_to_remove(removal, edit report) catch e {
+      report.failure("{e}")
       @kept[removal.version] = :failure
 
       // Someone has deleted it by hand, so newer versions mustn't go in its place.
-      if e is io.Error { reason: :missing, .. } and @measured.has(removal.version) { @measure() }
+      if e is io.Error { reason: :missing, .. } and @inventory.is_measured(removal.version) {
+        @inventory.measure(@writer, edit report)
+      }
     }
   }
 }
 
-fn Pruner.try_to_remove(edit self, removal: Removal) {
+fn Pruner.try_to_remove(edit self, removal: Removal, edit report: Report) {
   version = removal.version
   match @writer.use_of(version, @holds) {
-    :unused(_) if @report.mode is :dry_run => @pretend_to_remove(removal)
-    :unused(unused) => @finish_removing(removal, @writer.retire(unused))
+    :unused(_) if report.mode is :dry_run =>
+      @disposal.pretend_to_remove(removal, edit @inventory, edit report)
+    :unused(unused) =>
+      @disposal.finish_removing(removal, @writer.retire(unused), edit @inventory, edit report)
     :pinned => @kept[version] = KeptFor.of_use(@writer, version, :pinned)
     :current | :held => {}
-  }
-}
-
-fn Pruner.finish_removing(edit self, removal: Removal, trash: store.Trash) {
-  @remaining.retain(version => version != removal.version)
-
-  // The links are counted only now, when nothing can reach the version by its name to add one.
-  links = @writer.links_in_trash(trash) catch e {
-    @note_failure("{e}")
-    @measure()
-    return @report.removed(removal, 0)
-  }
-
-  @stop_counting(removal.version, links)
-  @report.removed(removal, @reclaim_or_report(trash, links))
-}
-
-fn Pruner.reclaim_or_report(edit self, trash: store.Trash, links: [space.Link]) -> Int {
-  @writer.reclaim(trash, links) catch e {
-    @note_failure("{e}")
-    0
-  }
-}
-
-fn Pruner.pretend_to_remove(edit self, removal: Removal) {
-  links = @writer.links_in_version(removal.version)
-  @remaining.retain(version => version != removal.version)
-  @stop_counting(removal.version, links)
-  @report.removed(removal, @pretend_to_delete(links))
-}
-
-// The link counts on the disk don't go down in a dry run, so one tally has to span the versions.
-fn Pruner.pretend_to_delete(edit self, links: [space.Link]) -> Int {
-  before = @spared.total
-  for link in links { @spared.add(link) }
-  @spared.total - before
-}
-
-fn Pruner.report_remaining(edit self) {
-  claim every version in old @remaining { Report.kept(version: version) called }
-  claim before Report.kept(_, version, _, _) { (old @remaining).has(version) }
-
-  for version in copy @remaining {
-    reason = @reason_to_keep(version) catch e {
-      @note_failure("{e}")
-      :failure
-    }
-
-    @report.kept(version, reason, holds.labels_of(version, @holds))
   }
 }
 
@@ -297,7 +203,16 @@ fn Pruner.reason_to_keep(self, version: Version) -> KeptFor {
   KeptFor.of_use(@writer, version, @writer.use_of(version, @holds))
 }
 
-fn Pruner.note_failure(edit self, message: LogLine) {
-  @report.failure(message)
-  @had_failures = true
+fn report_kept(pruner: Pruner, edit report: Report) {
+  claim every version in pruner.inventory.remaining { Report.kept(version: version) called }
+  claim before Report.kept(_, version, _, _) { pruner.inventory.remaining.has(version) }
+
+  for version in pruner.inventory.remaining {
+    reason = pruner.reason_to_keep(version) catch e {
+      report.failure("{e}")
+      :failure
+    }
+
+    report.kept(version, reason, holds.labels_of(version, pruner.holds))
+  }
 }

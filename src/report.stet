@@ -34,6 +34,7 @@ type Line = output(Text) | failure(LogLine)
 // `amounts` has the bytes that each line so far has said were freed.
 pub unique type Report {
   pub readonly mode: Mode,
+  pub readonly has_failures: Bool = false,
   unprinted: List<Line> = [],
   freed: Int = 0,
   amounts: ProofOnly<List<Int>> = proof_only([]),
@@ -81,7 +82,10 @@ pub fn Report.kept(edit self, version: Version, kept_for: KeptFor, labels: [Labe
   for line in kept_lines(@mode.kept, version, kept_for, labels) { @unprinted.push(:output(line)) }
 }
 
-pub fn Report.failure(edit self, message: LogLine) { @unprinted.push(:failure(message)) }
+pub fn Report.failure(edit self, message: LogLine) {
+  @unprinted.push(:failure(message))
+  @has_failures = true
+}
 
 // Says that standard output got just these lines, in order.
 spec fn is_output_of(lines: [Line]) -> Bool {
