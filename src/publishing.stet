@@ -21,13 +21,8 @@ pub fn publish(store_path: Path, source_path: Path, allows_empty: Bool) -> Versi
   }
 
   // It becomes current only when it's listed.
-  claim before io.Folder.rename(_, link, replaced, is_durable, _) {
-    is_durable
-      and (replaced == "history.json" or any io.Folder.rename_new(_, _, place, _, _) returned _ {
-        any file_details.make_symlink_below(_, name, target) returned _ {
-          name == link and target == place
-        }
-      })
+  claim before io.Folder.rename(_, from, to, is_durable, _) {
+    is_durable and store.is_ready_to_replace(from, to)
   }
 
   // Unless that's allowed, what's copied is more than folders.
@@ -46,7 +41,7 @@ pub fn publish(store_path: Path, source_path: Path, allows_empty: Bool) -> Versi
   writer = store.Writer.open_or_create(store_path)
   writer.publish(draft => {
     source = io.Folder.open_to_read(source_path)
-    listing = list_tree(source)
+    listing = list_source(source)
     entries = listing[1..]
 
     // Its disk may have been unmounted during the wait for a turn.
@@ -58,7 +53,7 @@ pub fn publish(store_path: Path, source_path: Path, allows_empty: Bool) -> Versi
 
     // Otherwise the version could mix old files with new ones. The source is opened again, in case
     // it was moved aside and is being emptied.
-    if has_changed(listing, list_tree(io.Folder.open_to_read(source_path))) {
+    if has_changed(listing, list_source(io.Folder.open_to_read(source_path))) {
       fail error.other("{source.name} changed while it was being copied")
     }
   })
@@ -84,19 +79,25 @@ fn no_files_in(source: io.Folder) -> error.Error {
   error.other("{source.name} has no files, so it takes --allow-empty to publish it")
 }
 
-// `acl` is only read for a file that's read-only, since its change time may be ignored.
-data Entry { name: Text, details: unix.Metadata, acl: List<permissions.AclEntry> = [] }
+// Enough about a name in the source to copy it, and to notice any edit. `acl` is only read for a
+// file that's read-only, since its change time may be ignored.
+data SourceEntry { name: Text, details: unix.Metadata, acl: List<permissions.AclEntry> = [] }
 
 // Each folder comes before what's in it, so the first entry is `top` itself.
-fn list_tree(top: io.Folder) -> List<Entry> {
-  var entries: List<Entry> = [Entry { name: "", details: file_details.metadata_of(top) }]
+fn list_source(top: io.Folder) -> List<SourceEntry> {
+  var entries: List<SourceEntry> = [
+    SourceEntry { name: "", details: file_details.metadata_of(top) },
+  ]
   file_trees.walk_in(top, entry => {
     match entry.event {
       :found(_) => if file_trees.metadata_of(entry) is some(details) {
-        is_read_only = details.kind is :file and details.mode == file_mode(details.mode)
-        file = if is_read_only { file_trees.open_entry(entry) } else { none }
+        file = if is_read_only(details) { file_trees.open_entry(entry) } else { none }
         acl = if file is some(opened) { permissions.acl_of(opened.handle) } else { [] }
-        entries.push(Entry { name: system.decode_file_name(entry.relative_path), details, acl })
+        entries.push(SourceEntry {
+          name: system.decode_file_name(entry.relative_path),
+          details,
+          acl,
+        })
       }
       :failed(reason) => fail file_trees.error_at(entry, reason)
       :leaving(..) => {}
@@ -108,7 +109,7 @@ fn list_tree(top: io.Folder) -> List<Entry> {
   entries
 }
 
-fn has_changed(before: [Entry], after: [Entry]) -> Bool {
+fn has_changed(before: [SourceEntry], after: [SourceEntry]) -> Bool {
   if before.size != after.size { return true }
   for at, entry in before {
     if entry.name != after[at].name or entry.acl != after[at].acl { return true }
@@ -131,11 +132,15 @@ fn was_edited(before: unix.Metadata, after: unix.Metadata) -> Bool {
 
 // A rollback shares symbolic links too, and those can't be edited in place.
 fn looks_published(details: unix.Metadata) -> Bool {
-  is_read_only = details.kind is :file and details.mode == file_mode(details.mode)
-  details.links > 1 and (is_read_only or details.kind is :link)
+  details.links > 1 and (is_read_only(details) or details.kind is :link)
 }
 
-fn copy_tree(source: io.Folder, entries: [Entry], draft: store.Draft) {
+// Says whether it's a file with a mode that a publish would have given it.
+fn is_read_only(details: unix.Metadata) -> Bool {
+  details.kind is :file and details.mode == file_mode(details.mode)
+}
+
+fn copy_tree(source: io.Folder, entries: [SourceEntry], draft: store.Draft) {
   groups = Set.of(entries.map(entry => entry.details.group))
   publisher = naming(source, "", () => permissions.find_publisher(draft.folder.handle, groups))
   naming(source, "", () => permissions.carry_over(source.handle, draft.folder.handle))

@@ -15,8 +15,8 @@ test "a change to who may read a file is noticed, even if it looks like a versio
   file_details.chmod("source/pay", 0o440)
   file_details.make_hard_link("source/pay", "backup")
   source = io.Folder.open_to_read("source")
-  before = list_tree(source)
-  expect not has_changed(before, list_tree(source))
+  before = list_source(source)
+  expect not has_changed(before, list_source(source))
 
   match each(Change.all) {
     :owner => file_details.chown("source/pay", 1000, none)
@@ -24,5 +24,5 @@ test "a change to who may read a file is noticed, even if it looks like a versio
     :acl => FileInfo.get_attribute.answer_next(:ok(closed_acl))
   }
 
-  expect has_changed(before, list_tree(source))
+  expect has_changed(before, list_source(source))
 }

@@ -18,13 +18,8 @@ pub fn roll_back(store_path: Path, word: Str) -> Version {
       and after share_version(_, _) returned _ { io.Folder.sync_tree(path: draft) returned _ }
   }
 
-  claim before io.Folder.rename(_, link, replaced, is_durable, _) {
-    is_durable
-      and (replaced == "history.json" or any io.Folder.rename_new(_, _, place, _, _) returned _ {
-        any file_details.make_symlink_below(_, name, target) returned _ {
-          name == link and target == place
-        }
-      })
+  claim before io.Folder.rename(_, from, to, is_durable, _) {
+    is_durable and store.is_ready_to_replace(from, to)
   }
 
   // It's found during the turn, so no prune can remove it meanwhile.
@@ -35,7 +30,7 @@ pub fn roll_back(store_path: Path, word: Str) -> Version {
 
 fn share_version(older: Version, draft: store.Draft) {
   original = draft.open_version(older)
-  entries = list_tree(original)
+  entries = list_version(original)
   copy_permissions(original, draft.folder)
   for entry in entries {
     if entry.is_folder {
@@ -46,17 +41,22 @@ fn share_version(older: Version, draft: store.Draft) {
   }
 
   // Someone may be deleting it by hand.
-  if list_tree(draft.open_version(older)) != entries {
+  if list_version(draft.open_version(older)) != entries {
     fail error.other("{original.name} changed during the rollback")
   }
 }
 
-data Entry { name: Text, is_folder: Bool, inode: Int }
+// Enough about a name in a version to share it, and to notice if it goes or is replaced.
+data VersionEntry { name: Text, is_folder: Bool, inode: Int }
 
 // Each folder comes before what's in it.
-fn list_tree(top: io.Folder) -> List<Entry> {
+fn list_version(top: io.Folder) -> List<VersionEntry> {
   top.walk(enter: _ => true).map(found => {
-    Entry { name: found.name, is_folder: found.stat.kind is :folder, inode: found.stat.inode }
+    VersionEntry {
+      name: found.name,
+      is_folder: found.stat.kind is :folder,
+      inode: found.stat.inode,
+    }
   })
 }
 

@@ -76,6 +76,8 @@ spec fn is_seen_in_place(top: io.Folder, version: Version, folder: io.Folder) ->
   }
 }
 
+spec fn is_synced(place: Str) -> Bool { io.Folder.sync(path: place) returned _ }
+
 // A version that can't be removed while this lock, or a child's copy of it, is open.
 pub type Pin { pub readonly version: Version, pub readonly path: Text, pub readonly lock: io.Lock }
 
@@ -194,6 +196,22 @@ pub fn Writer.open(path: Path) -> Writer {
   Writer { top, turn }
 }
 
+// Fails unless there's a current version, and makes sure that a power cut can't undo what this turn
+// sees. A run that was killed may have renamed something without syncing it. If that came undone
+// later, an older version would be current, listed or held again, with its files gone.
+pub fn Writer.settle(self) {
+  claim if succeeds { current_in returned some(_) and is_synced("") }
+
+  current = current_in(@top) else fail nothing_published(@top)
+  place = place_of(current)
+  if @details_of(place).kind is not :folder { fail @top.error(place, :not_folder) }
+  for folder in [work_folder, versions_folder, holds_folder, ""] { @top.sync(folder) }
+}
+
+fn Writer.details_of(self, place: Str) -> unix.Metadata {
+  file_details.metadata_in(@top, place) else fail @top.error(place, :missing)
+}
+
 // Returns the user and group that the store belongs to, unless it's this process's own.
 fn Writer.other_owner(self) -> (Int, Int)? {
   work = @details_of(work_folder)
@@ -215,6 +233,15 @@ fn Writer.hand_over(self, file: any file_details.Opened, place: Str = "") {
 pub fn Writer.list(self) -> List<Version> { versions_in(@top) }
 
 pub fn Writer.find(self, word: Str) -> Version { Wanted.named(word).find(@top) }
+
+// Says that what's renamed is the history, or else a link to a version that has been listed.
+pub spec fn is_ready_to_replace(from: Str, to: Str) -> Bool {
+  to == history_file or any io.Folder.rename_new(_, _, place, _, _) returned _ {
+    any file_details.make_symlink_below(_, link, target) returned _ {
+      link == from and target == place
+    }
+  }
+}
 
 // Has `fill` write a new version where no reader looks, and then makes it the current one.
 pub fn Writer.publish<E>(self, fill: fn(Draft) fails E) -> Version {
@@ -247,8 +274,7 @@ pub fn Writer.publish<E>(self, fill: fn(Draft) fails E) -> Version {
   claim before io.Folder.rename_new(_, _, _, _, _) { Writer.save_history returned _ }
 
   previous = current_in(@top)
-  @clear_draft()
-  @top.make_folders(draft_folder, durable: false)
+  @start_draft()
   version = {
     fill(Draft { folder: @top.subfolder(draft_folder), top: @top, previous })
     @top.sync_tree(draft_folder)
@@ -265,6 +291,14 @@ pub fn Writer.publish<E>(self, fill: fn(Draft) fails E) -> Version {
   @top.rename_new(draft_folder, place_of(version))
   @top.rename(draft_link, current_link)
   version
+}
+
+// Makes the empty folder in which a new version, or the holds folder, is prepared. One name does
+// for both, since a turn prepares one thing at a time, and whatever an earlier turn left is of no
+// use.
+fn Writer.start_draft(self) {
+  @clear_draft()
+  @top.make_folders(draft_folder, durable: false)
 }
 
 fn Writer.clear_draft(self) {

@@ -61,9 +61,9 @@ pub fn Writer.hold(self, word: Str, label: Label) -> Version {
 }
 
 // It gets its owner and mode before it's in place, so that no umask or kill can shut anyone out.
+// Until then it's the draft, like a new version, so the next publish or prune clears it if need be.
 fn Writer.make_holds_folder(self) {
-  @clear_draft()
-  @top.make_folders(draft_folder, durable: false)
+  @start_draft()
   (folder, owner) = (@top.subfolder(draft_folder), @other_owner())
   file_details.set_metadata(folder, mode: 0o755, user: owner?.0, group: owner?.1)
   @top.sync(draft_folder)

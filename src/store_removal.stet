@@ -7,20 +7,6 @@ import unix
 import ./holders
 import ./space
 
-spec fn is_synced(place: Str) -> Bool { io.Folder.sync(path: place) returned _ }
-
-// Fails unless there's a current version, and makes sure that a power cut can't undo what this turn
-// sees. A run that was killed may have renamed something without syncing it. If that came undone
-// later, an older version would be current, listed or held again, with its files gone.
-pub fn Writer.settle(self) {
-  claim if succeeds { current_in returned some(_) and is_synced("") }
-
-  current = current_in(@top) else fail nothing_published(@top)
-  place = place_of(current)
-  if @details_of(place).kind is not :folder { fail @top.error(place, :not_folder) }
-  for folder in [work_folder, versions_folder, holds_folder, ""] { @top.sync(folder) }
-}
-
 // A version that isn't current, pinned or held. Nobody can pin it until this is dropped.
 pub type Unused { pub readonly version: Version, lock: io.Lock }
 
@@ -56,10 +42,6 @@ pub fn Writer.use_of(self, version: Version, held: [Hold]) -> Use {
 
 pub fn Writer.holders_of(self, version: Version, is_pinned: Bool) -> holders.Holders {
   holders.find(@details_of(place_of(version)).inode, @details_of(work_folder).inode, is_pinned)
-}
-
-fn Writer.details_of(self, place: Str) -> unix.Metadata {
-  file_details.metadata_in(@top, place) else fail @top.error(place, :missing)
 }
 
 // Something in the work folder, which no reader can be using.
