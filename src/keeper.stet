@@ -10,7 +10,7 @@ import sockets
 import tasks
 import unix
 import ./processes
-import ./reading
+import ./relay
 import ./store
 
 // What a keeper is given as its program's name.
@@ -66,7 +66,7 @@ pub fn run() -> u8 {
   reader = Env.args().first()?.to_int() else return 2
 
   // A `pkill -f` that's meant for the command finds this process too.
-  sockets.receive_signals(reading.relayed_signals, _ => {
+  sockets.receive_signals(relay.signals, _ => {
     told = io.read_stdin() catch _ { List<u8>() }
     commands = if told.to_int() is some(pid) { [pid] } else { orphans_of(reader) }
     for pid in commands { wait_while(() => is_running(pid)) }

@@ -4,11 +4,10 @@ import exec
 import net
 import sockets
 import system
-import tasks
-import unix
 import ./keeper { Keeper }
 import ./keyboard { Keyboard }
 import ./processes
+import ./relay
 import ./store
 
 // The reason is none if the file is there, but isn't a program.
@@ -23,8 +22,6 @@ pub CannotRun is Shown {
     }
   }
 }
-
-pub const relayed_signals: List<unix.SignalKind> = [:term, :hup, :int, :quit, :usr1, :usr2, :alrm]
 
 // Returns the command's exit code, as a shell would report it.
 pub fn run(store_path: Path, wanted: store.Wanted?, program: Str, arguments: [Text]) -> u8 {
@@ -43,7 +40,8 @@ pub fn run(store_path: Path, wanted: store.Wanted?, program: Str, arguments: [Te
       and any keeper.start(kept, _) returned _ { kept.lock.file == pin.lock.file }
   }
 
-  claim before Keeper.dismiss(_) { run_pinned returned _ or run_pinned failed _ }
+  claim before Keeper.dismiss(_) { run_pinned returned _ }
+  claim after keeper.start(_, _) returned _ { Keeper.dismiss called }
   claim run_pinned.calls.size <= 1
 
   // No command runs without the pin, and nothing unlocks it.
@@ -52,23 +50,27 @@ pub fn run(store_path: Path, wanted: store.Wanted?, program: Str, arguments: [Te
 
   pin = store.pin(store_path, wanted)
   pin_keeper = keeper.start(pin, [Text(program)] + arguments)
-  exit_code = run_pinned(pin, pin_keeper, program, arguments) catch e {
-    pin_keeper.dismiss()
-    fail e
-  }
-
+  outcome = run_pinned(pin, pin_keeper, program, arguments)
   pin_keeper.dismiss()
-  exit_code
+
+  match outcome {
+    :ended(exit_code) => exit_code
+    :cannot_run(reason) => fail CannotRun { program, reason }
+    :cannot_pass_pin(reason) => fail error.other("can't pass the pin to {program}: {reason}")
+  }
 }
 
+// These aren't failures, since the keeper has to be dismissed after any of them.
+type Outcome = ended(u8) | cannot_run(system.FsError?) | cannot_pass_pin(system.FsError)
+
 // `pin` is borrowed, so its lock can't be dropped until this returns.
-fn run_pinned(pin: store.Pin, pin_keeper: Keeper, program: Str, arguments: [Text]) -> u8 {
+fn run_pinned(pin: store.Pin, pin_keeper: Keeper, program: Str, arguments: [Text]) -> Outcome {
   claim before exec.start(_, options) {
     options.env.filter(variable => variable.name == "PINPRUNE_DATA").map(variable => variable.value)
       == [pin.path]
   }
 
-  // It doesn't return or fail while the command is running.
+  // It doesn't return while the command is running.
   claim exec.start.calls.size <= 1
   claim after exec.start(_, _) returned :started(child) {
     any exec.wait_for_end(awaited) returned :exited(_) | :killed(_) { awaited == child }
@@ -78,7 +80,7 @@ fn run_pinned(pin: store.Pin, pin_keeper: Keeper, program: Str, arguments: [Text
   // process holds on to its own, since a command may close descriptors that it doesn't know.
   shared_lock = match Exec.from_file(pin.lock.file, 0) {
     :ok(conn) => conn
-    :failed(reason) => fail error.other("can't pass the pin to {program}: {reason}")
+    :failed(reason) => return :cannot_pass_pin(reason)
   }
 
   (first_extra_fd, extras) = extra_descriptors(shared_lock)
@@ -97,63 +99,45 @@ fn run_pinned(pin: store.Pin, pin_keeper: Keeper, program: Str, arguments: [Text
   }
 
   keyboard = Keyboard.find()
-  sockets.receive_signals(relayed_signals, signals => {
+  sockets.receive_signals(relay.signals, received => {
     match exec.start(exec.any_program(program, arguments), options) {
       :started(child) => {
         pin_keeper.watch(child)
-        wait_relaying(child, signals, keyboard)
+        :ended(relay.wait(child, received, keyboard))
       }
-      :not_runnable => fail CannotRun { program, reason: none }
-      :failed(reason) => fail CannotRun { program, reason }
+      :not_runnable => :cannot_run(none)
+      :failed(reason) => :cannot_run(reason)
     }
   })
 }
 
+// The first descriptor after standard input, output and error.
+const lowest_extra_fd = 3
+
+// The usual place for the command's copy of the lock, above the single digits that scripts use.
+const usual_lock_fd = 20
+
 // Returns the descriptors to give the command, and the number of the first. A child's extra
 // descriptors are consecutive, and an inherited one is lost unless it's among them or above them.
-// So the lock joins the first run of inherited ones. If there's none, it's above the single digits
-// that scripts use.
+// So if any below the lock's usual place are inherited, the lock joins the first run of those.
 fn extra_descriptors(take lock: net.Conn) -> (Int, List<net.Conn>) {
-  var first = 3, extras = List<net.Conn>()
+  var first = lowest_extra_fd, extras = List<net.Conn>()
   loop {
     number = first + extras.size
     match Exec.inherited(system.any_setting("{number}")) {
       :ok(inherited) => extras.push(inherited)
-      :failed(:closed) if extras.is_empty() and number < 20 => first += 1
+      :failed(:closed) if extras.is_empty() and number < usual_lock_fd => first += 1
       :failed(:closed) => {
         extras.push(lock)
         return (first, extras)
       }
       // A device or a folder, such as another pin, can't be an extra, so the lock has to go below
       // the run. If there's no room, the command does without a copy.
-      :failed(_) if first == 3 => return (first, extras)
+      :failed(_) if first == lowest_extra_fd => return (first, extras)
       :failed(_) => {
         extras.insert(0, lock)
         return (first - 1, extras)
       }
-    }
-  }
-}
-
-// A signal mustn't end this process, since that would kill the command before it could clean up.
-fn wait_relaying(child: exec.Child, signals: sockets.SignalQueue, keyboard: Keyboard) -> u8 {
-  loop {
-    (ending, signal) = tasks.race(() => exec.wait_for_end(child), () => signals.next())
-    match ending {
-      :exited(code) => return u8(code)
-      :killed(number) => {
-        // A shell only stops its script at Ctrl-C if the program died of it.
-        if number == unix.SignalKind.int.number { Signals.exit_with_signal(:int) }
-        return u8(128 + number)
-      }
-      :timed_out => {}
-      :gone => panic("nothing else waits for the command")
-    }
-
-    // A second Ctrl-C often means "stop now", so the command mustn't get one twice.
-    if signal is some(kind) and not keyboard.may_have_sent(kind, Exec.pid(child)) {
-      // This fails if the command has just ended, or has become another user's. The wait goes on.
-      _ = Exec.signal(child, kind, false)
     }
   }
 }
