@@ -63,41 +63,56 @@ pub fn find(inode: Int, own_inode: Int, is_locked: Bool) -> Holders {
     else return Holders { named: [], has_unseen: is_locked }
 
   locks = listed_flocks(own.disk, inode)
-  var named = List<Holder>(), kept_by_taker = List<Flock>()
-  for lock in locks {
-    if (flocks_of(lock.taker)?.has(lock) else true) and describe(lock.taker) is some(holder) {
-      named.push(holder)
-      kept_by_taker.push(lock)
-    }
+  var sightings = find_takers(locks)
+  kept_by_takers = sightings.flat_map(sighting => sighting.locks)
+
+  // The search is slow, but in a container, /proc/locks leaves out a lock whose taker has ended.
+  if kept_by_takers.size < locks.size or (is_locked and locks.is_empty()) or may_be_in_container() {
+    sightings.append(find_heirs(own.disk, inode, kept_by_takers))
   }
 
-  var untraced = locks.filter(lock => not kept_by_taker.has(lock))
-
-  // In a container, /proc/locks leaves out a lock whose taker has ended.
-  if not untraced.is_empty() or (is_locked and locks.is_empty()) or may_be_in_container() {
-    for pid in processes.all_pids() {
-      held = (flocks_of(pid) else []).filter(lock => lock.inode == inode and lock.disk == own.disk)
-      if held.any(lock => not kept_by_taker.has(lock)) and describe(pid) is some(holder) {
-        named.push(holder)
-        untraced.retain(lock => not held.has(lock))
-      }
-    }
-  }
-
+  var named = sightings.map(sighting => copy sighting.holder)
   named.sort_by(holder => holder.pid)
   named.dedup_by(holder => holder.pid)
-
-  // A reader that has finished meanwhile can't be found either, so its lock is looked for again.
-  has_unseen = (is_locked and named.is_empty())
-    or (not untraced.is_empty() and listed_flocks(own.disk, inode).any(lock => untraced.has(lock)))
-
+  has_unseen = (is_locked and named.is_empty()) or has_untraced_lock(locks, sightings)
   Holders { named, has_unseen }
+}
+
+// A process, and the locks on the folder that it accounts for.
+data Sighting { holder: Holder, locks: List<Flock> }
+
+// Finds the processes that still have the lock that they took, or that won't say.
+fn find_takers(locks: [Flock]) -> List<Sighting> {
+  locks.filter_map(lock => {
+    if flocks_of(lock.taker)?.has(lock) == false { return none }
+    some(Sighting { holder: try describe(lock.taker), locks: [lock] })
+  })
+}
+
+// Searches every process for a lock on the folder whose taker has left it to others.
+fn find_heirs(disk: Str, inode: Int, kept_by_takers: [Flock]) -> List<Sighting> {
+  processes.all_pids().filter_map(pid => {
+    locks = (flocks_of(pid) else []).filter(lock => lock.inode == inode and lock.disk == disk)
+    if locks.all(lock => kept_by_takers.has(lock)) { return none }
+    some(Sighting { holder: try describe(pid), locks })
+  })
+}
+
+// Says whether one of a folder's locks is still held, though nobody was seen with it. A reader that
+// has finished meanwhile can't be found either, which is why the lock is looked for again.
+fn has_untraced_lock(locks: [Flock], sightings: [Sighting]) -> Bool {
+  traced = Set.of(sightings.flat_map(sighting => sighting.locks))
+  untraced = locks.filter(lock => not traced.has(lock))
+  first = untraced.first() else return false
+  listed_flocks(first.disk, first.inode).any(lock => untraced.has(lock))
 }
 
 // The kernel's own threads, which start at pid 2, can only be seen from outside every container.
 fn may_be_in_container() -> Bool { read_lines("/proc/2/comm") != ["kthreadd"] }
 
-// Returns none if the process is hidden, or has ended, as a zombie has.
+// Returns none if the process is hidden, has gone or is a zombie. A zombie's other threads may
+// still be running, so it needn't meet `processes.Status.has_ended`. But /proc no longer shows its
+// command line or its descriptors, so there's nothing to name it by.
 fn describe(pid: Int) -> Holder? {
   status = read_lines("/proc/{pid}/status")
   if status.any(line => line.starts_with("State:\tZ")) { return none }

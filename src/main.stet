@@ -68,11 +68,11 @@ ByteCount is Shown, FromText {
   }
 }
 
-fn publish(path: Path, source: Path, options: Publish) -> u8 {
-  version = publishing.publish(path, source, options.allow_empty) catch e {
-    return io.report(1, "pinprune: {e}")
-  }
+// Says what went wrong, and returns the exit code.
+fn complain(exit_code: u8, message: LogLine) -> u8 { io.report(exit_code, "pinprune: {message}") }
 
+fn publish(path: Path, source: Path, options: Publish) -> u8 {
+  version = publishing.publish(path, source, options.allow_empty)
   Console.print("published {version.name()}")
   0
 }
@@ -91,24 +91,22 @@ fn read(path: Path, words: [Text], options: Read) -> u8 {
       else => 125
     }
 
-    io.report(exit_code, "pinprune: {e}")
+    complain(exit_code, "{e}")
   }
 }
 
 fn prune(path: Path, options: Prune) -> u8 {
   limits = policy.Policy { max_age: options.max_age, max_size: options.max_size?.bytes }
   mode: report.Mode = if options.dry_run { :dry_run } else { :real }
-  outcome = pruning.prune(path, limits, mode) catch e { return io.report(1, "pinprune: {e}") }
-  match outcome {
+  match pruning.prune(path, limits, mode) {
     :done => 0
     :had_failures => 1
-    :still_too_large =>
-      io.report(3, "pinprune: the versions that are in use are over the size limit")
+    :still_too_large => complain(3, "the versions that are in use are over the size limit")
   }
 }
 
 fn list(path: Path) -> u8 {
-  listing = store.list(path) catch e { return io.report(1, "pinprune: {e}") }
+  listing = store.list(path)
   for version in listing.versions {
     var words: List<Text> = [version.name()]
     if version == listing.current { words.push("current") }
@@ -120,29 +118,25 @@ fn list(path: Path) -> u8 {
 }
 
 fn hold(path: Path, word: Str, label: Label) -> u8 {
-  version = store.Writer.open(path).hold(word, label) catch e {
-    return io.report(1, "pinprune: {e}")
-  }
-
+  version = store.Writer.open(path).hold(word, label)
   Console.print("held {version.name()} as {label}")
   0
 }
 
 fn release(path: Path, label: Label) -> u8 {
-  store.Writer.open(path).release(label) catch e { return io.report(1, "pinprune: {e}") }
+  store.Writer.open(path).release(label)
   Console.print("released {label}")
   0
 }
 
 fn roll_back(path: Path, word: Str) -> u8 {
-  version = rollback.roll_back(path, word) catch e { return io.report(1, "pinprune: {e}") }
+  version = rollback.roll_back(path, word)
   Console.print("published {version.name()}")
   0
 }
 
 fn remove(path: Path, word: Str) -> u8 {
-  removed = removing.remove(path, word) catch e {
-    report.Refusal(refusal) = e else return io.report(1, "pinprune: {e}")
+  removed = removing.remove(path, word) catch report.Refusal(refusal) {
     io.print_error("pinprune: {refusal.message()}")
     return 1
   }
@@ -150,19 +144,17 @@ fn remove(path: Path, word: Str) -> u8 {
   for failure in removed.failures { Log.line("pinprune: {failure}") }
   line = report.removed_by_request(removed.version, removed.freed)
   io.write_stdout("{line}\n") catch e {
-    return io.report(1, "pinprune: removed {removed.version.name()}, but can't say so: {e}")
+    return complain(1, "removed {removed.version.name()}, but can't say so: {e}")
   }
 
   if removed.failures.is_empty() { 0 } else { 1 }
 }
 
-fn main() -> u8 {
-  if Process.program_name() == :ok(keeper.program_name) { return keeper.run() }
-
-  command = cli.read<Pinprune>("pinprune") catch e { return cli.report(e) }
-  if command is :prune(folder, _) | :remove(folder, _) {
-    working_folder.leave(folder) catch e { return io.report(1, "pinprune: {e}") }
-  }
+// Returns the exit code, unless the command fails in the ordinary way.
+fn run(command: Pinprune) -> u8 {
+  // The runtime won't remove a version that has the working folder in it, so the commands that
+  // remove versions first get out of the store. That may start this program again.
+  if command is :prune(folder, _) | :remove(folder, _) { working_folder.leave(folder) }
 
   match command {
     :publish(folder, source, options) => publish(folder.path(), source.path(), options)
@@ -174,4 +166,13 @@ fn main() -> u8 {
     :rollback(folder, version) => roll_back(folder.path(), version)
     :remove(folder, version) => remove(folder.path(), version)
   }
+}
+
+fn main() -> u8 {
+  // Each `read` starts this program again under another name, as the keeper of its pin. A keeper
+  // goes by that name and not by a command, so that it's no part of the user's command line.
+  if Process.program_name() == :ok(keeper.program_name) { return keeper.run() }
+
+  command = cli.read<Pinprune>("pinprune") catch e { return cli.report(e) }
+  run(command) catch e { complain(1, "{e}") }
 }

@@ -2,6 +2,8 @@
 import io
 
 pub data Status {
+  // Every thread has ended. A keeper needs this stricter test than the one in `holders.describe`,
+  // since any thread may still be reading its version.
   has_ended: Bool,
   parent: Int,
   group: Int,
