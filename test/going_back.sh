@@ -3,10 +3,6 @@
 set -eu
 . "$(dirname "$0")/helpers.sh"
 
-expect_output() {
-  expect_same "$(sed 's/-[0-9]*T[0-9]*Z//; s/, freeing.*//; /^freed /d; /^  pinned by /d' out)" "$1"
-}
-
 show='cat "$PINPRUNE_DATA/rates"'
 expect_read() {
   expected=$1
@@ -72,12 +68,13 @@ expect_output "removed 000002: over the size limit
 kept 000001: held
   held as audit
   held as year-end
-kept 000003: current"
+kept 000003: current
+freed"
 expect_read 'EUR 1.09' --at "$first"
 expect_refusal 'no longer kept' --at "$second"
 expect_refusal 'no such version' --version 2
 
-"$PROGRAM" read store sh -c "$hold; $show" sh running > seen &
+"$PROGRAM" read store sh -c "$linger; $show" sh running > seen &
 wait_until test -e running
 expect_exit 0 "$PROGRAM" rollback store year-end
 expect_output "published 000004"
@@ -93,7 +90,9 @@ expect_exit 1 "$PROGRAM" release store audit
 expect_exit 0 "$PROGRAM" prune store --max-age 1s
 expect_output "removed 000001: too old
 kept 000003: pinned
-kept 000004: current"
+  pinned by pid
+kept 000004: current
+freed"
 expect_exit 0 "$PROGRAM" list store
 expect_output "000003
 000004 current"

@@ -1,4 +1,4 @@
-# What the scripts share. Each runs in an empty folder, with the built program in $PROGRAM.
+# What the shell scripts share. Each runs in an empty folder, with the built program in $PROGRAM.
 
 die() {
   echo "$*" >&2
@@ -17,6 +17,9 @@ without_capability() {
   if [ "$(id -u)" = 0 ]; then setpriv --bounding-set "-$capability" "$@"; else "$@"; fi
 }
 
+# Without root's powers over files, the program is a stranger to a store, or owns just its own.
+as_user() { without_capability dac_override,-dac_read_search,-fowner,-chown "$PROGRAM" "$@"; }
+
 # Runs a command, saves what it prints in the files out and err, and checks its exit code.
 expect_exit() {
   expected_code=$1
@@ -34,6 +37,17 @@ expect_match() {
   grep -qE -- "$2" "$1" || die "expected '$2' in $1, but got: $(cat "$1")"
 }
 
+# Prints a file without what changes from run to run: the times in names, bytes and readers' details.
+steady_part_of() {
+  sed -E 's/-[0-9]+T[0-9]+Z//; s/, freeing .*//; s/^(freed|would free) .*/\1/; s/(by pid) .*/\1/' "$1"
+}
+
+# Checks the steady part of what the last `expect_exit` printed on standard output.
+expect_output() { expect_same "$(steady_part_of out)" "$1"; }
+
+# Prints the bytes that these take up. du counts a file once, however many of its links it sees.
+space_of() { du --summarize --total --block-size=1 "$@" | tail -1 | cut -f1; }
+
 # Waits up to a minute for a command to succeed.
 wait_until() {
   for _ in $(seq 1200); do
@@ -44,4 +58,4 @@ wait_until() {
 }
 
 # A command for `sh -c` that creates the file $1, and runs until that's removed or a minute is over.
-hold='touch "$1"; for _ in $(seq 1200); do [ -e "$1" ] || break; sleep 0.05; done'
+linger='touch "$1"; for _ in $(seq 1200); do [ -e "$1" ] || break; sleep 0.05; done'

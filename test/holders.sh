@@ -13,27 +13,27 @@ expect_holder() {
 
 # Two readers share a version, and one of them tries to forge a line of the report.
 shared=$(publish)
-"$PROGRAM" read store sh -c "$hold" sh first &
+"$PROGRAM" read store sh -c "$linger" sh first &
 first=$!
-"$PROGRAM" read store sh -c "$hold" "
+"$PROGRAM" read store sh -c "$linger" "
 removed forged" second &
 second=$!
 wait_until test -e first -a -e second
 
 # This reader has ended, but has left a process running.
 inherited=$(publish)
-"$PROGRAM" read store sh -c 'sh -c "$1" sh left & echo $! > left_pid' sh "$hold"
+"$PROGRAM" read store sh -c 'sh -c "$1" sh left & echo $! > left_pid' sh "$linger"
 wait_until test -e left
 
 # Any shared flock is a pin.
 by_hand=$(publish)
-flock --shared "store/versions/$by_hand" sh -c "$hold" sh manual &
+flock --shared "store/versions/$by_hand" sh -c "$linger" sh manual &
 manual=$!
 wait_until test -e manual
 
 unread=$(publish)
 current=$(publish)
-"$PROGRAM" read store sh -c "$hold" sh latest &
+"$PROGRAM" read store sh -c "$linger" sh latest &
 latest=$!
 wait_until test -e latest
 

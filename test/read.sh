@@ -42,7 +42,7 @@ expect_exit 126 "$PROGRAM" read store source/rates
 expect_exit 125 "$PROGRAM" read missing true
 
 # A signal is passed on, and the version stays pinned while the command cleans up.
-"$PROGRAM" read store sh -c "trap 'set -- cleaning; $hold; exit 3' TERM; $hold" sh running &
+"$PROGRAM" read store sh -c "trap 'set -- cleaning; $linger; exit 3' TERM; $linger" sh running &
 reader=$!
 wait_until test -e running
 kill -TERM "$reader"
@@ -53,7 +53,7 @@ expect_exit 3 wait "$reader"
 is_unpinned || die "the version is still pinned"
 
 # A reader that's killed leaves no pin behind, and its command doesn't run on without one.
-"$PROGRAM" read store sh -c "$hold" sh running &
+"$PROGRAM" read store sh -c "$linger" sh running &
 reader=$!
 wait_until test -e running
 kill -KILL "$reader"
@@ -75,7 +75,7 @@ rm running
 
 # So is one that closes its copy.
 "$PROGRAM" read store python3 -c 'import os, sys; os.closerange(3, 1024); os.execvp("sh", sys.argv[1:])' \
-  sh -c "$hold" sh running &
+  sh -c "$linger" sh running &
 reader=$!
 wait_until test -e running
 is_pinned || die "the version isn't pinned"
@@ -83,7 +83,7 @@ rm running
 expect_exit 0 wait "$reader"
 
 # What the command leaves running keeps the pin, even through a read of another store.
-expect_exit 0 "$PROGRAM" read store "$PROGRAM" read "$odd" sh -c "($hold) &" sh running
+expect_exit 0 "$PROGRAM" read store "$PROGRAM" read "$odd" sh -c "($linger) &" sh running
 wait_until test -e running
 is_pinned || die "the version isn't pinned"
 rm running
@@ -93,7 +93,7 @@ wait_until is_unpinned
 # It keeps its version until it ends, and a prune says whose that is.
 "$PROGRAM" read store setpriv --pdeathsig clear \
   python3 -c 'import os, sys; os.closerange(3, 1024); os.execvp("sh", sys.argv[1:])' \
-  sh -c "$hold" sh running &
+  sh -c "$linger" sh running &
 reader=$!
 wait_until test -e running
 kill -KILL "$reader"

@@ -3,10 +3,6 @@
 set -eu
 . "$(dirname "$0")/helpers.sh"
 
-expect_output() {
-  expect_same "$(sed 's/-[0-9]*T[0-9]*Z//; s/, freeing.*//; s/^freed .*/freed/' out)" "$1"
-}
-
 show='cat "$PINPRUNE_DATA/rates" "$PINPRUNE_DATA/maps/north"'
 expect_read() {
   expect_exit 0 "$PROGRAM" read --version "$1" store sh -c "$show"
@@ -14,18 +10,16 @@ expect_read() {
 hills"
 }
 
-space() { du --summarize --total --block-size=1 store/versions/* | tail -1 | cut -f1; }
-
 # Prints the permissions, times and sizes of all that's in the versions not numbered $1.
 others() { find store/versions/* -name "$1-*" -prune -o -printf '%p %m %U %G %T@ %s\n' | sort; }
 
 # Removes the version that $1 names, whose number is $2.
 expect_removal() {
-  space_before=$(space)
+  space_before=$(space_of store/versions/*)
   others_before=$(others "$2")
   expect_exit 0 "$PROGRAM" remove store "$1"
   expect_output "removed $2: by request"
-  expect_match out ", freeing $((space_before - $(space))) bytes"
+  expect_match out ", freeing $((space_before - $(space_of store/versions/*))) bytes"
   expect_same "$(others "$2")" "$others_before"
   expect_same "$(ls -A store/.pinprune)" ""
 }
@@ -60,7 +54,7 @@ expect_exit 1 "$PROGRAM" remove nowhere 1
 [ ! -e nowhere ] || die "a removal created a store"
 
 # A refusal names the reader, whose command line can't add a line to it.
-"$PROGRAM" read --version 3 store sh -c "$hold" sh running "$(printf 'x\n  held as forged')" &
+"$PROGRAM" read --version 3 store sh -c "$linger" sh running "$(printf 'x\n  held as forged')" &
 reader=$!
 wait_until test -e running
 expect_exit 1 "$PROGRAM" remove store 3

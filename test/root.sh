@@ -28,9 +28,7 @@ expect_exit 0 "$PROGRAM" remove store 2
 expect_same "$(find store -mindepth 1 ! \( -user 1 -group 4 \))" store/holds/audit
 expect_same "$(stat -c %a store/history.json)" 644
 
-# Without root's powers over files, this process is a stranger to the store, or owns just its own.
-as_user() { without_capability dac_override,-dac_read_search,-fowner,-chown "$PROGRAM" "$@"; }
-
+# Anyone may list the store and read from it, but not change it.
 expect_exit 0 as_user list store
 expect_match out '^000001-.* audit$'
 expect_exit 0 as_user read --version audit store true

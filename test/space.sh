@@ -3,9 +3,7 @@
 set -eu
 . "$(dirname "$0")/helpers.sh"
 
-space_of() { du --summarize --total --block-size=1 "$@" | tail -1 | cut -f1; }
-
-# Prunes, and checks both totals. du counts a file once, however many of its links it sees.
+# Prunes, and checks both totals.
 prune_and_compare() {
   before=$(space_of store/versions/* backup)
   expect_exit 0 "$PROGRAM" prune store "$@"

@@ -29,7 +29,7 @@ unseen="  pinned by a process that can't be seen from here"
 wait_until test -e hidden
 expect_holders "$unseen"
 
-"$PROGRAM" read store sh -c "$hold" sh running &
+"$PROGRAM" read store sh -c "$linger" sh running &
 reader=$!
 wait_until test -e running
 both="  pinned by pid $reader
