@@ -4,22 +4,19 @@ import glob
 import os
 import subprocess
 
-PROGRAM = os.environ["PROGRAM"]
+from helpers import publish_versions, reset_store, run, space_of, succeed
+
 TOP = os.getcwd()
 STORE = f"{TOP}/store"
 
 
-def run(*arguments):
-    result = subprocess.run([PROGRAM, *arguments], capture_output=True, text=True, timeout=60)
-    return result.returncode, result.stdout, result.stderr
-
-
 def answer(command, store, enter):
     """Returns what a command says about a new copy of the store, and what it leaves there."""
-    subprocess.run("rm -rf store && cp -a original store", shell=True, check=True)
+    reset_store()
     enter()
-    said = run(*[store if word == "STORE" else word for word in command.split()])
+    result = run(*[store if word == "STORE" else word for word in command.split()])
     os.chdir(TOP)
+    said = result.returncode, result.stdout, result.stderr
     return said, sorted(subprocess.check_output(["find", "store"], text=True).splitlines())
 
 
@@ -39,17 +36,13 @@ def enter_deep(parent):
 
 # Version 1 was left by an interrupted removal, 3 is held, and 5 is current.
 os.makedirs("source/maps/north")
-for number in range(5):
-    with open("source/rates", "w") as file:
-        print(number, file=file)
-    assert run("publish", "original", "source")[0] == 0
-assert run("hold", "original", "3", "audit")[0] == 0
+publish_versions("original", 5)
+succeed("hold", "original", "3", "audit")
 names = sorted(os.listdir("original/versions"))
 os.rename(f"original/versions/{names[0]}", f"original/.pinprune/{names[0]}")
 os.symlink("store", "link")
 
-sizes = subprocess.check_output(["du", "-scB1", *glob.glob("original/versions/00000[345]-*")])
-fits_three = int(sizes.split()[-2])
+fits_three = space_of(glob.glob("original/versions/00000[345]-*"))
 prunes = ["prune STORE", f"prune --max-size {fits_three} STORE", "prune STORE --max-size 0"]
 commands = prunes + [f"{prune} --dry-run" for prune in prunes]
 commands += [f"remove STORE {version}" for version in ["2", "4", "audit", "current"]]

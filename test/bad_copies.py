@@ -6,19 +6,17 @@ import os
 import re
 import shutil
 import subprocess
-import sys
 
-PROGRAM = os.environ["PROGRAM"]
+from helpers import reset_store, run, skip, succeed
 
 
 def publish(tracer=()):
-    command = [*tracer, PROGRAM, "publish", "store", "source"]
-    return subprocess.run(command, capture_output=True, text=True, timeout=60)
+    return run("publish", "store", "source", under=tracer)
 
 
 def start_again():
     """Returns the old copy's path."""
-    subprocess.run("rm -rf store && cp -a original store", shell=True, check=True)
+    reset_store()
     return os.path.realpath("store/current/maps/north")
 
 
@@ -52,8 +50,7 @@ os.makedirs("source/maps")
 for name, size in [("maps/north", 700_000), ("rates", 10)]:
     with open(f"source/{name}", "wb") as file:
         file.write(os.urandom(size))
-assert publish().returncode == 0
-os.rename("store", "original")
+succeed("publish", "original", "source")
 
 for replace in [os.mkfifo, os.mkdir, lambda path: os.symlink("/dev/zero", path), lambda path: None]:
     for place in [lambda path: path, os.path.dirname]:
@@ -63,9 +60,7 @@ for replace in [os.mkfifo, os.mkdir, lambda path: os.symlink("/dev/zero", path),
         check_published(publish(), (replace, path))
 
 if not shutil.which("strace"):
-    with open(os.environ["SKIP_FILE"], "w") as file:
-        print("it takes strace to make a call fail", file=file)
-    sys.exit()
+    skip("it takes strace to make a call fail")
 
 old_calls = calls_on(os.readlink("original/current") + "/maps")
 reads = [call for call, _ in old_calls if "read" in call]

@@ -6,7 +6,8 @@ import subprocess
 import time
 from concurrent.futures import ThreadPoolExecutor
 
-PROGRAM = os.environ["PROGRAM"]
+from helpers import PROGRAM, run, succeed, write
+
 FILE_COUNT = 20
 READ_TWICE = 'cat "$PINPRUNE_DATA"/*/*; sleep "$1"; cat "$PINPRUNE_DATA"/*/*'
 SHOW_ONE = 'cat "$PINPRUNE_DATA"/changing/0'
@@ -17,55 +18,50 @@ def write_source(folder, edition):
     for kind, text in [("changing", edition), ("constant", "same")]:
         os.makedirs(f"{folder}/{kind}", exist_ok=True)
         for number in range(FILE_COUNT):
-            with open(f"{folder}/{kind}/{number}", "w") as file:
-                print(text, file=file)
+            write(f"{folder}/{kind}/{number}", f"{text}\n")
 
 
-def run_writer(*arguments, may_kill=True):
+def run_or_kill(*arguments):
+    if random.random() >= 0.3:
+        succeed(*arguments)
+        return
+
     process = subprocess.Popen([PROGRAM, *arguments], stdout=subprocess.DEVNULL)
-    if may_kill and random.random() < 0.3:
-        time.sleep(random.uniform(0, 0.02))
-        process.kill()
-        assert process.wait() in (0, -9), arguments
-    else:
-        assert process.wait() == 0, arguments
+    time.sleep(random.uniform(0, 0.02))
+    process.kill()
+    assert process.wait() in (0, -9), arguments
 
 
 def publish(source):
     write_source(source, time.monotonic_ns())
-    run_writer("publish", "store", source)
+    run_or_kill("publish", "store", source)
 
 
 def prune():
-    run_writer("prune", "store", "--max-age", "0s")
+    run_or_kill("prune", "store", "--max-age", "0s")
 
 
 def read(seconds):
-    command = [PROGRAM, "read", "store", "sh", "-ec", READ_TWICE, "sh", seconds]
-    lines = subprocess.check_output(command, text=True).splitlines()
+    lines = succeed("read", "store", "sh", "-ec", READ_TWICE, "sh", seconds).splitlines()
     assert lines == ([lines[0]] * FILE_COUNT + ["same"] * FILE_COUNT) * 2, lines
-
-
-def output_of(*arguments):
-    return subprocess.check_output([PROGRAM, *arguments], text=True)
 
 
 def hold_and_go_back():
     """A held version stays as it was, by any name, while the others come and go."""
-    name = output_of("hold", "store", "current", "audit").split()[1]
+    name = succeed("hold", "store", "current", "audit").split()[1]
     show = ["store", "sh", "-ec", READ_TWICE, "sh", "0"]
-    contents = output_of("read", "--version", "audit", *show)
-    run_writer("rollback", "store", "audit")
-    assert output_of("read", "--version", name, *show) == contents
-    listing = output_of("list", "store")
+    contents = succeed("read", "--version", "audit", *show)
+    run_or_kill("rollback", "store", "audit")
+    assert succeed("read", "--version", name, *show) == contents
+    listing = succeed("list", "store")
     assert listing.count(" current") == 1 and listing.count(" audit") == 1, listing
-    run_writer("release", "store", "audit", may_kill=False)
+    succeed("release", "store", "audit")
 
 
 def remove_any():
     """A prune may get there first, and a version that's in use is refused."""
-    name = random.choice(output_of("list", "store").splitlines()).split()[0]
-    result = subprocess.run([PROGRAM, "remove", "store", name], capture_output=True, text=True)
+    name = random.choice(succeed("list", "store").splitlines()).split()[0]
+    result = run("remove", "store", name)
     if result.returncode == 0:
         assert result.stdout.startswith(f"removed {name}: by request"), result
     else:
@@ -75,7 +71,7 @@ def remove_any():
 
 def read_at_first():
     """The first version is held, and no other has its second."""
-    assert output_of("read", "--at", first_time, "store", "sh", "-c", SHOW_ONE) == "first\n"
+    assert succeed("read", "--at", first_time, "store", "sh", "-c", SHOW_ONE) == "first\n"
 
 
 def repeat(job):
@@ -87,8 +83,8 @@ def repeat(job):
 
 
 write_source("first", "first")
-run_writer("publish", "store", "first", may_kill=False)
-run_writer("hold", "store", "1", "first", may_kill=False)
+succeed("publish", "store", "first")
+succeed("hold", "store", "1", "first")
 first_time = time.strftime("%Y-%m-%dT%H:%M:%SZ", time.gmtime(time.time()))
 time.sleep(1.1)
 
@@ -99,8 +95,8 @@ deadline = time.monotonic() + 8
 with ThreadPoolExecutor(len(jobs)) as pool:
     print("rounds of each job:", list(pool.map(repeat, jobs)))
 
-run_writer("release", "store", "first", may_kill=False)
-run_writer("prune", "store", "--max-age", "0s", may_kill=False)
+succeed("release", "store", "first")
+succeed("prune", "store", "--max-age", "0s")
 assert os.listdir("store/versions") == [os.path.basename(os.readlink("store/current"))]
 assert os.listdir("store/.pinprune") == []
 read("0")

@@ -1,6 +1,5 @@
 #!/usr/bin/env python3
 """Plays a shell at a terminal, and counts how often each interrupt reaches a reader's command."""
-import ctypes
 import fcntl
 import itertools
 import multiprocessing
@@ -12,7 +11,8 @@ import time
 from signal import SIG_DFL, SIG_IGN, SIGCONT, SIGINT, SIGKILL, SIGQUIT, SIGSTOP, SIGTTOU, SIGUSR1
 from signal import signal
 
-PROGRAM = os.environ["PROGRAM"]
+from helpers import PROGRAM, adopt_orphans, publish_versions
+
 KEYS = {SIGINT: b"\x03", SIGQUIT: b"\x1c"}
 
 # Writes its parent's pid to a descriptor, and then the number of each signal, up to SIGUSR1.
@@ -40,7 +40,7 @@ def check(number, on_terminal, place, job):
     signal(SIGTTOU, SIG_IGN)
 
     # Linux would hang up on a stopped reader whose script died, unless this process adopts it.
-    ctypes.CDLL(None).prctl(36, 1)  # PR_SET_CHILD_SUBREAPER
+    adopt_orphans()
 
     def join_job():
         os.setpgid(0, 0)
@@ -99,10 +99,7 @@ def is_stopped(pid):
     return all(state_of(thread) == "T" for thread in os.listdir(f"/proc/{pid}/task"))
 
 
-os.mkdir("source")
-with open("source/rates", "w") as file:
-    print(1, file=file)
-subprocess.run([PROGRAM, "publish", "store", "source"], check=True)
+publish_versions("store", 1)
 
 PLACES = ["same group", "own group", "own session"]
 STREAMS = list(itertools.product([False, True], repeat=3))

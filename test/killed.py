@@ -1,7 +1,6 @@
 #!/usr/bin/env python3
 """Tests that a version is pinned just as long as its command runs, however `read` is killed."""
 import collections
-import ctypes
 import fcntl
 import itertools
 import os
@@ -13,7 +12,7 @@ import sys
 import time
 from signal import SIGKILL, SIGTERM
 
-PROGRAM = os.environ["PROGRAM"]
+from helpers import PROGRAM, adopt_orphans, publish_versions, skip
 
 # Sheds what its arguments name, says so, and runs until its input ends.
 COMMAND = """
@@ -76,12 +75,8 @@ def time_out(pid):
 
 
 # Orphans come here and stay as zombies, as they do in a container that has no init.
-ctypes.CDLL(None).prctl(36, 1)  # PR_SET_CHILD_SUBREAPER
-
-os.mkdir("source")
-with open("source/rates", "w") as file:
-    print(1, file=file)
-subprocess.run([PROGRAM, "publish", "store", "source"], check=True)
+adopt_orphans()
+publish_versions("store", 1)
 
 for count in range(len(TIES) + 1):
     for shed in itertools.combinations(TIES, count):
@@ -93,9 +88,7 @@ for count in range(len(TIES) + 1):
             check_pin(reader, shed)
 
 if not shutil.which("strace"):
-    with open(os.environ["SKIP_FILE"], "w") as file:
-        print("it takes strace to stop a reader at each of its calls", file=file)
-    sys.exit()
+    skip("it takes strace to stop a reader at each of its calls")
 
 # Now `read` is stopped at each call from its first child's start, and killed once the command has
 # had time to get away.

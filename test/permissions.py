@@ -5,11 +5,10 @@ import itertools
 import os
 import random
 import struct
-import subprocess
-import sys
 from collections import namedtuple
 
-PROGRAM = os.environ["PROGRAM"]
+from helpers import run, skip, succeed, write
+
 ACCESS_ACL, DEFAULT_ACL = "system.posix_acl_access", "system.posix_acl_default"
 OWNER, USER, OWNING_GROUP, GROUP, MASK, OTHERS = 1, 2, 4, 8, 16, 32
 NO_ID = 0xFFFFFFFF
@@ -28,12 +27,6 @@ PEOPLE = [
 FOLDERS, FILES = [".", "staff"], ["rates", "staff/pay"]
 
 
-def skip(reason):
-    with open(os.environ["SKIP_FILE"], "w") as file:
-        print(reason, file=file)
-    sys.exit()
-
-
 def set_acl(path, mode, entries, kind=ACCESS_ACL):
     """Each entry is a tag, its rights and an id. The mode's group bits become the mask."""
     in_mode = [(OWNER, mode >> 6, NO_ID), (MASK, mode >> 3 & 7, NO_ID), (OTHERS, mode & 7, NO_ID)]
@@ -48,11 +41,6 @@ def acl_of(path):
         return []
     entries = struct.iter_unpack("<HHI", os.getxattr(path, ACCESS_ACL)[4:])
     return [entry for entry in entries if entry[0] in (USER, OWNING_GROUP, GROUP)]
-
-
-def write(path, text):
-    with open(path, "w") as file:
-        file.write(text)
 
 
 Item = namedtuple("Item", "user group mode acl inode text")
@@ -152,8 +140,7 @@ def test_random_permissions(seed):
 
         may_chown = rng.random() < 0.6
         originals, previous = look_at(source), next(reversed(versions.values()), {})
-        command = ([] if may_chown else WITHOUT_CHOWN) + [PROGRAM, "publish", store, source]
-        result = subprocess.run(command, capture_output=True, text=True)
+        result = run("publish", store, source, under=[] if may_chown else WITHOUT_CHOWN)
         context = f"seed {seed}: {result}, from {originals}, after {previous}"
 
         def can_have_group(name):
@@ -199,10 +186,9 @@ def check_rollback(rng, store, name):
     set_acl(f"{store}/.pinprune", 0o777, rng.choice([[], draw_acl(rng)]), DEFAULT_ACL)
     os.chown(f"{store}/versions/{name}/{rng.choice(FOLDERS + FILES)}", rng.choice([0, 1]), -1)
     before = everything_about(f"{store}/versions/{name}")
-    command = [PROGRAM, "rollback", store, name]
-    subprocess.run(command, check=True, stdout=subprocess.DEVNULL, umask=rng.choice([0, 0o77]))
-    assert everything_about(f"{store}/current") == before, command
-    assert everything_about(f"{store}/versions/{name}") == before, command
+    succeed("rollback", store, name, umask=rng.choice([0, 0o77]))
+    assert everything_about(f"{store}/current") == before, (store, name)
+    assert everything_about(f"{store}/versions/{name}") == before, (store, name)
 
 
 def test_a_file_for_one_more_user():
@@ -210,7 +196,7 @@ def test_a_file_for_one_more_user():
     write("payroll/pay", "ann 100")
     entries = [(USER, 6, 2), (OWNING_GROUP, 0, NO_ID)]
     set_acl("payroll/pay", 0o660, entries)
-    subprocess.run([PROGRAM, "publish", "paid", "payroll"], check=True, capture_output=True)
+    succeed("publish", "paid", "payroll")
     assert acl_of("paid/current/pay") == entries
     assert os.stat("paid/current/pay").st_mode & 0o7777 == 0o440
 

@@ -7,7 +7,8 @@ import sys
 import time
 from signal import SIG_DFL, SIGALRM, SIGHUP, SIGINT, SIGQUIT, SIGTERM, SIGUSR1, SIGUSR2, signal
 
-PROGRAM = os.environ["PROGRAM"]
+from helpers import PROGRAM, publish_versions, run
+
 KEYBOARD = [SIGINT, SIGQUIT]
 OTHERS = [SIGTERM, SIGHUP, SIGUSR1, SIGUSR2, SIGALRM]
 
@@ -41,10 +42,7 @@ def check_relaying(stdin, passed_on, held_back):
 for number in KEYBOARD + OTHERS:
     signal(number, SIG_DFL)
 
-os.mkdir("source")
-with open("source/rates", "w") as file:
-    print(1, file=file)
-subprocess.run([PROGRAM, "publish", "store", "source"], check=True)
+publish_versions("store", 1)
 check_relaying(subprocess.DEVNULL, passed_on=KEYBOARD + OTHERS, held_back=[])
 
 # A terminal sends its own signals to the command itself, which mustn't get them twice.
@@ -52,7 +50,7 @@ _, terminal = os.openpty()
 check_relaying(terminal, passed_on=OTHERS, held_back=KEYBOARD)
 
 # A shell only stops its script at Ctrl-C if the program died of it.
-reader = subprocess.run([PROGRAM, "read", "store", "sh", "-c", "kill -INT $$"])
+reader = run("read", "store", "sh", "-c", "kill -INT $$")
 assert reader.returncode == -SIGINT, reader.returncode
 
 # One Ctrl-C doesn't cut short a report's cleanup, though none of its streams is the terminal.

@@ -5,15 +5,12 @@ import os
 import subprocess
 import time
 
-PROGRAM = os.environ["PROGRAM"]
-
-
-def run(*arguments):
-    subprocess.run([PROGRAM, *arguments], check=True, timeout=20, stdout=subprocess.DEVNULL)
+from helpers import PROGRAM, publish_versions, reset_store, succeed
 
 
 def start(command, damage, output):
-    subprocess.run(f"rm -rf store && cp -a original store && {damage}", shell=True, check=True)
+    reset_store()
+    subprocess.run(damage, shell=True, check=True)
     return subprocess.Popen([PROGRAM, *command.split()], stdout=output, stderr=output)
 
 
@@ -34,22 +31,18 @@ def start_unread(command, damage):
 def check_others_go_on(command, damage):
     process, pipe = start_unread(command, damage)
     with pipe:
-        run("hold", "store", "audit", "audit")
+        succeed("hold", "store", "audit", "audit", timeout=20)
         for name in os.listdir("store/versions"):
-            run("read", "--version", name, "store", "true")
+            succeed("read", "--version", name, "store", "true", timeout=20)
         output = pipe.read().lstrip(b"\0")
     assert output, (command, damage)
     process.wait()
     return [line.split()[0] for line in output.decode().splitlines()]
 
 
-os.mkdir("source")
-for number in range(5):
-    with open("source/rates", "w") as file:
-        print(number, file=file)
-    run("publish", "original", "source")
-run("hold", "original", "2", "audit")
-run("hold", "original", "2", "spare")
+publish_versions("original", 5)
+succeed("hold", "original", "2", "audit")
+succeed("hold", "original", "2", "spare")
 
 NONE = "true"
 LEFTOVER = "mkdir store/.pinprune/draft"
