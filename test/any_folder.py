@@ -2,9 +2,10 @@
 """Tests that a prune or a removal gives the same answer from any folder."""
 import glob
 import os
+import re
 import subprocess
 
-from helpers import publish_versions, reset_store, run, space_of, succeed
+from helpers import publish_versions, reset_store, run, space_of, succeed, write
 
 TOP = os.getcwd()
 STORE = f"{TOP}/store"
@@ -34,8 +35,45 @@ def enter_deep(parent):
         os.chdir("d" * 250)
 
 
-# Version 1 was left by an interrupted removal, 3 is held, and 5 is current.
+def check_from(folder, arguments, expected):
+    """Compares the output, leaving out the times in names and the bytes."""
+    result = run(*arguments, cwd=folder)
+    assert (result.returncode, result.stderr) == (0, ""), result
+    lines = re.sub(r"-\d+T\d+Z|,? (freeing )?\d+ bytes.*", "", result.stdout).splitlines()
+    assert lines == expected, result
+
+
+def test_the_version_that_it_is_run_from_can_go():
+    publish_versions(STORE, 3)
+    first, second, third = sorted(glob.glob(f"{STORE}/versions/*"))
+    prune = ["prune", STORE, "--max-size", str(space_of([second, third]))]
+    reasons = ["000001: over the size limit", "000002: within the limits", "000003: current"]
+    for options, (removed, kept, freed) in [
+        (["--dry-run"], ["would remove", "would keep", "would free"]),
+        ([], ["removed", "kept", "freed"]),
+    ]:
+        lines = [f"{removed} {reasons[0]}", f"{kept} {reasons[1]}", f"{kept} {reasons[2]}", freed]
+        check_from(f"{first}/maps", prune + options, lines)
+
+    # Someone looks around in a bad version, rolls back, and removes it.
+    check_from(third, ["rollback", STORE, "2"], ["published 000004"])
+    check_from(third, ["remove", STORE, "3"], ["removed 000003: by request"])
+    check_from(TOP, ["list", STORE], ["000002", "000004 current"])
+    assert os.listdir(f"{STORE}/.pinprune") == []
+
+    # The store's name needn't be UTF-8.
+    odd = os.fsdecode(b"caf\xe9")
+    os.rename(STORE, odd)
+    inside = second.replace(STORE, odd)
+    check_from(inside, ["remove", f"../../../{odd}", "2"], ["removed 000002: by request"])
+
+
 os.makedirs("source/maps/north")
+write("source/maps/south", "hills\n")
+test_the_version_that_it_is_run_from_can_go()
+
+# Now each command is run from every folder, and compared with a run from outside the store.
+# Version 1 was left by an interrupted removal, 3 is held, and 5 is current.
 publish_versions("original", 5)
 succeed("hold", "original", "3", "audit")
 names = sorted(os.listdir("original/versions"))

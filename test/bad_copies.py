@@ -7,7 +7,10 @@ import re
 import shutil
 import subprocess
 
-from helpers import reset_store, run, skip, succeed
+from helpers import reset_store, run, skip, succeed, write
+
+# Without root's powers over files, the program can open only its own, as any other user can.
+AS_USER = ["setpriv", "--bounding-set", "-dac_override,-dac_read_search,-fowner,-chown"]
 
 
 def publish(tracer=()):
@@ -45,6 +48,27 @@ def publish_failing(call, number, error):
     return publish(["strace", "-o", "/dev/null", "-e", f"inject={call}:error={error}:when={number}"])
 
 
+def test_a_file_and_a_folder_that_another_user_left_closed():
+    os.makedirs("payroll/staff")
+    files = {"pay": "100\n", "staff/names": "ann\n", "rates": "1.09\n"}
+    for name, text in files.items():
+        write(f"payroll/{name}", text)
+    os.chmod("payroll/pay", 0o600)
+    os.chmod("payroll/staff", 0o700)
+    succeed("publish", "mixed", "payroll")
+    for name in ["pay", "staff"]:
+        os.chown(f"mixed/current/{name}", 1, -1)
+
+    succeed("publish", "mixed", "payroll", under=AS_USER)
+    subprocess.run(["diff", "-r", "payroll", "mixed/current/"], check=True)
+    published = [os.stat(f"mixed/current/{name}") for name in files]
+    assert [(file.st_uid, file.st_nlink) for file in published] == [(0, 1), (0, 1), (0, 2)]
+
+
+if os.geteuid() == 0:
+    test_a_file_and_a_folder_that_another_user_left_closed()
+
+# Now the old copy is broken in each way, and then each call on it is made to fail.
 # The file is long enough to be compared in several pieces.
 os.makedirs("source/maps")
 for name, size in [("maps/north", 700_000), ("rates", 10)]:
@@ -75,3 +99,6 @@ for call, number in source_reads:
     result = publish_failing(call, number, "EIO")
     assert result.returncode == 1 and "source/maps/north" in result.stderr, (call, number, result)
     assert os.readlink("store/current") == os.readlink("original/current")
+
+if os.geteuid() != 0:
+    skip("only root can give an old copy to another user")

@@ -3,6 +3,7 @@ import ctypes
 import os
 import subprocess
 import sys
+import time
 
 PROGRAM = os.environ["PROGRAM"]
 
@@ -28,6 +29,13 @@ def succeed(*arguments, **options):
     result = run(*arguments, **options)
     assert result.returncode == 0, result
     return result.stdout
+
+
+def wait_until(condition, what):
+    deadline = time.monotonic() + 60
+    while not condition():
+        assert time.monotonic() < deadline, f"still not true after a minute: {what}"
+        time.sleep(0.01)
 
 
 def publish_versions(store, count):

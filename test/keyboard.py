@@ -4,6 +4,7 @@ import fcntl
 import itertools
 import multiprocessing
 import os
+import pty
 import subprocess
 import sys
 import termios
@@ -26,6 +27,17 @@ with open(int(sys.argv[1]), "w", buffering=1) as log:
     print(os.getppid(), file=log)
     while (number := signal.sigtimedwait(numbers, 60).si_signo) != signal.SIGUSR1:
         print(number, file=log)
+"""
+
+# Takes a while to save its work after a Ctrl-C, and a second one would stop that.
+REPORT = """
+import time
+try:
+    open("ready", "w")
+    time.sleep(60)
+except KeyboardInterrupt:
+    time.sleep(0.5)
+    open("saved", "w")
 """
 
 # A script that starts the reader, and dies of the same key.
@@ -99,8 +111,24 @@ def is_stopped(pid):
     return all(state_of(thread) == "T" for thread in os.listdir(f"/proc/{pid}/task"))
 
 
-publish_versions("store", 1)
+def test_one_ctrl_c_lets_a_redirected_report_clean_up():
+    pid, keyboard = pty.fork()
+    if pid == 0:
+        signal(SIGINT, SIG_DFL)
+        reader = [PROGRAM, "read", "store", sys.executable, "-c", REPORT]
+        os.execlp("sh", "sh", "-c", 'exec "$@" < /dev/null > log 2>&1', "sh", *reader)
 
+    while not os.path.exists("ready"):
+        assert os.waitpid(pid, os.WNOHANG) == (0, 0)
+        time.sleep(0.05)
+    os.write(keyboard, KEYS[SIGINT])
+    assert os.waitpid(pid, 0) == (pid, 0) and os.path.exists("saved")
+
+
+publish_versions("store", 1)
+test_one_ctrl_c_lets_a_redirected_report_clean_up()
+
+# Now each key is tried with every mix of streams, process groups and kinds of job.
 PLACES = ["same group", "own group", "own session"]
 STREAMS = list(itertools.product([False, True], repeat=3))
 typed = itertools.product(KEYS, STREAMS, PLACES, ["foreground", "brought to the foreground", "script"])

@@ -1,5 +1,6 @@
 #!/bin/sh
 # Tests what a reader's command gets from real processes: streams, signals and the lock.
+# killed_reader.py tests what happens if `read` itself is killed.
 set -eu
 . "$(dirname "$0")/helpers.sh"
 
@@ -52,28 +53,7 @@ rm cleaning running
 expect_exit 3 wait "$reader"
 is_unpinned || die "the version is still pinned"
 
-# A reader that's killed leaves no pin behind, and its command doesn't run on without one.
-"$PROGRAM" read store sh -c "$linger" sh running &
-reader=$!
-wait_until test -e running
-kill -KILL "$reader"
-wait_until is_unpinned
-rm running
-
-# A command that has no copy of the lock is pinned all the same, and ends if its reader is killed.
-"$PROGRAM" read store sh -c 'echo $$ > pid; touch running; exec sleep 100' 3> /dev/null &
-reader=$!
-wait_until test -e running
-ls -l "/proc/$(cat pid)/fd" > descriptors
-! grep -q "$name" descriptors || die "the command has a copy of the lock, so this tests nothing"
-is_pinned || die "the version isn't pinned"
-kill -KILL "$reader"
-has_ended() { ! grep -qs '^State:.[^Z]' "/proc/$1/status"; }
-wait_until has_ended "$(cat pid)"
-wait_until is_unpinned
-rm running
-
-# So is one that closes its copy.
+# A command that closes its copy of the lock is pinned all the same.
 "$PROGRAM" read store python3 -c 'import os, sys; os.closerange(3, 1024); os.execvp("sh", sys.argv[1:])' \
   sh -c "$linger" sh running &
 reader=$!
@@ -88,21 +68,3 @@ wait_until test -e running
 is_pinned || die "the version isn't pinned"
 rm running
 wait_until is_unpinned
-
-# A command that has neither a copy of the lock nor a parent-death signal outlives a killed reader.
-# It keeps its version until it ends, and a prune says whose that is.
-"$PROGRAM" read store setpriv --pdeathsig clear \
-  python3 -c 'import os, sys; os.closerange(3, 1024); os.execvp("sh", sys.argv[1:])' \
-  sh -c "$linger" sh running &
-reader=$!
-wait_until test -e running
-kill -KILL "$reader"
-expect_exit 137 wait "$reader"
-expect_exit 0 "$PROGRAM" publish store source
-expect_exit 3 "$PROGRAM" prune store --max-size 0
-expect_match out "^kept $name: pinned"
-expect_match out '^  pinned by pid .* setpriv .* running$'
-rm running
-wait_until is_unpinned
-expect_exit 3 "$PROGRAM" prune store --max-size 0
-expect_match out "^removed $name"

@@ -50,18 +50,3 @@ chown 1 own/current/maps
 expect_exit 1 as_user rollback own 1
 expect_match err "can't keep its owner"
 expect_same "$(ls own/versions | wc -l)" 1
-
-# Root has published once in this user's store, and left a file and a folder that are closed to them.
-mkdir -p payroll/staff
-echo 100 > payroll/pay
-echo ann > payroll/staff/names
-echo 1.09 > payroll/rates
-chmod 600 payroll/pay
-chmod 700 payroll/staff
-expect_exit 0 "$PROGRAM" publish mixed payroll
-chown 1 mixed/current/pay mixed/current/staff
-expect_exit 0 as_user publish mixed payroll
-diff -r payroll mixed/current/
-expect_same "$(cd mixed/current && stat -c '%n %u %h' pay staff/names rates)" "pay 0 1
-staff/names 0 1
-rates 0 2"

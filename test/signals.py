@@ -1,10 +1,8 @@
 #!/usr/bin/env python3
-"""Tests which signals a reader passes on to its command, on a terminal and off one."""
+"""Tests which signals a reader passes on to its command. keyboard.py tests those that are typed."""
 import os
-import pty
 import subprocess
 import sys
-import time
 from signal import SIG_DFL, SIGALRM, SIGHUP, SIGINT, SIGQUIT, SIGTERM, SIGUSR1, SIGUSR2, signal
 
 from helpers import PROGRAM, publish_versions, run
@@ -52,23 +50,3 @@ check_relaying(terminal, passed_on=OTHERS, held_back=KEYBOARD)
 # A shell only stops its script at Ctrl-C if the program died of it.
 reader = run("read", "store", "sh", "-c", "kill -INT $$")
 assert reader.returncode == -SIGINT, reader.returncode
-
-# One Ctrl-C doesn't cut short a report's cleanup, though none of its streams is the terminal.
-REPORT = """
-import time
-try:
-    open("ready", "w")
-    time.sleep(60)
-except KeyboardInterrupt:
-    time.sleep(0.5)
-    open("saved", "w")
-"""
-pid, keyboard = pty.fork()
-if pid == 0:
-    redirected = 'exec "$@" < /dev/null > log 2>&1'
-    os.execlp("sh", "sh", "-c", redirected, "sh", PROGRAM, "read", "store", sys.executable, "-c", REPORT)
-while not os.path.exists("ready"):
-    assert os.waitpid(pid, os.WNOHANG) == (0, 0)
-    time.sleep(0.05)
-os.write(keyboard, b"\x03")
-assert os.waitpid(pid, 0) == (pid, 0) and os.path.exists("saved")

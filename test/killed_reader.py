@@ -12,7 +12,7 @@ import sys
 import time
 from signal import SIGKILL, SIGTERM
 
-from helpers import PROGRAM, adopt_orphans, publish_versions, skip
+from helpers import PROGRAM, adopt_orphans, publish_versions, run, skip, succeed, wait_until
 
 # Sheds what its arguments name, says so, and runs until its input ends.
 COMMAND = """
@@ -30,8 +30,8 @@ if "main-thread" in sys.argv: libc.pthread_exit(0)
 TIES = ["death-signal", "descriptors", "session", "visibility", "main-thread"]
 
 
-def is_pinned():
-    folder = os.open("store/current", os.O_RDONLY)
+def is_pinned(version="store/current"):
+    folder = os.open(version, os.O_RDONLY)
     try:
         fcntl.flock(folder, fcntl.LOCK_EX | fcntl.LOCK_NB)
         return False
@@ -41,10 +41,14 @@ def is_pinned():
         os.close(folder)
 
 
-def start(shed, tracer=()):
-    command = [*tracer, PROGRAM, "read", "store", sys.executable, "-ISc", COMMAND, *shed]
+def start_reader(*command, under=()):
+    reader = [*under, PROGRAM, "read", "store", *command]
     pipe = subprocess.PIPE
-    return subprocess.Popen(command, stdin=pipe, stdout=pipe, start_new_session=True)
+    return subprocess.Popen(reader, stdin=pipe, stdout=pipe, start_new_session=True)
+
+
+def start(shed, tracer=()):
+    return start_reader(sys.executable, "-ISc", COMMAND, *shed, under=tracer)
 
 
 def has_ended(output, seconds):
@@ -62,10 +66,7 @@ def check_pin(reader, case):
     reader.stdin.close()
     assert has_ended(reader.stdout, 60), case
     reader.stdout.close()
-    deadline = time.monotonic() + 60
-    while is_pinned():
-        assert time.monotonic() < deadline, f"the pin outlasts the command: {case}"
-        time.sleep(0.01)
+    wait_until(lambda: not is_pinned(), f"the pin ends with the command: {case}")
 
 
 def time_out(pid):
@@ -74,10 +75,48 @@ def time_out(pid):
     os.killpg(pid, SIGKILL)
 
 
+def test_a_command_dies_with_its_reader(has_copy):
+    # A device as descriptor 3 leaves no place for the command's copy of the lock.
+    under = [] if has_copy else ["sh", "-c", 'exec "$@" 3> /dev/null', "sh"]
+    with start_reader("sh", "-c", "echo $$; exec sleep 100", under=under) as reader:
+        descriptors = f"/proc/{int(reader.stdout.readline())}/fd"
+        opened = [os.path.realpath(f"{descriptors}/{fd}") for fd in os.listdir(descriptors)]
+        assert (os.path.realpath("store/current") in opened) == has_copy and is_pinned()
+
+        reader.kill()
+        assert has_ended(reader.stdout, 60)
+        wait_until(lambda: not is_pinned(), "the pin ends with the command")
+
+
+def test_a_prune_keeps_and_names_a_command_that_outlives_its_reader():
+    def prune():
+        result = run("prune", "store", "--max-size", "0")
+        assert result.returncode == 3, result
+        return result.stdout
+
+    version = os.path.realpath("store/current")
+    name = os.path.basename(version)
+    command = ["setpriv", "--pdeathsig", "clear", sys.executable, "-ISc", COMMAND, "descriptors"]
+    with start_reader(*command) as reader:
+        assert reader.stdout.readline()
+        reader.kill()
+        assert reader.wait() == -SIGKILL
+        succeed("publish", "store", "source")
+        report = prune()
+        assert re.match(rf"kept {name}: pinned\n  pinned by pid .* setpriv .* descriptors\n", report)
+
+    wait_until(lambda: not is_pinned(version), "the pin ends with the command")
+    assert prune().startswith(f"removed {name}")
+
+
 # Orphans come here and stay as zombies, as they do in a container that has no init.
 adopt_orphans()
 publish_versions("store", 1)
+test_a_command_dies_with_its_reader(has_copy=True)
+test_a_command_dies_with_its_reader(has_copy=False)
+test_a_prune_keeps_and_names_a_command_that_outlives_its_reader()
 
+# Now the command sheds each mix of its ties to `read`, which is killed alone or with its group.
 for count in range(len(TIES) + 1):
     for shed in itertools.combinations(TIES, count):
         for kill in [lambda pid: os.kill(pid, SIGKILL), time_out]:

@@ -40,6 +40,31 @@ def check_others_go_on(command, damage):
     return [line.split()[0] for line in output.decode().splitlines()]
 
 
+def test_a_report_that_outgrows_a_pipe():
+    publish_versions("long", 1)
+    for number in range(2, 1501):
+        os.mkdir(f"long/versions/{number:06}-20200101T000000Z")
+    succeed("publish", "long", "source")
+
+    def start_prune(*options):
+        command = [PROGRAM, "prune", "long", *options]
+        return subprocess.Popen(command, stdout=subprocess.PIPE, text=True)
+
+    # A script asks what a prune would take, and holds a version that it wants to save.
+    with start_prune("--max-age", "0s", "--dry-run") as prune:
+        line = next(line for line in prune.stdout if line.startswith("would remove 000002-"))
+        name = line.split()[2].rstrip(":")
+        assert succeed("hold", "long", name, "early", timeout=20) == f"held {name} as early\n"
+
+    with start_prune() as prune:
+        prune.stdout.readline()
+        succeed("publish", "long", "source", timeout=20)
+        assert sum(line.startswith("kept") for line in prune.stdout) == 1500
+
+
+test_a_report_that_outgrows_a_pipe()
+
+# Now each command's output is left unread from its first byte.
 publish_versions("original", 5)
 succeed("hold", "original", "2", "audit")
 succeed("hold", "original", "2", "spare")
