@@ -48,6 +48,16 @@ expect_output() { expect_same "$(steady_part_of out)" "$1"; }
 # Prints the bytes that these take up. du counts a file once, however many of its links it sees.
 space_of() { du --summarize --total --block-size=1 "$@" | tail -1 | cut -f1; }
 
+# Publishes three versions to the store $1, each with its number in the file named rates.
+publish_three() {
+  mkdir -p source/maps
+  echo hills > source/maps/north
+  for number in 1 2 3; do
+    echo "$number" > source/rates
+    expect_exit 0 "$PROGRAM" publish "$1" source
+  done
+}
+
 # Waits up to a minute for a command to succeed.
 wait_until() {
   for _ in $(seq 1200); do

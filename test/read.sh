@@ -22,6 +22,7 @@ expect_same "$(cat out)" "$name
 odd=$(printf 'caf\351 -x')
 expect_same "$(echo in | "$PROGRAM" read store cat)" in
 expect_same "$("$PROGRAM" read store printf '[%s]' "$odd" '' --help)" "[$odd][][--help]"
+expect_same "$("$PROGRAM" read store -- printf '[%s]' --version '' 'a b')" '[--version][][a b]'
 expect_same "$(COLOR=$odd "$PROGRAM" read store printenv COLOR)" "$odd"
 expect_same "$("$PROGRAM" read store sh -c 'cat <&3' 3< source/rates)" 1
 expect_same "$(echo in | "$PROGRAM" read store sh -c 'cat <&5; cat <&9' 5<&0 9< source/rates)" "in
@@ -41,6 +42,7 @@ expect_exit 137 "$PROGRAM" read store sh -c 'kill -KILL $$'
 expect_exit 127 "$PROGRAM" read store ./missing
 expect_exit 126 "$PROGRAM" read store source/rates
 expect_exit 125 "$PROGRAM" read missing true
+expect_exit 2 "$PROGRAM" read store
 
 # A signal is passed on, and the version stays pinned while the command cleans up.
 "$PROGRAM" read store sh -c "trap 'set -- cleaning; $linger; exit 3' TERM; $linger" sh running &

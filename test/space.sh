@@ -3,10 +3,12 @@
 set -eu
 . "$(dirname "$0")/helpers.sh"
 
-# Prunes, and checks both totals.
+# Prunes, and checks that the exit code is $1, and both totals.
 prune_and_compare() {
+  exit_code=$1
+  shift
   before=$(space_of store/versions/* backup)
-  expect_exit 0 "$PROGRAM" prune store "$@"
+  expect_exit "$exit_code" "$PROGRAM" prune store "$@"
   freed=$((before - $(space_of store/versions/* backup)))
   expect_match out "^freed $freed bytes.* take up $(space_of store/versions/*) bytes"
 }
@@ -36,10 +38,24 @@ ln store/versions/000002-*/hourly backup/hourly
 
 # Each of these is one byte too small, so just the oldest version goes.
 for number in 1 2 3 4; do
-  prune_and_compare --max-size $(($(space_of store/versions/*) - 1))
+  prune_and_compare 0 --max-size $(($(space_of store/versions/*) - 1))
   expect_same "$(grep -c ^removed out)" 1
   expect_match out "^removed 00000$number-"
 done
 
-prune_and_compare --max-age 0s
+prune_and_compare 0 --max-age 0s
 diff -r source store/current/
+
+# A dry run says what the real one then does, even of a file that has a link outside the store.
+rm -r store source
+publish_three store
+ln store/versions/000001-*/rates backup/rates
+expect_exit 3 "$PROGRAM" prune store --max-size 0 --dry-run
+foreseen=$(sed 's/^would remove/removed/; s/^would keep/kept/; s/^would free/freed/' out)
+prune_and_compare 3 --max-size 0
+expect_output "removed 000001: over the size limit
+removed 000002: over the size limit
+kept 000003: current
+freed"
+expect_same "$(cat out)" "$foreseen"
+expect_same "$(cat backup/rates)" 1
