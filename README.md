@@ -74,6 +74,15 @@ Keep the store on a local disk, since a lock on a folder doesn't reach other mac
 - Everyone who can read the store is trusted not to hold it up. Any of them can pin a version for good, or make new readers wait.
 - The program needs /proc.
 - A real prune prints each removal, and each leftover that it clears, as it happens. While those lines fill a pipe that nobody reads, the other commands that change the store wait, so don't pipe a real prune into one of them. Its other lines, and all of a dry run's, hold up nothing.
+- A reader who is the publisher or root can damage a version, and nothing notices. A write to a file changes every version that shares it.
+- `--at` goes by whole seconds, so a report's start time can give a version that was published later in that second.
+- A file that's written through `mmap` during a publish can be published torn.
+- A publish or a rollback that exits with 1 may still have happened, so check with `list`.
+- If a version that was never current is removed, its number can be given out again.
+- A SIGTERM to a reader's whole process group, as from `kill %1`, reaches the command twice.
+- A script needs a `#!` line, or `read` exits with 126. It also does if it inherits 64 descriptors in a row from number 3.
+- If many versions have a folder that a prune can't open, the prune can take minutes, and repeats its error many times without naming the version.
+- A prune may say `cleared`, with 0 bytes, of a leftover that it couldn't delete. It does then print an error and exit with 1.
 - A run whose output can't be written may exit with 101, though its work was done.
 
 ## What's proved
