@@ -1,4 +1,4 @@
-"""What the Python scripts share. Each runs in an empty folder, with the built program in $PROGRAM."""
+"""What the Python scripts share. Each runs in an empty folder, with the program in $PROGRAM."""
 import ctypes
 import os
 import subprocess

@@ -102,8 +102,8 @@ def test_a_prune_keeps_and_names_a_command_that_outlives_its_reader():
         reader.kill()
         assert reader.wait() == -SIGKILL
         succeed("publish", "store", "source")
-        report = prune()
-        assert re.match(rf"kept {name}: pinned\n  pinned by pid .* setpriv .* descriptors\n", report)
+        lines = rf"kept {name}: pinned\n  pinned by pid .* setpriv .* descriptors\n"
+        assert re.match(lines, prune())
 
     wait_until(lambda: not is_pinned(version), "the pin ends with the command")
     assert prune().startswith(f"removed {name}")
